@@ -1,0 +1,18 @@
+test "a label counts only where it stands apart" {
+  expect has_rerun_label(each("Encore: Salt", "Salt (RERUN)", "[Replay] Salt", "Salt — repeat"))
+  expect not has_rerun_label(each("The Last Encore", "Best of Enemies", ""))
+  expect has_trailer_label(each("Trailer", "Introducing: Salt", "Coming soon - season 2"))
+  expect not has_trailer_label(each("Life in a Trailer", "Introducing Solids"))
+}
+
+test "the end of a season isn't the end of the series" {
+  expect ending("Salt (series finale)") == :series
+  expect ending("The final episode: Salt") == :series
+  expect ending(each("Salt (season finale)", "Season 2 finale: Salt")) == :season
+  expect ending(each("Salt", "The Finale of Beethoven's Ninth")) == :open
+}
+
+test "parts and chapters are numbered, but a running count isn't a part" {
+  expect part_number(each("Part 3: Salt", "Salt, chapter 3", "Salt (part 3 of 6)")) == 3
+  expect part_number(each("#3 Salt", "Part of the Problem", "The Best Part")) is none
+}
