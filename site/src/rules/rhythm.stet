@@ -1,0 +1,105 @@
+// Finds a show's rhythm and its seasons in the gaps between its episodes.
+import ./feed { Day, Release }
+import ./samples { latest, median }
+
+// A wait from one day with a new episode to the next.
+pub data Gap { from: Day, to: Day }
+
+pub fn Gap.days(self) -> Int { @to - @from }
+
+// How some gaps are spaced: the usual one and the longest, in days, and how many are near the
+// usual.
+pub data Beat { usual: Int, longest: Int, on_time: Int, out_of: Int }
+
+pub fn Beat.is_steady(self) -> Bool { @on_time * 5 >= @out_of * 3 }
+
+pub data Rhythm {
+  beat: Beat?,  // This is of the latest gaps inside seasons, so it follows a change of schedule.
+  breaks: List<Gap>,
+  usual_break: Int?,
+  longest_gap: Int,
+}
+
+const gaps_in_a_beat = 12
+const shortest_break = 21
+const always_a_break = 100
+
+// The episodes have to be in order of date.
+pub fn rhythm_of(episodes: [Release]) -> Rhythm {
+  claim every i in 1..episodes.size { episodes[i].day - episodes[i - 1].day <= result.longest_gap }
+
+  gaps = gaps_between(episodes)
+  lengths = gaps.map(gap => gap.days())
+  var breaks = List<Gap>(), inside_seasons = List<Int>()
+  for at, gap in gaps {
+    if is_break(lengths, at) { breaks.push(gap) } else { inside_seasons.push(gap.days()) }
+  }
+
+  Rhythm {
+    beat: beat_of(latest(inside_seasons, gaps_in_a_beat)),
+    usual_break: median(breaks.map(gap => gap.days())),
+    longest_gap: longest_gap(episodes),
+    breaks,
+  }
+}
+
+// Episodes that come out on the same day have no gap between them.
+fn gaps_between(episodes: [Release]) -> List<Gap> {
+  var gaps = List<Gap>()
+  for i in 1..episodes.size {
+    gap = Gap { from: episodes[i - 1].day, to: episodes[i].day }
+    if gap.days() > 0 { gaps.push(gap) }
+  }
+
+  gaps
+}
+
+fn longest_gap(episodes: [Release]) -> Int {
+  var longest = 0
+  for i in 1..episodes.size {
+    longest = max(longest, episodes[i].day - episodes[i - 1].day)
+  }
+
+  longest
+}
+
+// A break stands out from a steady run around it. Going by its neighbors, and not by the whole
+// history, keeps a weekly show that turned monthly from having a season for each episode.
+fn is_break(lengths: [Int], at: Size) -> Bool {
+  days = lengths[at]
+  if days < shortest_break { return false }
+  if days >= always_a_break { return true }
+  before = lengths[max(0, at - 5)..at]
+  after = lengths[at + 1..min(lengths.size, at + 6)]
+  stands_out(days, before) and (after.is_empty() or stands_out(days, after))
+}
+
+fn stands_out(days: Int, neighbors: [Int]) -> Bool {
+  beat_of(neighbors) is some(beat) and beat.is_steady() and days >= beat.usual * 3
+}
+
+fn beat_of(lengths: [Int]) -> Beat? {
+  usual = try median(lengths)
+
+  // Two days of slack let a weekday show skip the weekend.
+  slack = max(2, usual / 5)
+  on_time = lengths.count(days => (days - usual).abs() <= slack)
+  Beat { usual, longest: try lengths.max(), on_time, out_of: lengths.size }
+}
+
+// Whether the latest breaks were all about as long as the usual one.
+pub fn Rhythm.has_even_breaks(self) -> Bool {
+  usual = @usual_break else return true
+  latest(@breaks, 3).all(gap => (gap.days() - usual).abs() <= max(14, usual / 3))
+}
+
+// Returns the minutes of new episodes that arrive in a week, rounded up. That's an average over the
+// half year up to the latest episode, or over the whole year if the show takes breaks.
+pub fn Rhythm.minutes_a_week(self, episodes: [Release]) -> Int {
+  first = episodes.first() else return 0
+  last = episodes[episodes.size - 1]
+  age = last.day - first.day + (@beat?.usual else @usual_break else 7)
+  window = min(age, if @breaks.is_empty() { 26 * 7 } else { 52 * 7 })
+  minutes = episodes.filter(it => it.day > last.day - window).sum(it => it.minutes)
+  (minutes * 7).ceil_div(window)
+}

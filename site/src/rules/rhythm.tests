@@ -1,0 +1,46 @@
+import ./helpers { episodes_on, run }
+
+fn rhythm_on(days: [Int]) -> Rhythm { rhythm_of(episodes_on(days)) }
+
+fn pace_on(days: [Int]) -> Int { rhythm_on(days).minutes_a_week(episodes_on(days)) }
+
+test "a weekly show that misses a week has no seasons" {
+  rhythm = rhythm_on(run(0, 10) + run(77, 5))
+  expect rhythm.beat == Beat { usual: 7, longest: 14, on_time: 11, out_of: 12 }
+  expect rhythm.breaks.is_empty() and rhythm.usual_break is none
+}
+
+test "the usual break is the middle one, and breaks don't spoil the beat" {
+  rhythm = rhythm_on(run(0, 6) + run(95, 6) + run(200, 6) + run(635, 6))
+  expect rhythm.breaks.map(gap => gap.days()) == [60, 70, 400]
+  expect rhythm.usual_break == 70 and rhythm.longest_gap == 400
+  expect rhythm.beat == Beat { usual: 7, longest: 7, on_time: 12, out_of: 12 }
+  expect not rhythm.has_even_breaks()
+}
+
+test "a change of schedule is followed, and makes no seasons" {
+  slowed = rhythm_on(run(0, 40) + run(301, 10, apart: 28))
+  expect slowed.beat?.usual == 28 and slowed.breaks.is_empty()
+  quickened = rhythm_on(run(0, 10, apart: 28) + run(280, 40))
+  expect quickened.beat?.usual == 7 and quickened.breaks.is_empty()
+}
+
+test "the long gaps of an erratic show aren't breaks" {
+  rhythm = rhythm_on([0, 3, 25, 34, 50, 130, 135, 170, 182, 204, 290])
+  expect rhythm.breaks.is_empty() and rhythm.beat?.is_steady() == false
+}
+
+test "a show that releases a season at once has breaks but no beat" {
+  days = run(0, 6, apart: 0) + run(364, 6, apart: 0)
+  expect rhythm_on(days).beat is none and rhythm_on(days).usual_break == 364
+  expect pace_on(days) == 5  // That's 240 minutes in 52 weeks.
+}
+
+test "the pace is the same for a young weekly show as for an old one" {
+  expect pace_on(run(0, each(1, 3, 26, 200))) == 40
+  expect pace_on([]) == 0
+}
+
+test "a seasonal show's pace counts its breaks, wherever it is in a season" {
+  expect pace_on(run(0, 13) + run(364, 13) + run(728, each(1, 7, 13))) == 10
+}
