@@ -1,0 +1,80 @@
+import ./helpers { episodes_on, run }
+
+// These are three weekly seasons, 140 days apart. The last episode is on day 469.
+fn seasonal() -> List<Release> { episodes_on(run(0, 10) + run(203, 10) + run(406, 10)) }
+
+fn status_on(releases: [Release], day: Day) -> Status { study(Feed.of(releases), day).status }
+
+fn titled(titles: [Str]) -> Habits {
+  var releases = List<Release>()
+  for week, title in titles { releases.push(Release { day: week * 7, minutes: 40, title }) }
+
+  study(Feed.of(releases), 100)
+}
+
+test "a seasonal show's silence is a break, then lateness, and only then abandonment" {
+  expect status_on(seasonal(), 469 + each(0, 14)) == :releasing
+  expect status_on(seasonal(), 469 + each(15, 140, 147)) == :on_break
+  expect status_on(seasonal(), 469 + each(148, 220)) == :overdue
+  expect status_on(seasonal(), 469 + each(221, 900_000)) == :abandoned
+}
+
+test "the same silence is abandonment for a show that never took a break" {
+  weekly = episodes_on(run(0, 68))
+  expect status_on(weekly, 469 + each(15, 120)) == :overdue
+  expect status_on(weekly, 469 + each(121, 140)) == :abandoned
+}
+
+test "a series finale finishes a show, until a new episode follows it" {
+  finale = Release { day: 476, minutes: 40, title: "Salt (series finale)" }
+  expect status_on(seasonal() + [finale], each(476, 5000)) == :finished
+  expect status_on(seasonal() + [finale] + episodes_on([900]), 901) == :releasing
+}
+
+test "a first season's finale earns a year's break" {
+  first = episodes_on(run(0, 9)) + [Release { day: 63, minutes: 40, title: "Salt (season finale)" }]
+  expect status_on(first, 63 + 365) == :on_break
+  expect status_on(first, 63 + 600) == :abandoned
+}
+
+test "a feed of only trailers hasn't started, and nor has one whose episodes are still to come" {
+  expect status_on([Release { day: 0, minutes: 2, title: "Trailer" }], 1) == :unstarted
+  expect status_on(episodes_on([10]), 9) == :unstarted
+}
+
+type Extra = trailer | notice | encore | repeat
+type Offset = Int where 1 <= it <= 1200
+
+test "trailers and reruns change no habit" (extras: List<(Extra, Offset)>, day: Offset) {
+  added = extras.map(((extra, on)) => match extra {
+    :trailer => Release { day: on, minutes: 2, title: "Season 4 trailer" }
+    :notice => Release { day: on, minutes: 3, title: "We'll be back soon" }
+    :encore => Release { day: on, minutes: 40, title: "Encore: Salt (series finale)" }
+    :repeat => Release { day: on, minutes: 41, title: "Day 0" }
+  })
+
+  expect study(Feed.of(added + seasonal()), day) == study(Feed.of(seasonal()), day)
+}
+
+test "an overdue show may still release, but an abandoned one adds nothing" {
+  weekly = Feed.of(episodes_on(run(0, 68)))
+  expect study(weekly, 469 + 120).minutes_a_week == 40
+  expect study(weekly, 469 + 121).minutes_a_week == 0
+}
+
+test "a dependable show is active, punctual, and old enough to tell" {
+  expect study(Feed.of(seasonal()), 469 + 140).is_dependable()
+  expect not study(Feed.of(seasonal()), 469 + 148).is_dependable()
+  expect not study(Feed.of(episodes_on(run(0, 8))), 50).is_dependable()
+  expect study(Feed.of(episodes_on(run(0, 9))), 60).is_dependable()
+  skips_two = [0, 7, 21, 28, 42] + run(49, 8)
+  expect study(Feed.of(episodes_on(skips_two)), 100).is_dependable()
+  skips_three = [0, 7, 21, 28, 42, 56] + run(63, 7)
+  expect not study(Feed.of(episodes_on(skips_three)), 110).is_dependable()
+}
+
+test "numbered parts make a serial, unless they're the exception" {
+  expect titled(["Chapter 1: A", "Chapter 2: B", "Your letters"]).parts.order() == :in_order
+  expect titled(["A, part 1", "A, part 2", "B, part 1", "B, part 2"]).parts.order() == :by_season
+  expect titled(["A, part 1", "A, part 2", "B", "C"]).parts.order() == :any_order
+}

@@ -1,0 +1,39 @@
+// Judges what a show's silence means, by the standard of its own history.
+import ./rhythm { Rhythm }
+import ./titles { Ending }
+
+pub table Status | label: Str        | may_release: Bool {
+  unstarted      | "No episodes yet" | false
+  releasing      | "Releasing"       | true
+  on_break       | "On a break"      | true
+  overdue        | "Overdue"         | true
+  abandoned      | "Abandoned"       | false
+  finished       | "Finished"        | false
+}
+
+// The most days of silence for which a show is still releasing, on a break, or merely overdue.
+pub data Patience { releasing: Int, on_break: Int, overdue: Int }
+
+const days_of_grace = 7
+const least_patience = 120
+
+// A first season that ends with a finale has no earlier break to go by, so it's given a year.
+const first_break = 365
+
+pub fn patience_for(rhythm: Rhythm, ending: Ending) -> Patience {
+  releasing = (rhythm.beat?.longest else 21) + days_of_grace
+  expected_break = rhythm.usual_break else (if ending == :season { first_break } else { 0 })
+  on_break = max(releasing, expected_break + days_of_grace)
+  Patience {
+    releasing,
+    on_break,
+    overdue: max(least_patience, max(on_break, rhythm.longest_gap) * 3 / 2),
+  }
+}
+
+pub fn status_after(silence: Int, patience: Patience, ending: Ending) -> Status {
+  if ending == :series { return :finished }
+  if silence <= patience.releasing { return :releasing }
+  if silence <= patience.on_break { return :on_break }
+  if silence <= patience.overdue { :overdue } else { :abandoned }
+}
