@@ -1,0 +1,72 @@
+fn all_days(loads: [Load], listener: Listener, approach: Approach) -> List<Int?> {
+  List.filled_by(loads.size, at => days_to_catch_up(loads, at, listener, approach))
+}
+
+fn alone(backlog: Size, arriving: Size, listener: Listener) -> Int? {
+  days_to_catch_up([Load { backlog, arriving }], 0, listener, :in_turn)
+}
+
+test "new episodes slow her down, and speed helps" {
+  expect alone(1200, 0, Listener { minutes_a_week: 120 }) == 70
+  expect alone(1200, 60, Listener { minutes_a_week: 120 }) == 140
+  expect alone(1200, 60, Listener { minutes_a_week: 120, speed: 150 }) == 70
+}
+
+test "there's no date if episodes arrive as fast as she listens, even with nothing to catch up on" {
+  expect alone(each(0, 1200), each(120, 121), Listener { minutes_a_week: 120 }) is none
+  expect alone(1200, 119, Listener { minutes_a_week: 120 }) == 8400
+}
+
+test "shows that fit alone get no dates if they don't fit together" {
+  loads = [Load { backlog: 10, arriving: 70 }, Load { backlog: 10, arriving: 70 }]
+  expect all_days(loads, Listener { minutes_a_week: 120 }, each(:in_turn, :together))
+    == [none, none]
+}
+
+test "the approach changes who comes first, but not when she's done" {
+  loads = [Load { backlog: 900, arriving: 30 }, Load { backlog: 300, arriving: 30 }]
+  listener = Listener { minutes_a_week: 120 }
+  expect all_days(loads, listener, :in_turn) == [some(70), some(140)]
+  expect all_days(loads, listener, :together) == [some(140), some(70)]
+}
+
+// Lives through her listening an hour at a time, and returns the day on which each show runs out.
+fn lived(loads: [Load], listener: Listener, approach: Approach) -> List<F64> {
+  hours_a_week = 168.0
+  var left = loads.map(it => F64(it.backlog)), ended = loads.map(_ => -1.0), hour = 0
+  while ended.has(-1.0) {
+    hour += 1
+    var time = F64(listener.minutes_a_week * listener.speed) / 100.0 / hours_a_week
+    for i, load in loads {
+      fresh = F64(load.arriving) / hours_a_week
+      if ended[i] >= 0.0 or approach == :together { time -= fresh } else { left[i] += fresh }
+    }
+
+    behind = List.filled_by(loads.size, i => i).filter(i => ended[i] < 0.0)
+    playing = if approach == :in_turn { behind[..1] } else { behind[..] }
+    for i in playing {
+      left[i] -= time / F64(playing.size)
+      if left[i] <= 0.0 { ended[i] = F64(hour) / 24.0 }
+    }
+  }
+
+  ended
+}
+
+type Backlog = Int where 0 <= it <= 900
+type Arriving = Int where 0 <= it <= 50
+
+test "the dates match living it hour by hour" (shows: [(Backlog, Arriving); 3], way: Approach) {
+  loads = shows.map(((backlog, arriving)) => Load { backlog, arriving })
+  listener = Listener { minutes_a_week: 240, speed: 125 }
+  for at, ended in lived(loads, listener, way) {
+    days = days_to_catch_up(loads, at, listener, way) else panic("300 minutes cover 150")
+    expect -0.25 <= F64(days) - ended <= 1.0
+  }
+}
+
+test "the time to finish in a year is a whole number of quarter hours" {
+  loads = [Load { backlog: 5200, arriving: 60 }]  // That's 160 minutes of audio a week.
+  expect minutes_to_finish_in_a_year(loads, 100) == 165
+  expect minutes_to_finish_in_a_year(loads, 200) == 90
+}
