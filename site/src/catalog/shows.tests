@@ -1,0 +1,45 @@
+import ../rules/feed { Feed }
+import ../rules/habits { study }
+import ../rules/status { Status }
+
+fn named(name: Str) -> Recipe {
+  recipes().first_where(it => it.name == name) else panic("no show")
+}
+
+fn feed_on(recipe: Recipe, date: Str) -> Feed {
+  Feed.of(recipe.history(day(date)).map(it => it.release))
+}
+
+test "every release is read as what it was made to be" {
+  for recipe in recipes() {
+    made = recipe.history(day("2030-01-01")).sorted_by(it => it.release.day)
+    expect feed_on(recipe, "2030-01-01").entries.map(it => it.reading.kind)
+      == made.map(it => it.kind)
+  }
+}
+
+test "the past doesn't change as days go by" {
+  date = each("2026-01-01", "2027-01-08", "2027-01-25")
+  for recipe in recipes() {
+    later = feed_on(recipe, "2028-03-01").entries
+    expect feed_on(recipe, date).entries == later.filter(it => it.release.day <= day(date))
+  }
+}
+
+fn names_with(status: Status, date: Str) -> List<Text> {
+  recipes().filter(it => study(feed_on(it, date), day(date)).status == status).map(it => it.name)
+}
+
+test "the shows that stopped are told from those that are resting" {
+  expect names_with(:abandoned, "2027-01-08")
+    == ["The Night Kitchen", "The Vanishing of Ada Voss", "Deep Field", "The Understudy"]
+  expect names_with(:finished, "2027-01-08")
+    == ["The Lighthouse Tapes", "Ten Cities", "Eighty Suppers"]
+  expect names_with(:overdue, "2027-01-08") == ["Liner Notes"]
+  expect names_with(:unstarted, "2027-01-08") == ["Moon Harvest"]
+}
+
+test "a seasonal show is never doubted once it has had one break" {
+  feed = feed_on(named(each("Salt & Empire", "Cold Harbor", "Tide Tables")), "2027-01-08")
+  for date in day("2023-06-01")..day("2027-01-08") by 3 { expect study(feed, date).is_active() }
+}
