@@ -1,0 +1,21 @@
+// The day that it is for the listener, and the shows as they stand on that day.
+import locale
+import time
+import ./catalog/catalog { shows_on }
+import ./rules/feed { Day }
+
+pub var today = local_day()
+pub live shows = shows_on(@today)
+
+// A tab that's left open overnight gets the new day's episodes.
+task follow_the_date {
+  loop {
+    await sleep(15m)
+    if local_day() != @today { @today = local_day() }
+  }
+}
+
+fn local_day() -> Day {
+  now = Clock.now()
+  (locale.local_date(now) else time.date(now)).day_number()
+}

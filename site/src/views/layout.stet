@@ -1,0 +1,15 @@
+import icons { Icon }
+import ../directory
+import ./words
+
+pub view Layout(children: view()) {
+  <div class="frame">
+    <div class="content">
+      <header>
+        <a class="name" href="/"><Icon name={icons.audio_lines}/>"Podcasts by Their Habits"</a>
+        <small class="muted">"Made-up shows, as of {words.date(directory.today)}"</small>
+      </header>
+      <main>children()</main>
+    </div>
+  </div>
+}
