@@ -89,6 +89,23 @@ pub fn recipes() -> List<Recipe> {
       filler: :encores,
     },
     Recipe {
+      name: "Dice & Daggers",
+      blurb: "Five friends, one campaign, and no editor.",
+      topic: :fiction,
+      listed_as: "Weekly",
+      minutes: 160,
+      eras: [since("2025-02-06", :every(7))],
+      naming: :chapters,
+    },
+    Recipe {
+      name: "The Green Room",
+      blurb: "Long interviews with people who make things.",
+      topic: :arts,
+      listed_as: "Daily",
+      minutes: 55,
+      eras: [since("2025-06-02", :every(3))],
+    },
+    Recipe {
       name: "Two Dads, No Plan",
       blurb: "They record when the children are asleep.",
       topic: :living,

@@ -23,6 +23,7 @@ pub data Rhythm {
 const gaps_in_a_beat = 12
 const shortest_break = 21
 const always_a_break = 100
+const half_a_year = 182
 
 // The episodes have to be in order of date.
 pub fn rhythm_of(episodes: [Release]) -> Rhythm {
@@ -93,13 +94,25 @@ pub fn Rhythm.has_even_breaks(self) -> Bool {
   latest(@breaks, 3).all(gap => (gap.days() - usual).abs() <= max(14, usual / 3))
 }
 
-// Returns the minutes of new episodes that arrive in a week, rounded up. That's an average over the
-// half year up to the latest episode, or over the whole year if the show takes breaks.
+// Returns the minutes of new episodes that arrive in a week, rounded up. It's an average over the
+// days that lead up to the latest episode.
 pub fn Rhythm.minutes_a_week(self, episodes: [Release]) -> Int {
   first = episodes.first() else return 0
   last = episodes[episodes.size - 1]
-  age = last.day - first.day + (@beat?.usual else @usual_break else 7)
-  window = min(age, if @breaks.is_empty() { 26 * 7 } else { 52 * 7 })
+  window = @cycle(first.day, last.day)
   minutes = episodes.filter(it => it.day > last.day - window).sum(it => it.minutes)
   (minutes * 7).ceil_div(window)
+}
+
+// An average is only fair over whole repeats of the show's pattern. That's from one premiere to the
+// next if it has seasons, and otherwise about half a year of its usual gaps.
+fn Rhythm.cycle(self, first: Day, last: Day) -> Int {
+  match latest(@breaks, 2) {
+    [earlier, later] => later.to - earlier.to
+    [only] => only.to - first
+    else => {
+      usual = @beat?.usual else 7
+      min(last - first + usual, half_a_year.ceil_div(usual) * usual)
+    }
+  }
 }

@@ -44,3 +44,8 @@ test "the pace is the same for a young weekly show as for an old one" {
 test "a seasonal show's pace counts its breaks, wherever it is in a season" {
   expect pace_on(run(0, 13) + run(364, 13) + run(728, each(1, 7, 13))) == 10
 }
+
+test "the pace is right when seasons or episodes don't divide into a year" {
+  expect pace_on(run(0, 8) + run(224, 8) + run(448, each(1, 4, 8))) == 10  // 320 in 32 weeks
+  expect pace_on(run(0, 20, apart: 56)) == 5
+}

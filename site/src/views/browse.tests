@@ -5,7 +5,7 @@ with test_tabs
 
 test "a card sets the real habit beside the listed one" {
   tab = open_tab("/")
-  expect tab.count(css("article")) == 24
+  expect tab.count(css("article")) == 26
   expect tab.texts(css("#card-the-night-kitchen dd")) == ["Weekly", "Silent for 2 years"]
   expect tab.texts(css("#card-hedgerow dd")) == ["Weekly", "Monthly"]
   expect tab.texts(css("#card-paper-trail dd")) == ["Weekly", "A season at once"]

@@ -12,6 +12,8 @@ table artwork(id: Str) -> (Drawing, Int) {
   "second-breakfast"          => (icons.coffee, 35)
   "hedgerow"                  => (icons.bird, 135)
   "liner-notes"               => (icons.disc_3, 350)
+  "dice-and-daggers"          => (icons.dices, 15)
+  "the-green-room"            => (icons.mic_vocal, 155)
   "two-dads-no-plan"          => (icons.baby, 80)
   "station-nine"              => (icons.snowflake, 275)
   "a-poem-before-work"        => (icons.feather, 10)
