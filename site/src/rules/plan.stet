@@ -1,5 +1,7 @@
 // Works out whether some shows fit a listener's week, and when she would catch up with each.
 
+import json { Json }
+
 pub const minutes_step = 15
 pub const most_minutes = 20 * 60
 
@@ -9,6 +11,7 @@ pub type WeeklyMinutes = Int where minutes_step <= it <= most_minutes
 pub type Speed = Int where 75 <= it <= 300
 
 pub data Listener { minutes_a_week: WeeklyMinutes = 240, speed: Speed = 100 }
+pub Listener is Json
 
 // What a show asks of her, in minutes of audio: what she has yet to hear, and what a week adds.
 pub data Load { backlog: Size, arriving: Size }

@@ -1,5 +1,5 @@
 // A test's clock starts on Monday, 1 March 2027.
-import test_tabs { css, open_tab, wait }
+import test_tabs { BrowserTab, css, open_tab, wait }
 
 with test_tabs
 
@@ -19,4 +19,63 @@ test "the date moves on in a tab that's left open" {
   expect tab.is_visible("Made-up shows, as of 1 Mar 2027")
   wait(24h)
   expect tab.is_visible("Made-up shows, as of 2 Mar 2027")
+}
+
+fn names(tab: BrowserTab) -> List<Text> { tab.texts(css("article h2")) }
+
+test "each shelf lists its own shows" {
+  tab = open_tab("/")
+  expect tab.texts(css(".shelves button"))
+    == ["All 26", "Active 16", "Dependable 13", "Finished 3", "Gone quiet 6"]
+  tab.click("Finished 3")
+  expect names(tab) == ["The Lighthouse Tapes", "Ten Cities", "Eighty Suppers"]
+  tab.click("Gone quiet 6")
+  expect names(tab) == [
+    "The Night Kitchen",
+    "Liner Notes",
+    "The Vanishing of Ada Voss",
+    "Deep Field",
+    "The Understudy",
+    "Owl Hours",
+  ]
+  tab.click("Active 16")
+  expect names(tab).has("Tide Tables") and names(tab).has("Two Dads, No Plan")
+  tab.click("Dependable 13")
+  expect names(tab).has("Tide Tables") and not names(tab).has("Two Dads, No Plan")
+}
+
+test "filters combine, and outlast a reload" {
+  tab = open_tab("/?shelf=finished")
+  tab.click("Start anywhere")
+  expect names(tab) == ["Ten Cities", "Eighty Suppers"]
+  tab.type("Search", " FOOD ")
+  wait(1s)
+  tab.reload()
+  expect names(tab) == ["Eighty Suppers"]
+  expect tab.texts(css(".shelves small")) == ["3", "1", "1", "1", "1"]
+}
+
+test "what she can catch up with in a year follows her week" {
+  tab = open_tab("/?shelf=finished&soon=true")
+  expect names(tab).size == 3
+  tab.type("Listening time", "30")  // That's 1,564 minutes a year, and Eighty Suppers has 2,288.
+  expect names(tab) == ["The Lighthouse Tapes", "Ten Cities"]
+}
+
+test "shows with no date or no episode are sorted last" {
+  tab = open_tab("/")
+  tab.type("Sort by", "Soonest caught up")
+  expect names(tab)[..2] == ["The Vanishing of Ada Voss", "The Lighthouse Tapes"]
+  expect names(tab)[24..] == ["Second Breakfast", "Moon Harvest"]
+  tab.type("Sort by", "Newest episode")
+  expect names(tab)[23..] == ["Deep Field", "The Understudy", "Moon Harvest"]
+  tab.type("Sort by", "Name")
+  expect names(tab)[..3] == ["A Poem Before Work", "Cold Harbor", "Deep Field"]
+}
+
+test "a search that finds nothing offers a way out" {
+  tab = open_tab("/?shelf=active&q=zebra&soon=true")
+  expect tab.is_visible("No show fits all of that.")
+  tab.click("Clear the filters")
+  expect names(tab).size == 26
 }

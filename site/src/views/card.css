@@ -18,3 +18,4 @@ figcaption { display: flex; justify-content: space-between; font-size: 0.7rem; c
 dl { display: grid; grid-template-columns: 2fr 3fr; gap: 0.75rem }
 dt { font-size: 0.7rem; letter-spacing: 0.06em; text-transform: uppercase; color: var(--muted-foreground) }
 .really { font-weight: 600 }
+.show footer { display: flex; align-items: center; justify-content: space-between; gap: 0.75rem; margin-top: auto; padding-top: 0.7rem; border-top: 1px solid var(--border) }

@@ -1,5 +1,6 @@
 import ../directory
 import ../rules/show { Show }
+import ./catch_up { CatchUp }
 import ./cover { Cover, StatusBadge, hue }
 import ./marks { Period }
 import ./strip { Strip }
@@ -33,5 +34,6 @@ pub view Card(show: Show) {
       <div><dt>"Listed as"</dt><dd class="muted">{show.listed_as}</dd></div>
       <div><dt>"Really"</dt><dd class="really">{words.real_schedule(habits)}</dd></div>
     </dl>
+    <footer><CatchUp show={show}/></footer>
   </article>
 }

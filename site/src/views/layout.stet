@@ -1,5 +1,6 @@
 import icons { Icon }
 import ../directory
+import ./week { Week }
 import ./words
 
 pub view Layout(children: view()) {
@@ -11,5 +12,6 @@ pub view Layout(children: view()) {
       </header>
       <main>children()</main>
     </div>
+    <aside aria-label="Your listening"><Week/></aside>
   </div>
 }

@@ -65,3 +65,14 @@ pub fn real_schedule(habits: Habits) -> Text {
     :releasing | :on_break => cadence(habits)
   }
 }
+
+pub fn speed(percent: Int) -> Text {
+  decimals = if percent % 100 == 0 { 0 } else if percent % 10 == 0 { 1 } else { 2 }
+  "{(F64(percent) / 100.0).to_fixed(decimals)}×"
+}
+
+// A date more than a lifetime away would be no use, and may be past the end of the calendar.
+pub fn caught_up(today: Day, days: Int) -> Text {
+  if days == 0 { return "You're caught up" }
+  if days > 100 * 365 { "Over a century to catch up" } else { "Caught up by {date(today + days)}" }
+}

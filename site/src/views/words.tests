@@ -22,3 +22,8 @@ test "a cadence is named by the usual gap" {
   expect cadence_on(run(0, 9) + run(200, 9) + run(400, 9)) == "Weekly, in seasons"
   expect cadence_on([0]) == "Too soon to tell"
 }
+
+test "a catch-up date that's centuries away isn't spelled out" {
+  expect caught_up(0, 31) == "Caught up by 1 Feb 1970"
+  expect caught_up(0, 70_000_000) == "Over a century to catch up"
+}

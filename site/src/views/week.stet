@@ -1,0 +1,39 @@
+// Where the listener says how much she listens, and how fast.
+import ../mine
+import ../rules/plan { Speed, minutes_step, most_minutes }
+import ./words
+
+const speeds: List<Speed> = [75, 100, 125, 150, 175, 200]
+
+pub view Week() {
+  listener = mine.profile.listener
+  minutes: Int = listener.minutes_a_week
+
+  <section>
+    <h2>"Your week"</h2>
+    <label>
+      <span class="reading">"Listening time" <b>"{words.length(minutes)} a week"</b></span>
+      <input
+        type="range"
+        aria-label="Listening time"
+        aria-valuetext="{words.length(minutes)} a week"
+        min={minutes_step}
+        max={most_minutes}
+        step={minutes_step}
+        value={minutes}
+        on.input={mine.set_minutes(value)}
+      />
+    </label>
+    <div class="segmented" role="group" aria-label="Playback speed">
+      for speed in speeds {
+        <button aria-pressed={speed == listener.speed} on.click={mine.set_speed(speed)}>
+          {words.speed(speed)}
+        </button>
+      }
+    </div>
+    <small class="muted" id="audio-a-week">
+      "At {words.speed(listener.speed)} speed, that's "
+      "{words.length(minutes * listener.speed / 100)} of audio a week."
+    </small>
+  </section>
+}
