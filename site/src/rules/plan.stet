@@ -23,6 +23,8 @@ pub table Approach | label: Str {
   together         | "A bit of each"
 }
 
+pub Approach is Json
+
 // The audio that she hears in a week beyond what arrives. It's in hundredths of a minute, so that
 // nothing is rounded at any speed.
 fn spare(listener: Listener, arriving: Int) -> Int {

@@ -1,10 +1,13 @@
 // All that the page remembers about its listener.
 import json { Json }
-import ./plan { Listener, Load, days_to_catch_up }
+import ./plan { Approach, Listener, Load, days_to_catch_up }
 import ./show { Show }
+import ./tray { Tray }
 
 pub data Profile {
   listener: Listener = Listener {},
+  tray: Tray = Tray(),
+  approach: Approach = :in_turn,
   heard: Map<Text, Size> = Map(),  // This is how many episodes she has heard, by the show's id.
 }
 

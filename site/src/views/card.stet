@@ -1,6 +1,6 @@
 import ../directory
 import ../rules/show { Show }
-import ./catch_up { CatchUp }
+import ./catch_up { CatchUp, TrayButton }
 import ./cover { Cover, StatusBadge, hue }
 import ./marks { Period }
 import ./strip { Strip }
@@ -34,6 +34,6 @@ pub view Card(show: Show) {
       <div><dt>"Listed as"</dt><dd class="muted">{show.listed_as}</dd></div>
       <div><dt>"Really"</dt><dd class="really">{words.real_schedule(habits)}</dd></div>
     </dl>
-    <footer><CatchUp show={show}/></footer>
+    <footer><CatchUp show={show}/><TrayButton show={show}/></footer>
   </article>
 }

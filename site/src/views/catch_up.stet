@@ -1,3 +1,4 @@
+import icons { Icon }
 import ../directory
 import ../mine
 import ../rules/show { Show }
@@ -27,4 +28,20 @@ pub view CatchUp(show: Show) {
       <small>"It adds {words.length(load.arriving)} a week"</small>
     }
   </p>
+}
+
+pub view TrayButton(show: Show) {
+  if show.habits.status == :unstarted { return }
+
+  is_chosen = mine.profile.tray.ids.has(show.id)
+
+  <button
+    class="small"
+    class.chosen={is_chosen}
+    aria-label={if is_chosen { "In tray: {show.name}" } else { "Add {show.name}" }}
+    on.click={if is_chosen { mine.remove(show.id) } else { mine.add(show.id) }}
+  >
+    <Icon name={if is_chosen { icons.check } else { icons.plus }}/>
+    if is_chosen { "In tray" } else { "Add" }
+  </button>
 }

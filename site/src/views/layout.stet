@@ -1,5 +1,7 @@
 import icons { Icon }
+import widgets/toasts
 import ../directory
+import ./tray { TrayPanel }
 import ./week { Week }
 import ./words
 
@@ -12,6 +14,7 @@ pub view Layout(children: view()) {
       </header>
       <main>children()</main>
     </div>
-    <aside aria-label="Your listening"><Week/></aside>
+    <aside aria-label="Your listening"><Week/><TrayPanel/></aside>
+    <toasts.ToastList/>
   </div>
 }

@@ -1,0 +1,74 @@
+// Says whether the tray's shows fit her week, and what she can do if they don't.
+import ../directory
+import ../mine
+import ../rules/outlook { one_too_many }
+import ../rules/plan { fits, minutes_to_finish_in_a_year, most_minutes }
+import ./cover { hue }
+import ./words
+
+live listener = mine.profile.listener
+live loads = mine.picks.map(pick => pick.load)
+
+// This is the time that keeping up takes her, at her speed.
+live upkeep = @listener.time_for(@loads.sum(load => load.arriving))
+
+pub view Fit() {
+  does_fit = fits(@loads, @listener)
+  week = words.length(@listener.minutes_a_week)
+
+  <div class="fit" class.releasing={does_fit} class.abandoned={not does_fit}>
+    <div role="status">
+      <h3>{headline(does_fit, @loads.size)}</h3>
+      <p>
+        if not does_fit {
+          "New episodes alone take {words.length(@upkeep)} a week, and you have {week}."
+        } else if @upkeep == 0 {
+          "Nothing new is coming, so all of your {week} goes on catching up."
+        } else {
+          "New episodes take {words.length(@upkeep)} of your {week}. The rest goes on catching up."
+        }
+      </p>
+    </div>
+    <Budget/>
+    <Remedies does_fit={does_fit}/>
+  </div>
+}
+
+table headline(does_fit: Bool, count: Int) -> Str {
+  true  | 1 => "This fits your week"
+  true  | _ => "These fit together"
+  false | 1 => "This doesn't fit your week"
+  false | _ => "These don't fit together"
+}
+
+// The bar is her week, with a piece for each show's new episodes. Any excess runs past a mark.
+view Budget() {
+  whole = F64(max(@upkeep, @listener.minutes_a_week) * @listener.speed) / 100.0
+  hers = F64(@listener.minutes_a_week * @listener.speed) / 100.0
+
+  <div class="budget" aria-hidden="true">
+    for pick in mine.picks if pick.load.arriving > 0 {
+      <span
+        class="tinted"
+        style.--hue={hue(directory.shows[pick.at])}
+        style.width="{(F64(pick.load.arriving) / whole * 100.0).round_to(1)}%"
+      ></span>
+    }
+    if hers < whole { <i style.left="{(hers / whole * 100.0).round_to(1)}%"></i> }
+  </div>
+}
+
+view Remedies(does_fit: Bool) {
+  needed = minutes_to_finish_in_a_year(@loads, @listener.speed)
+
+  if not does_fit and one_too_many(mine.picks, @listener) is some(pick) {
+    <button class="link" on.click={mine.remove(pick.id)}>
+      "Drop {pick.name}, and the rest fit"
+    </button>
+  }
+  if @listener.minutes_a_week < needed <= most_minutes {
+    <button class="link" on.click={mine.set_minutes(needed)}>
+      "Listen {words.length(needed)} a week to be done within a year"
+    </button>
+  }
+}

@@ -1,0 +1,78 @@
+import test_tabs { BrowserTab, css, open_tab }
+
+with test_tabs
+
+fn with_tray(names: [Str]) -> BrowserTab {
+  tab = open_tab("/")
+  for name in names { tab.click("Add {name}") }
+
+  tab
+}
+
+fn dates(tab: BrowserTab) -> List<Text> { tab.texts(css(".pick .when")) }
+
+fn chosen(tab: BrowserTab) -> List<Text> { tab.texts(css(".pick b")) }
+
+// Small Wonders has 4,798 minutes and adds 23 a week. The Lighthouse Tapes has 1,126, and is over.
+test "two shows get dates that follow their order and her approach" {
+  tab = with_tray(["Small Wonders", "The Lighthouse Tapes"])
+  expect tab.texts(css(".fit h3, .fit p"))
+    == ["These fit together", "New episodes take 23 min of your 4 h. The rest goes on catching up."]
+  expect tab.texts(css(".pick small"))
+    == ["80 h to hear · 23 min more a week", "18 h 46 min to hear"]
+
+  // At 217 spare minutes a week, 4,798 take 155 days and 5,924 take 192.
+  expect dates(tab) == ["Caught up by 3 Aug 2027", "Caught up by 9 Sep 2027"]
+  tab.click("A bit of each")  // The short one ends after twice its length, in 73 days.
+  expect dates(tab) == ["Caught up by 9 Sep 2027", "Caught up by 13 May 2027"]
+  tab.click("One at a time")
+  tab.focus(css(".tray li:last-child [aria-label]:not(.ghost)"))
+  for key in ["space", "up", "space"] { tab.press(key) }
+  expect chosen(tab) == ["The Lighthouse Tapes", "Small Wonders"]
+  expect dates(tab) == ["Caught up by 3 Apr 2027", "Caught up by 9 Sep 2027"]
+}
+
+// These add 158, 130 and 23 minutes a week.
+test "shows that don't fit get no dates, and dropping the suggested one mends that" {
+  tab = with_tray(["Dice & Daggers", "The Green Room", "Small Wonders"])
+  expect tab.texts(css(".fit h3, .fit p"))
+    == ["These don't fit together", "New episodes alone take 5 h 11 min a week, and you have 4 h."]
+  expect dates(tab) == ["No date", "No date", "No date"]
+  expect tab.attribute(css(".budget span:first-child"), "style")?.contains("50.8%") == true
+  expect tab.attribute(css(".budget i"), "style")?.contains("77.2%") == true
+  tab.click("Drop The Green Room, and the rest fit")
+  expect tab.is_visible("These fit together") and not dates(tab).has("No date")
+}
+
+test "the suggested time gets her done within a year" {
+  tab = with_tray(["Dice & Daggers"])  // 17,164 minutes over 52 weeks, and 158 more, make 488.
+  tab.click("Listen 8 h 15 min a week to be done within a year")
+  expect tab.value("Listening time") == "495"
+  expect dates(tab) == ["Caught up by 21 Feb 2028"]  // That's 357 days, at 337 minutes a week.
+}
+
+test "a second press takes a show out again" {
+  tab = with_tray(["Ferment", "Hedgerow"])
+  tab.click("In tray: Ferment")
+  tab.reload()
+  expect chosen(tab) == ["Hedgerow"]
+  tab.click("Remove Hedgerow")
+  expect tab.is_visible("Add Hedgerow") and tab.count(css(".fit")) == 0
+}
+
+test "undoing an emptied tray keeps what was added meanwhile, in any tab" {
+  tab = with_tray(["Ferment", "Hedgerow"])
+  other = open_tab("/")
+  tab.click("Empty it")
+  other.click("Add Ten Cities")
+  other.click("Add Ferment")
+  tab.click("Undo")
+  expect chosen(other) == ["Ten Cities", "Ferment", "Hedgerow"]
+}
+
+test "a saved show that's no longer listed is passed over" {
+  tab = open_tab("/")
+  tab.store(:local, "profile", `{"tray":{"ids":["gone","ferment"]}}`)
+  tab.reload()
+  expect chosen(tab) == ["Ferment"]
+}
