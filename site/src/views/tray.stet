@@ -6,6 +6,7 @@ import ../directory
 import ../mine
 import ../rules/outlook { Pick }
 import ../rules/plan { Approach }
+import ./chart { Burndown }
 import ./cover { Cover, hue }
 import ./fit { Fit }
 import ./words
@@ -54,6 +55,7 @@ pub view TrayPanel() {
     >
       view row(pick) { <Row pick={pick}/> }
     </Sortable>
+    <Burndown/>
   </section>
 }
 

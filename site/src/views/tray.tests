@@ -38,6 +38,7 @@ test "shows that don't fit get no dates, and dropping the suggested one mends th
   expect tab.texts(css(".fit h3, .fit p"))
     == ["These don't fit together", "New episodes alone take 5 h 11 min a week, and you have 4 h."]
   expect dates(tab) == ["No date", "No date", "No date"]
+  expect tab.count(css(".burndown")) == 0
   expect tab.attribute(css(".budget span:first-child"), "style")?.contains("50.8%") == true
   expect tab.attribute(css(".budget i"), "style")?.contains("77.2%") == true
   tab.click("Drop The Green Room, and the rest fit")
@@ -75,4 +76,19 @@ test "a saved show that's no longer listed is passed over" {
   tab.store(:local, "profile", `{"tray":{"ids":["gone","ferment"]}}`)
   tab.reload()
   expect chosen(tab) == ["Ferment"]
+}
+
+fn outlines(tab: BrowserTab) -> List<Text?> {
+  [1, 2].map(n => tab.attribute(css(".burndown polygon:nth-of-type({n})"), "points"))
+}
+
+test "the chart's layers run out on the tray's dates" {
+  tab = with_tray(["Small Wonders", "The Lighthouse Tapes"])
+  expect tab.texts(css(".burndown b, .burndown span"))
+    == ["99 h to hear", "today", "all heard in 6 months"]
+
+  // Small Wonders is 81% of the minutes, and takes 155 of the 192 days.
+  expect outlines(tab) == [some("0,100 0,0 100,100"), some("0,100 0,19 80.7,100")]
+  tab.click("A bit of each")  // On day 73, 3,672 of the 5,924 minutes are left.
+  expect outlines(tab) == [some("0,100 0,0 38,38 100,100"), some("0,100 0,81 38,100")]
 }
