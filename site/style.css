@@ -20,3 +20,6 @@ body { background: light-dark(#f8f4ed, #171412) }
 .overdue { --status: light-dark(#96590a, #efb654) }
 .abandoned { --status: light-dark(#b52f35, #f58c8c) }
 .finished { --status: light-dark(#6c46b3, #bda2f2) }
+
+.panel { padding: 1.1rem 1.25rem; border: 1px solid var(--border); border-radius: 0.9rem; background: var(--card) }
+.panel h2 { margin: 0; font: 700 1.3rem var(--font-heading) }

@@ -2,6 +2,7 @@
 import calls { CallError }
 import ./views/browse
 import ./views/layout { Layout }
+import ./views/show_page
 
 view NotFound(error: CallError) at else in Layout {
   <title>"Nothing here"</title>

@@ -19,3 +19,8 @@ dl { display: grid; grid-template-columns: 2fr 3fr; gap: 0.75rem }
 dt { font-size: 0.7rem; letter-spacing: 0.06em; text-transform: uppercase; color: var(--muted-foreground) }
 .really { font-weight: 600 }
 .show footer { display: flex; align-items: center; justify-content: space-between; gap: 0.75rem; margin-top: auto; padding-top: 0.7rem; border-top: 1px solid var(--border) }
+
+/* The title's link covers the card, under its button. */
+h2 a { color: inherit; text-decoration: none }
+h2 a::after { position: absolute; inset: 0; content: "" }
+.show:hover { border-color: var(--show) }

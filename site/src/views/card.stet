@@ -17,7 +17,7 @@ pub view Card(show: Show) {
     <header>
       <Cover show={show}/>
       <div>
-        <h2>{show.name}</h2>
+        <h2><a href="/shows/{show.id}">{show.name}</a></h2>
         <p class="muted">{show.blurb}</p>
       </div>
     </header>

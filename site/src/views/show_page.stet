@@ -1,0 +1,43 @@
+// One show's screen, with the evidence for all that's said about it.
+import ../directory
+import ../rules/show { Show }
+import ./catch_up { CatchUp, TrayButton }
+import ./cover { Cover, hue }
+import ./layout { Layout }
+import ./reasons
+import ./verdict { Verdict }
+
+pub view ShowPage(id: Text) at "/shows/{id}" in Layout {
+  if directory.shows.first_where(it => it.id == id) is some(show) {
+    <Dossier show={show}/>
+  } else {
+    <title>"No such show"</title>
+    <div class="empty"><h1>"There's no such show."</h1><a href="/">"See all the shows"</a></div>
+  }
+}
+
+view Dossier(show: Show) {
+  <title>"{show.name} · Podcasts by Their Habits"</title>
+  <div class="dossier tinted" style.--hue={hue(show)}>
+    <a class="back" href="/">"← All shows"</a>
+    <header>
+      <Cover show={show}/>
+      <hgroup>
+        <h1>{show.name}</h1>
+        <p>{show.blurb}</p>
+        <p class="listing">"{show.topic.label} · listed as “{show.listed_as.lower_ascii()}”"</p>
+      </hgroup>
+    </header>
+    <Verdict entries={show.feed.entries} habits={show.habits} day={directory.today}/>
+    <dl class="findings">
+      for finding in reasons.findings(show.feed.entries, show.habits, directory.today) {
+        <div class="panel">
+          <dt>{finding.title}</dt>
+          <dd><b>{finding.answer}</b></dd>
+          <dd class="muted">{finding.evidence}</dd>
+        </div>
+      }
+    </dl>
+    <section class="panel"><CatchUp show={show}/><TrayButton show={show}/></section>
+  </div>
+}

@@ -1,0 +1,57 @@
+import test_tabs { BrowserTab, css, open_tab }
+
+with test_tabs
+
+fn verdict(tab: BrowserTab) -> List<Text> { tab.texts(css(".judgment h2, .judgment p")) }
+
+// Its fifth season ended on 23 September 2026. Reruns follow every fortnight from 14 October.
+test "a show on its usual break is expected back" {
+  tab = open_tab("/")
+  tab.click("Tide Tables")
+  expect verdict(tab) == [
+    "On a break",
+    "Nothing new for 5 months, and its usual break is 6 months. Expect it back around 31 Mar 2027.",
+    "The feed was updated 12 days ago, but only with 10 reruns. That's no sign of life.",
+  ]
+  expect tab.texts(css(".gauge small"))
+    == ["to 2 weeks", "to 6 months", "to 10 months", "after that"]
+  expect tab.texts(css(".gauge [aria-current] b")) == ["On a break"]
+  expect tab.texts(css(".findings dd")) == [
+    "Weekly, in seasons",
+    "12 of the last 12 waits came close to 7 days.",
+    "5 seasons",
+    "A break usually lasts 6 months.",
+    "Start anywhere",
+    "No title is a numbered part or chapter.",
+    "130 episodes",
+    "That leaves out 58 reruns and 5 trailers.",
+  ]
+}
+
+test "promos don't keep an unfinished story alive" {
+  tab = open_tab("/shows/the-vanishing-of-ada-voss")
+  expect verdict(tab) == [
+    "Abandoned",
+    "Nothing new for 2.1 years, with no finale. The longest silence it ever came back from was 2 weeks.",
+    "The feed was updated 10 weeks ago, but only with 10 trailers. That's no sign of life.",
+  ]
+  expect tab.is_visible("10 of 10 titles are numbered parts of one story.")
+}
+
+test "an overdue show is told when it would be given up on" {
+  tab = open_tab("/shows/liner-notes")  // Its last episode was on 6 November, 115 days ago.
+  expect verdict(tab)[1]
+    == "Nothing new for 16 weeks, which is longer than usual. We'd call it abandoned after 6 Mar 2027."
+}
+
+test "a show with only trailers has no findings, and can't be put in the tray" {
+  tab = open_tab("/shows/moon-harvest")
+  expect verdict(tab)[..2] == ["No episodes yet", "It has never released a real episode."]
+  expect tab.count(css(".findings dd, .dossier button[aria-label^=Add]")) == 0
+}
+
+test "a wrong address leads back to the directory" {
+  tab = open_tab(each("/shows/nothing", "/nowhere"))
+  tab.click("See all the shows")
+  expect tab.address() == "/"
+}
