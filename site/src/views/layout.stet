@@ -1,5 +1,6 @@
 import icons { Icon }
 import widgets/toasts
+import widgets/tooltips
 import ../directory
 import ./tray { TrayPanel }
 import ./week { Week }
@@ -16,5 +17,6 @@ pub view Layout(children: view()) {
     </div>
     <aside aria-label="Your listening"><Week/><TrayPanel/></aside>
     <toasts.ToastList/>
+    <tooltips.Tooltips/>
   </div>
 }

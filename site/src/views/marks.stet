@@ -9,6 +9,9 @@ pub fn Period.days(self) -> Int { @to - @from + 1 }
 
 pub fn Period.has(self, day: Int) -> Bool { @from <= day <= @to }
 
+// Returns how much of the period's width so many days take up.
+pub fn Period.percent(self, days: Int) -> F64 { (F64(days * 100) / F64(@days())).round_to(2) }
+
 // Returns the part of another period that's inside this one.
 pub fn Period.overlap(self, from: Int, to: Int) -> Period? {
   shared = Period { from: max(from, @from), to: min(to, @to) }

@@ -13,6 +13,8 @@ pub fn for_status(habits: Habits) -> Text {
     :unstarted | :releasing =>
       "The latest new episode came out {ago(habits.silence)}, which is normal for this show."
     :finished => "It ended on {date(last.day)} with “{last.title}”."
+    :on_break if usual is some(days) and habits.silence >= days =>
+      "{silent}, and its usual break is {span(days)}. It's due back any day."
     :on_break if usual is some(days) => "{silent}, and its usual break is {span(days)}. Expect it back around {date(last.day + days)}."
     :on_break => "{silent}, but its first season ended with a finale, so we give it a year."
     :overdue => "{silent}, which is longer than usual. We'd call it abandoned after {date(last.day + habits.patience.overdue)}."

@@ -1,8 +1,10 @@
 // One show's screen, with the evidence for all that's said about it.
 import ../directory
+import ../rules/habits { study }
 import ../rules/show { Show }
 import ./catch_up { CatchUp, TrayButton }
 import ./cover { Cover, hue }
+import ./history { History }
 import ./layout { Layout }
 import ./reasons
 import ./verdict { Verdict }
@@ -17,6 +19,10 @@ pub view ShowPage(id: Text) at "/shows/{id}" in Layout {
 }
 
 view Dossier(show: Show) {
+  var days_back = 0
+  live day = directory.today - @days_back
+  live habits = study(show.feed, @day)
+
   <title>"{show.name} · Podcasts by Their Habits"</title>
   <div class="dossier tinted" style.--hue={hue(show)}>
     <a class="back" href="/">"← All shows"</a>
@@ -28,9 +34,10 @@ view Dossier(show: Show) {
         <p class="listing">"{show.topic.label} · listed as “{show.listed_as.lower_ascii()}”"</p>
       </hgroup>
     </header>
-    <Verdict entries={show.feed.entries} habits={show.habits} day={directory.today}/>
+    <Verdict entries={show.feed.entries} habits={@habits} day={@day}/>
+    <History feed={show.feed} habits={@habits} days_back={edit @days_back}/>
     <dl class="findings">
-      for finding in reasons.findings(show.feed.entries, show.habits, directory.today) {
+      for finding in reasons.findings(show.feed.entries, @habits, @day) {
         <div class="panel">
           <dt>{finding.title}</dt>
           <dd><b>{finding.answer}</b></dd>

@@ -1,4 +1,5 @@
 // A show's status, the reason for it, and a gauge of its silence.
+import ../directory
 import ../rules/feed { Day, Entry }
 import ../rules/habits { Habits }
 import ../rules/status { Status }
@@ -8,7 +9,10 @@ import ./words
 pub view Verdict(entries: [Entry], habits: Habits, day: Day) {
   <section class="panel judgment {habits.status.name}">
     <div>
-      <h2>{habits.status.label}</h2>
+      <h2>
+        {habits.status.label}
+        if day != directory.today { <small>" on {words.date(day)}"</small> }
+      </h2>
       <p>{reasons.for_status(habits)}</p>
       if reasons.for_false_signs(entries, habits, day) is some(warning) {
         <p class="muted">{warning}</p>

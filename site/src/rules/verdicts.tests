@@ -1,0 +1,30 @@
+import ./feed { Release }
+import ./helpers { episodes_on }
+
+table Wait | days: Int {
+  same_day | 0
+  a_week   | 7
+  longer   | 8
+  a_month  | 30
+  a_season | 130
+}
+
+test "the spells agree with a study of every day" (waits: [Wait; 6], has_finale: Bool) {
+  var days: List<Int> = [0]
+  for wait in waits { days.push(days[days.size - 1] + wait.days) }
+  var releases = episodes_on(days)
+  if has_finale {
+    releases.push(Release { day: days[3], minutes: 40, title: "Series finale" })
+  }
+
+  (feed, today) = (Feed.of(releases), days[6] + 220)
+
+  var next = 0
+  for spell in spells(feed, today) {
+    expect spell.from == next
+    for day in spell.from..=spell.to { expect study(feed, day).status == spell.status }
+    next = spell.to + 1
+  }
+
+  expect next == today + 1
+}
