@@ -24,3 +24,5 @@ pub fn add(id: Str) { @saved.change(it => it.tray.add(id)) }
 pub fn remove(id: Str) { @saved.change(it => it.tray.remove(id)) }
 
 pub fn move(id: Str, before: Text?) { @saved.change(it => it.tray.move(id, before)) }
+
+pub fn set_heard(id: Str, count: Size) { @saved.change(it => it.heard[id] = count) }

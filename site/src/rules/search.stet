@@ -7,8 +7,8 @@ pub table Shelf | label: Str   | meaning: Str {
   any           | "All"        | "Every show, whatever state it's in."
   active        | "Active"     | "Releasing now, or on a break that's normal for the show."
   dependable    | "Dependable" | "Active, and nearly always on time."
-  finished      | "Finished"   | "Ended on purpose, with a finale."
-  quiet         | "Gone quiet" | "Silent for longer than usual, with no finale."
+  finished      | "Finished"   | "Ended on purpose, with a series finale."
+  quiet         | "Gone quiet" | "Silent for longer than usual, with no series finale."
 }
 
 pub table Sort | label: Str {

@@ -18,7 +18,7 @@ pub fn for_status(habits: Habits) -> Text {
     :on_break if usual is some(days) => "{silent}, and its usual break is {span(days)}. Expect it back around {date(last.day + days)}."
     :on_break => "{silent}, but its first season ended with a finale, so we give it a year."
     :overdue => "{silent}, which is longer than usual. We'd call it abandoned after {date(last.day + habits.patience.overdue)}."
-    :abandoned => "{silent}, with no finale. The longest silence it ever came back from was {span(habits.rhythm.longest_gap)}."
+    :abandoned => "{silent}, with no series finale. The longest silence it ever came back from was {span(habits.rhythm.longest_gap)}."
   }
 }
 

@@ -1,6 +1,7 @@
 .dossier { display: flex; flex-direction: column; gap: 1rem }
 .back { align-self: start; font-size: 0.88rem; text-decoration: none }
 header { --cover: clamp(4rem, 10vw, 6rem); display: flex; align-items: center; gap: 1.25rem }
+hgroup { flex: 1 }
 h1 { font-size: clamp(1.6rem, 4vw, 2.4rem); line-height: 1.1 }
 hgroup p { margin: 0.2rem 0 0 }
 .listing { font-size: 0.82rem }

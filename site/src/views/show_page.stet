@@ -1,12 +1,15 @@
 // One show's screen, with the evidence for all that's said about it.
+import router
 import ../directory
 import ../rules/habits { study }
 import ../rules/show { Show }
-import ./catch_up { CatchUp, TrayButton }
+import ./catch_up { TrayButton }
 import ./cover { Cover, hue }
 import ./history { History }
 import ./layout { Layout }
+import ./progress { Progress }
 import ./reasons
+import ./releases { Releases }
 import ./verdict { Verdict }
 
 pub view ShowPage(id: Text) at "/shows/{id}" in Layout {
@@ -25,7 +28,7 @@ view Dossier(show: Show) {
 
   <title>"{show.name} · Podcasts by Their Habits"</title>
   <div class="dossier tinted" style.--hue={hue(show)}>
-    <a class="back" href="/">"← All shows"</a>
+    <button class="link back" on.click={router.return_to("/")}>"← Back to the shows"</button>
     <header>
       <Cover show={show}/>
       <hgroup>
@@ -33,6 +36,7 @@ view Dossier(show: Show) {
         <p>{show.blurb}</p>
         <p class="listing">"{show.topic.label} · listed as “{show.listed_as.lower_ascii()}”"</p>
       </hgroup>
+      <TrayButton show={show}/>
     </header>
     <Verdict entries={show.feed.entries} habits={@habits} day={@day}/>
     <History feed={show.feed} habits={@habits} days_back={edit @days_back}/>
@@ -45,6 +49,7 @@ view Dossier(show: Show) {
         </div>
       }
     </dl>
-    <section class="panel"><CatchUp show={show}/><TrayButton show={show}/></section>
+    <Progress show={show}/>
+    <Releases entries={show.feed.entries}/>
   </div>
 }

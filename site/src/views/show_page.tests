@@ -1,4 +1,4 @@
-import test_tabs { BrowserTab, css, open_tab }
+import test_tabs { BrowserTab, css, open_tab, wait }
 
 with test_tabs
 
@@ -32,7 +32,7 @@ test "promos don't keep an unfinished story alive" {
   tab = open_tab("/shows/the-vanishing-of-ada-voss")
   expect verdict(tab) == [
     "Abandoned",
-    "Nothing new for 2.1 years, with no finale. The longest silence it ever came back from was 2 weeks.",
+    "Nothing new for 2.1 years, with no series finale. The longest silence it ever came back from was 2 weeks.",
     "The feed was updated 10 weeks ago, but only with 10 trailers. That's no sign of life.",
   ]
   expect tab.is_visible("10 of 10 titles are numbered parts of one story.")
@@ -86,4 +86,32 @@ test "the line under a year gives each verdict its dates" {
   // The break runs from 31 January, which is 30 days into the year, for 216 days.
   expect tab.attribute(css("#year-2024 rect.break"), "x") == "30"
   expect tab.attribute(css("#year-2024 rect.break"), "width") == "216"
+}
+
+test "going back keeps the directory's filters" {
+  tab = open_tab("/?shelf=finished")
+  tab.click("Ten Cities")
+  tab.click("← Back to the shows")
+  expect tab.count(css("article")) == 3
+}
+
+test "episodes that she has heard come off her backlog, here and in the tray" {
+  tab = open_tab("/shows/the-lighthouse-tapes")
+  tab.click("Add The Lighthouse Tapes")
+  tab.type("Already heard", "31")
+  tab.reload()
+  expect tab.has_text(css("#next-up"), "Chapter 32: ")
+  expect tab.has_text(css(".catch-up"), "1 episode, ")
+  tab.type("Already heard", "32")
+  expect tab.texts(css(".catch-up b, .pick .when")) == ["You're caught up", "You're caught up"]
+  expect tab.is_visible("You've heard them all.") and tab.count(css(".burndown")) == 0
+}
+
+test "the feed's table says why a release didn't count" {
+  tab = open_tab("/shows/the-night-kitchen")
+  expect tab.texts(css("tbody tr:first-child td"))[3] == "Rerun · same title and length as before"
+  tab.type(css(".releases input[type=search]"), "trailer")
+  wait(1s)
+  expect tab.texts(css("tbody td"))
+    == ["Trailer", "28 Aug 2021", "2", "Trailer · its title says so"]
 }

@@ -1,0 +1,37 @@
+// Where the listener says how far into a show she already is.
+import ../mine
+import ../rules/show { Show }
+import ./catch_up { CatchUp }
+import ./words
+
+pub view Progress(show: Show) {
+  heard: Int = mine.profile.heard_of(show)
+  total = show.habits.episodes.size
+
+  if total == 0 { return }
+
+  <section class="panel progress">
+    <div>
+      <h2>"Catching up"</h2>
+      <CatchUp show={show}/>
+    </div>
+    <label>
+      <span>"Already heard " <b>"{heard} of {words.episodes(total)}"</b></span>
+      <input
+        type="range"
+        aria-label="Already heard"
+        min="0"
+        max={total}
+        value={heard}
+        on.input={mine.set_heard(show.id, value)}
+      />
+      <small id="next-up">
+        if show.unheard(heard).first() is some(next) {
+          "Next up: {next.title}"
+        } else {
+          "You've heard them all."
+        }
+      </small>
+    </label>
+  </section>
+}

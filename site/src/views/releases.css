@@ -1,0 +1,1 @@
+.releases { --background: var(--card); display: grid; grid-template-columns: minmax(0, 1fr); gap: 0.8rem }
