@@ -18,3 +18,29 @@ aside {
   border-inline: 1px solid var(--border);
   background: var(--card);
 }
+
+.dock {
+  position: fixed;
+  z-index: 5;
+  inset: auto 0.75rem 0.75rem;
+  display: none;
+  gap: 0.75rem;
+  height: auto;
+  padding: 0.55rem 1rem;
+  border-radius: 0.9rem;
+  color: var(--background);
+  background: var(--foreground);
+  box-shadow: 0 4px 20px #0005;
+}
+.dock span { display: grid; flex: 1; text-align: start; line-height: 1.3 }
+.dock small { color: inherit; opacity: 0.8 }
+.sheet { position: relative; display: grid; grid-template-columns: minmax(0, 1fr); gap: 1.5rem }
+.done { position: absolute; top: 0; right: 0 }
+
+@media (width < 52rem) {
+  aside { display: none }
+  .dock { display: flex }
+}
+@media (52rem <= width < 75rem) {
+  aside { width: 21rem }
+}

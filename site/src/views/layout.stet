@@ -1,7 +1,10 @@
 import icons { Icon }
+import widgets/dialog
 import widgets/toasts
 import widgets/tooltips
 import ../directory
+import ../mine
+import ../rules/plan { fits }
 import ./tray { TrayPanel }
 import ./week { Week }
 import ./words
@@ -16,7 +19,43 @@ pub view Layout(children: view()) {
       <main>children()</main>
     </div>
     <aside aria-label="Your listening"><Week/><TrayPanel/></aside>
+    <Dock/>
     <toasts.ToastList/>
     <tooltips.Tooltips/>
   </div>
+}
+
+// A narrow window has no room for the side panel, so this sums it up and opens it as a sheet.
+view Dock() {
+  var is_open = false
+
+  listener = mine.profile.listener
+
+  <button class="dock" on.click={@is_open = true}>
+    <Icon name={icons.headphones}/>
+    <span>
+      <b>{tray_summary(mine.picks.size, fits(mine.picks.map(it => it.load), listener))}</b>
+      <small>
+        "{words.length(listener.minutes_a_week)} a week at {words.speed(listener.speed)}"
+      </small>
+    </span>
+    <Icon name={icons.chevron_up}/>
+  </button>
+  if @is_open {
+    <dialog.Sheet side={:bottom} aria-label="Your listening" on.close={@is_open = false}>
+      <div class="sheet">
+        <button class="small done" on.click={@is_open = false}>"Done"</button>
+        <Week/>
+        <TrayPanel/>
+      </div>
+    </dialog.Sheet>
+  }
+}
+
+table tray_summary(count: Int, does_fit: Bool) -> Text {
+  0 | _     => "Your week and tray"
+  1 | true  => "1 show, which fits"
+  1 | false => "1 show, which doesn't fit"
+  _ | true  => "{count} shows, which fit"
+  _ | false => "{count} shows, which don't fit"
 }

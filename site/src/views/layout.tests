@@ -1,0 +1,26 @@
+import test_tabs { css, open_tab }
+
+with test_tabs
+
+test "on a phone, the week and the tray open from the bottom of the screen" {
+  tab = open_tab("/")
+  tab.resize(390, 800)
+  tab.click("Add Second Breakfast")
+  expect tab.texts(css(".dock b, .dock small")) == ["1 show, which doesn't fit", "4 h a week at 1×"]
+  tab.click(css(".dock"))
+  expect tab.is_visible("This doesn't fit your week")
+  tab.click("2×")
+  tab.click("Done")
+  expect tab.texts(css(".dock b, .dock small")) == ["1 show, which fits", "4 h a week at 2×"]
+}
+
+test "nothing runs off the side of a small phone" {
+  tab = open_tab(each("/", "/shows/the-vanishing-of-ada-voss"))
+  tab.resize(340, 700)
+  expect not tab.overflows_horizontally(css("html"))
+}
+
+test "the page survives random use" {
+  set_time_limit(120s)
+  open_tab(each("/", "/shows/cold-harbor")).run_random_steps(60)
+}
