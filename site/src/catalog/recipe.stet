@@ -79,6 +79,8 @@ fn Recipe.title_for(self, slot: Slot, at: Int, words: Str) -> Text {
     :by_season if slot.ends_season => "S{slot.season} E{slot.number}: {words} (season finale)"
     :by_season => "S{slot.season} E{slot.number}: {words}"
     :chapters => "Chapter {at + 1}: {words}"
+    :parts if slot.ends_season =>
+      "Season {slot.season}, part {slot.number}: {words} (season finale)"
     :parts => "Season {slot.season}, part {slot.number}: {words}"
   }
 }

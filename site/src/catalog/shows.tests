@@ -1,6 +1,7 @@
 import ../rules/feed { Feed }
 import ../rules/habits { study }
 import ../rules/status { Status }
+import ../rules/verdicts { spells }
 
 fn named(name: Str) -> Recipe {
   recipes().first_where(it => it.name == name) else panic("no show")
@@ -42,4 +43,11 @@ test "the shows that stopped are told from those that are resting" {
 test "a seasonal show is never doubted once it has had one break" {
   feed = feed_on(named(each("Salt & Empire", "Cold Harbor", "Tide Tables")), "2027-01-08")
   for date in day("2023-06-01")..day("2027-01-08") by 3 { expect study(feed, date).is_active() }
+}
+
+test "no silence that a show came back from is marked as abandoned" {
+  for recipe in recipes() {
+    found = spells(feed_on(recipe, "2027-01-08"), day("2027-01-08"))
+    for at, spell in found { expect spell.status != :abandoned or at == found.size - 1 }
+  }
 }

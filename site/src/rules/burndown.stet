@@ -11,7 +11,7 @@ pub data Layer { key at: Size, edge: List<Point> }
 pub fn layers(picks: [Pick], approach: Approach) -> List<Layer> {
   if picks.any(pick => pick.days is none) { return [] }
   stack: List<Pick> = match approach {
-    :in_turn => picks
+    :in_turn => copy picks
     :together => picks.sorted_by(pick => pick.load.backlog)
   }
 

@@ -1,7 +1,7 @@
 // Puts together all that the page infers about a show.
 import ./feed { Day, Feed, Release }
 import ./order { Parts, parts_of }
-import ./rhythm { Rhythm, rhythm_of }
+import ./rhythm { Rhythm, longest_gap, rhythm_of }
 import ./status { Patience, Status, patience_for, status_after }
 import ./titles
 
@@ -15,7 +15,7 @@ pub data Habits {
   minutes_a_week: Size,  // This is the new listening to expect from now on.
 }
 
-// Returns what could have been inferred on this day, from the episodes that were out by then.
+// Returns how the show stood on this day, going by the episodes that were out by then.
 pub fn study(feed: Feed, day: Day) -> Habits {
   claim result.episodes == feed.episodes.filter(it => it.day <= day)
   claim if result.episodes.last() is some(last) { result.silence == day - last.day }
@@ -26,19 +26,22 @@ pub fn study(feed: Feed, day: Day) -> Habits {
     result.status is not (:abandoned | :overdue)
   }
 
-  // Even if breaks were misjudged, no show is written off in a silence like one it has come back
-  // from.
+  // Even if breaks were misjudged, no show is written off in a silence like one that it comes back
+  // from. That includes later ones, so looking back at a first break doesn't call it abandonment.
   claim if result.status == :abandoned {
-    result.silence > 120 and every i in 1..result.episodes.size {
-      result.episodes[i].day - result.episodes[i - 1].day < result.silence
+    result.silence > 120 and every i in 1..feed.episodes.size {
+      feed.episodes[i].day - feed.episodes[i - 1].day < result.silence
     }
   }
+
+  // Nor is a dead show kept alive forever.
+  claim if result.silence > result.patience.overdue { result.status is :abandoned | :finished }
 
   episodes = feed.episodes.filter(it => it.day <= day)
   rhythm = rhythm_of(episodes)
   ending = episodes.last().map(last => titles.ending(last.title)) else :open
   silence = episodes.last().map(last => day - last.day) else 0
-  patience = patience_for(rhythm, ending)
+  patience = patience_for(rhythm, ending, longest_gap(feed.episodes))
   status = if episodes.is_empty() { :unstarted } else { status_after(silence, patience, ending) }
   Habits {
     parts: parts_of(episodes),

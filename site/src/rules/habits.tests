@@ -25,6 +25,10 @@ test "the same silence is abandonment for a show that never took a break" {
   expect status_on(weekly, 469 + each(121, 140)) == :abandoned
 }
 
+test "looking back, a first break was only lateness" {
+  expect status_on(seasonal(), 63 + each(15, 139)) == :overdue
+}
+
 test "a series finale finishes a show, until a new episode follows it" {
   finale = Release { day: 476, minutes: 40, title: "Salt (series finale)" }
   expect status_on(seasonal() + [finale], each(476, 5000)) == :finished

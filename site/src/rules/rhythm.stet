@@ -17,7 +17,6 @@ pub data Rhythm {
   beat: Beat?,  // This is of the latest gaps inside seasons, so it follows a change of schedule.
   breaks: List<Gap>,
   usual_break: Int?,
-  longest_gap: Int,
 }
 
 const gaps_in_a_beat = 12
@@ -27,8 +26,6 @@ const half_a_year = 182
 
 // The episodes have to be in order of date.
 pub fn rhythm_of(episodes: [Release]) -> Rhythm {
-  claim every i in 1..episodes.size { episodes[i].day - episodes[i - 1].day <= result.longest_gap }
-
   gaps = gaps_between(episodes)
   lengths = gaps.map(gap => gap.days())
   var breaks = List<Gap>(), inside_seasons = List<Int>()
@@ -39,7 +36,6 @@ pub fn rhythm_of(episodes: [Release]) -> Rhythm {
   Rhythm {
     beat: beat_of(latest(inside_seasons, gaps_in_a_beat)),
     usual_break: median(breaks.map(gap => gap.days())),
-    longest_gap: longest_gap(episodes),
     breaks,
   }
 }
@@ -55,7 +51,9 @@ fn gaps_between(episodes: [Release]) -> List<Gap> {
   gaps
 }
 
-fn longest_gap(episodes: [Release]) -> Int {
+pub fn longest_gap(episodes: [Release]) -> Int {
+  claim every i in 1..episodes.size { episodes[i].day - episodes[i - 1].day <= result }
+
   var longest = 0
   for i in 1..episodes.size {
     longest = max(longest, episodes[i].day - episodes[i - 1].day)

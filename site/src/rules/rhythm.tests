@@ -13,9 +13,13 @@ test "a weekly show that misses a week has no seasons" {
 test "the usual break is the middle one, and breaks don't spoil the beat" {
   rhythm = rhythm_on(run(0, 6) + run(95, 6) + run(200, 6) + run(635, 6))
   expect rhythm.breaks.map(gap => gap.days()) == [60, 70, 400]
-  expect rhythm.usual_break == 70 and rhythm.longest_gap == 400
+  expect rhythm.usual_break == 70
   expect rhythm.beat == Beat { usual: 7, longest: 7, on_time: 12, out_of: 12 }
   expect not rhythm.has_even_breaks()
+}
+
+test "the longest gap is between neighbors" {
+  expect longest_gap(episodes_on([0, 7, 407, 467])) == 400 and longest_gap([]) == 0
 }
 
 test "a change of schedule is followed, and makes no seasons" {

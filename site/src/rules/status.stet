@@ -20,15 +20,12 @@ const least_patience = 120
 // A first season that ends with a finale has no earlier break to go by, so it's given a year.
 const first_break = 365
 
-pub fn patience_for(rhythm: Rhythm, ending: Ending) -> Patience {
+// `longest_gap` is the longest silence that the show is known to have come back from.
+pub fn patience_for(rhythm: Rhythm, ending: Ending, longest_gap: Int) -> Patience {
   releasing = (rhythm.beat?.longest else 21) + days_of_grace
   expected_break = rhythm.usual_break else (if ending == :season { first_break } else { 0 })
   on_break = max(releasing, expected_break + days_of_grace)
-  Patience {
-    releasing,
-    on_break,
-    overdue: max(least_patience, max(on_break, rhythm.longest_gap) * 3 / 2),
-  }
+  Patience { releasing, on_break, overdue: max(least_patience, max(on_break, longest_gap) * 3 / 2) }
 }
 
 pub fn status_after(silence: Int, patience: Patience, ending: Ending) -> Status {

@@ -1,4 +1,4 @@
-// What the page would have said of a show on each day of its life.
+// How a show stood on each day of its life.
 import ./feed { Day, Feed }
 import ./habits { study }
 import ./status { Status, status_after }

@@ -43,8 +43,8 @@ pub view History(feed: Feed, habits: Habits, edit days_back: Int) {
       }
     </div>
     <small class="muted">
-      "The colored line under each year is what this page would have said at the time. "
-      "Rewind to any day to see why."
+      "The colored line under each year shows how things stood at the time, though a silence that "
+      "the show came back from is never marked as abandoned. Rewind to any day to see why."
     </small>
   </section>
 }

@@ -1,6 +1,7 @@
 // Explains each inference by its evidence.
 import ../rules/feed { Day, Entry, Kind }
 import ../rules/habits { Habits }
+import ../rules/rhythm { longest_gap }
 import ./words { ago, date, episodes, span }
 
 pub data Finding { key title: Text, answer: Text, evidence: Text }
@@ -18,7 +19,7 @@ pub fn for_status(habits: Habits) -> Text {
     :on_break if usual is some(days) => "{silent}, and its usual break is {span(days)}. Expect it back around {date(last.day + days)}."
     :on_break => "{silent}, but its first season ended with a finale, so we give it a year."
     :overdue => "{silent}, which is longer than usual. We'd call it abandoned after {date(last.day + habits.patience.overdue)}."
-    :abandoned => "{silent}, with no series finale. The longest silence it ever came back from was {span(habits.rhythm.longest_gap)}."
+    :abandoned => "{silent}, with no series finale. The longest silence it ever came back from was {span(longest_gap(habits.episodes))}."
   }
 }
 

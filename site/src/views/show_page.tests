@@ -66,7 +66,7 @@ test "rewinding shows what was known on an earlier day" {
     "Nothing new for 7 months, and its usual break is 7 months. It's due back any day.",
   ]
   tab.type("Rewind", "-950")  // It had never had a break then.
-  expect verdict(tab)[0] == "Abandoned on 24 Jul 2024" and tab.is_visible("66 episodes")
+  expect verdict(tab)[0] == "Overdue on 24 Jul 2024" and tab.is_visible("66 episodes")
   expect tab.attribute(css("#year-2025 path.episode"), "d") == ""
   tab.click("Today")
   expect verdict(tab)[0] == "Overdue" and tab.is_visible("162 episodes")
@@ -75,12 +75,13 @@ test "rewinding shows what was known on an earlier day" {
 
 test "the line under a year gives each verdict its dates" {
   tab = open_tab("/shows/owl-hours")
-  expect [1, 2, 3, 4].map(
+  expect [1, 2, 3].map(
     n => tab.attribute(css("#year-2024 .ribbon span:nth-child({n})"), "data-tip") else ""
   )
     == [
-      "Releasing: 1 Nov 2022 to 13 Feb 2024", "Overdue: 14 Feb 2024 to 29 May 2024",
-      "Abandoned: 30 May 2024 to 2 Sep 2024", "Releasing: 3 Sep 2024 to 14 Jul 2026",
+      "Releasing: 1 Nov 2022 to 13 Feb 2024",
+      "Overdue: 14 Feb 2024 to 2 Sep 2024",
+      "Releasing: 3 Sep 2024 to 14 Jul 2026",
     ]
 
   // The break runs from 31 January, which is 30 days into the year, for 216 days.
