@@ -46,6 +46,16 @@ pub fn Feed.of(releases: [Release]) -> Feed {
 }
 
 fn Feed.add(edit self, release: Release) {
+  spec is_labeled = titles.has_trailer_label(release.title) or titles.has_rerun_label(release.title)
+  claim if is_labeled { identical(@episodes, old @episodes) }
+
+  // Caution mustn't lose real episodes, so one of full length with a new, unlabeled title counts.
+  claim if not is_labeled
+      and release.minutes > 10
+      and (every it in old @episodes { it.title != release.title }) {
+    @episodes == old @episodes + [release]
+  }
+
   reading = read(release, @episodes)
   @entries.push(Entry { release, reading })
   if reading.kind == :episode { @episodes.push(release) }
