@@ -1,4 +1,5 @@
 import icons { Icon }
+import router
 import widgets/dialog
 import widgets/toasts
 import widgets/tooltips
@@ -19,7 +20,8 @@ pub view Layout(children: view()) {
       <main>children()</main>
     </div>
     <aside aria-label="Your listening"><Week/><TrayPanel/></aside>
-    <Dock/>
+    // Following a link from the sheet starts the dock over, which closes it.
+    <Dock key={router.segments().join("/")}/>
     <toasts.ToastList/>
     <tooltips.Tooltips/>
   </div>

@@ -14,6 +14,16 @@ test "on a phone, the week and the tray open from the bottom of the screen" {
   expect tab.texts(css(".dock b, .dock small")) == ["1 show, which fits", "4 h a week at 2×"]
 }
 
+test "a link in the sheet closes it" {
+  tab = open_tab("/")
+  tab.resize(390, 800)
+  tab.click("Add Ferment")
+  tab.click(css(".dock"))
+  expect tab.count(css("dialog")) == 1
+  tab.click(css("dialog .pick a"))
+  expect tab.address() == "/shows/ferment" and tab.count(css("dialog")) == 0
+}
+
 test "nothing runs off the side of a small phone" {
   tab = open_tab(each("/", "/shows/the-vanishing-of-ada-voss"))
   tab.resize(340, 700)

@@ -79,13 +79,13 @@ view Row(pick: Pick) {
   <div class="pick tinted" style.--hue={hue(show)}>
     <Cover show={show}/>
     <div>
-      <b>{show.name}</b>
+      <b><a href="/shows/{show.id}" draggable="false">{show.name}</a></b>
       <span class="when">
         if pick.days is some(days) { {words.caught_up(directory.today, days)} } else { "No date" }
       </span>
       <small class="muted">
         "{words.length(pick.load.backlog)} to hear"
-        if pick.load.arriving > 0 { " · {words.length(pick.load.arriving)} more a week" }
+        if pick.load.arriving > 0 { ", +{words.length(pick.load.arriving)} a week" }
       </small>
     </div>
     <button

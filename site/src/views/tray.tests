@@ -18,8 +18,7 @@ test "two shows get dates that follow their order and her approach" {
   tab = with_tray(["Small Wonders", "The Lighthouse Tapes"])
   expect tab.texts(css(".fit h3, .fit p"))
     == ["These fit together", "New episodes take 23 min of your 4 h. The rest goes on catching up."]
-  expect tab.texts(css(".pick small"))
-    == ["80 h to hear · 23 min more a week", "18 h 46 min to hear"]
+  expect tab.texts(css(".pick small")) == ["80 h to hear, +23 min a week", "18 h 46 min to hear"]
 
   // At 217 spare minutes a week, 4,798 take 155 days and 5,924 take 192.
   expect dates(tab) == ["Caught up by 3 Aug 2027", "Caught up by 9 Sep 2027"]

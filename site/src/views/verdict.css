@@ -1,6 +1,7 @@
 /* The least height keeps the slider below from jumping as the words change. */
 .judgment { display: grid; grid-template-columns: repeat(auto-fit, minmax(min(19rem, 100%), 1fr)); align-items: center; gap: 1rem 2rem; min-height: 10.5rem }
 .judgment h2 { font-size: 1.6rem; color: var(--status) }
+h2 small { font: 400 1rem var(--font-sans); letter-spacing: 0 }
 p { margin: 0.35rem 0 0; line-height: 1.4 }
 p.muted { font-size: 0.85rem }
 .gauge { display: flex; gap: 3px; margin: 0; padding: 0; list-style: none }
