@@ -82,3 +82,8 @@ test "numbered parts make a serial, unless they're the exception" {
   expect titled(["A, part 1", "A, part 2", "B, part 1", "B, part 2"]).parts.order() == :by_season
   expect titled(["A, part 1", "A, part 2", "B", "C"]).parts.order() == :any_order
 }
+
+test "a punctual show isn't dependable if its breaks are of any length" {
+  habits = study(Feed.of(episodes_on(run(0, 10) + run(103, 10) + run(466, 10))), 530)
+  expect habits.is_active() and not habits.is_dependable()
+}

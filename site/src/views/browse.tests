@@ -79,3 +79,12 @@ test "a search that finds nothing offers a way out" {
   tab.click("Clear the filters")
   expect names(tab).size == 26
 }
+
+// Paper Trail comes every 364 days, and last did so 143 days before the end of the strip's 1,095.
+test "a card's strip has the releases and the silence where they belong" {
+  tab = open_tab("/")
+  trailers = tab.attribute(css("#card-paper-trail path.trailer"), "d")
+  expect trailers == "M212 39v7M576 39v7M940 39v7"
+  silence = css("#card-paper-trail rect.silence")
+  expect tab.attribute(silence, "x") == "953" and tab.attribute(silence, "width") == "143"
+}

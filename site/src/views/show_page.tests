@@ -16,6 +16,9 @@ test "a show on its usual break is expected back" {
   expect tab.texts(css(".gauge small"))
     == ["to 2 weeks", "to 6 months", "to 10 months", "after that"]
   expect tab.texts(css(".gauge [aria-current] b")) == ["On a break"]
+
+  // Its 159 days of silence are 79% of the way from 14 to 196.
+  expect tab.attribute(css(".gauge i"), "style")?.contains("79%") == true
   expect tab.texts(css(".findings dd")) == [
     "Weekly, in seasons",
     "12 of the last 12 waits came close to 7 days.",

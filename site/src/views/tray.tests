@@ -91,3 +91,12 @@ test "the chart's layers run out on the tray's dates" {
   tab.click("A bit of each")  // On day 73, 3,672 of the 5,924 minutes are left.
   expect outlines(tab) == [some("0,100 0,0 38,38 100,100"), some("0,100 0,81 38,100")]
 }
+
+test "a faster speed can make the same shows fit" {
+  tab = with_tray(["Dice & Daggers", "The Green Room", "Small Wonders"])
+  tab.click("1.5×")  // Their 311 minutes now take 208.
+  expect tab.texts(css(".fit h3, .fit p")) == [
+    "These fit together",
+    "New episodes take 3 h 28 min of your 4 h. The rest goes on catching up.",
+  ]
+}
