@@ -28,15 +28,15 @@ The proofs are about the functions in site/src/rules/, for every input on which 
 
 **Trailers and reruns never count as new episodes or as signs of life.**
 - Proved: nothing that's read as a trailer or a rerun is among a show's episodes, and nor is a second release with the same title and length, to within a minute. Two feeds with the same episodes get the same status, rhythm and pace, whatever else is in them. An unlabeled release of over ten minutes with a new title always counts.
-- Only tested: recognizing the labels, such as "Encore:", and spotting an unlabeled notice by its length. A rerun under a new title would be missed.
+- Only tested: recognizing labels such as "Encore:", comparing two releases' titles and lengths, and spotting an unlabeled notice by its length. A rerun under a new title would be missed.
 
 **A silence no longer than a show's usual break is never called abandonment.**
 - Proved: such a silence isn't called abandoned, or even overdue. In case the breaks were misjudged, an abandoned show has also been silent for over 120 days, and for longer than any silence that it has come back from. The Active, Dependable and Finished filters never accept an overdue or abandoned show.
-- Only tested: finding the breaks, and which of them is the usual one.
+- Only tested: putting releases in order of date, finding the breaks, and which of them is the usual one.
 
 **No catch-up date is given when new episodes would arrive faster than she listens.**
 - Proved: a show on its own, or a tray, gets a number of days if and only if she hears more in a week than is expected to arrive. That number is the first day by which her time covers the backlog that her approach puts first, and the new episodes that come with it. No show is in the tray twice.
-- Only tested: the expected pace, adding up a backlog, and turning days into a date. The days are also compared with an hour-by-hour simulation of her listening.
+- Only tested: the expected pace, adding up each show's backlog and matching it to its row, and turning days into a date. The days are also compared with an hour-by-hour simulation of her listening.
 
 Dependability, listening order, searching, sorting, saving, and all that's drawn or put into words are only tested.
 
