@@ -1,4 +1,4 @@
-import test_tabs { BrowserTab, css, open_tab }
+import test_tabs { BrowserTab, css, open_tab, wait }
 
 with test_tabs
 
@@ -29,6 +29,63 @@ test "two shows get dates that follow their order and her approach" {
   for key in ["space", "up", "space"] { tab.press(key) }
   expect chosen(tab) == ["The Lighthouse Tapes", "Small Wonders"]
   expect dates(tab) == ["Caught up by 3 Apr 2027", "Caught up by 9 Sep 2027"]
+}
+
+const three: List<Text> = ["The Lighthouse Tapes", "Eighty Suppers", "Small Wonders"]
+
+fn place(number: Int) -> Text { css(".tray li:nth-child({number})") }
+
+test "a row that's dragged with the mouse lands where it's dropped, and stays there" {
+  tab = with_tray(three)
+  tab.resize(1280, 1200)
+  tab.point_at(place(3), 60.0, 20.0)
+  tab.pointer_down()
+  tab.point_at(place(2), 60.0, 20.0)
+  tab.point_at(css(".tray ul"), 60.0, 2.0)
+  tab.pointer_up()
+  expect chosen(tab) == ["Small Wonders", "The Lighthouse Tapes", "Eighty Suppers"]
+
+  // At 217 spare minutes a week, 4,798 take 155 days, 5,924 take 192 and 8,212 take 265.
+  expect dates(tab)
+    == ["Caught up by 3 Aug 2027", "Caught up by 9 Sep 2027", "Caught up by 21 Nov 2027"]
+  tab.reload()
+  expect chosen(tab) == ["Small Wonders", "The Lighthouse Tapes", "Eighty Suppers"]
+}
+
+test "on a phone, a finger drags a row to the end" {
+  tab = with_tray(three)
+  tab.resize(390, 1200)
+  tab.click(css(".dock"))
+  wait(1s)
+  list = css("dialog .tray ul")
+  tab.finger_down(css("dialog .tray li:first-child [aria-label]:not(.ghost)"), 8.0, 8.0)
+  wait(1s)
+  tab.finger_move(list, 60.0, tab.bounding_box(list).height - 2.0)
+  tab.finger_up()
+  expect tab.texts(css("dialog .pick b"))
+    == ["Eighty Suppers", "Small Wonders", "The Lighthouse Tapes"]
+}
+
+test "a drop keeps what another tab changed during the drag" {
+  tab = with_tray(three)
+  other = open_tab("/")
+  tab.resize(1280, 1200)
+  tab.point_at(place(3), 60.0, 20.0)
+  tab.pointer_down()
+  tab.point_at(place(2), 60.0, 20.0)
+  other.click("In tray: The Lighthouse Tapes")
+  other.click("Add Ferment")
+  tab.point_at(css(".tray ul"), 60.0, 2.0)
+  tab.pointer_up()
+  expect chosen(tab) == ["Small Wonders", "Eighty Suppers", "Ferment"]
+  expect chosen(other) == chosen(tab)
+}
+
+test "a saved tray that has a show twice is refused, so the show isn't counted twice" {
+  tab = with_tray(["Ferment"])
+  tab.store(:local, "profile", `{"tray":{"ids":["ferment","hedgerow","ferment"]}}`)
+  tab.reload()
+  expect chosen(tab).is_empty()
 }
 
 // These add 158, 130 and 23 minutes a week.
