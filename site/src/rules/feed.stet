@@ -28,29 +28,79 @@ pub type Feed { pub readonly entries: List<Entry> = [], pub readonly episodes: L
   // The episodes are just those entries that were read as new.
   claim @episodes == @entries.filter(it => it.reading.kind == :episode).map(it => it.release)
   // Nothing that calls itself a trailer or a rerun is among them, and none is there twice.
-  claim every episode in @episodes {
-    not titles.has_trailer_label(episode.title) and not titles.has_rerun_label(episode.title)
-  }
+  claim every episode in @episodes { not is_labeled(episode) }
   claim every later in 0..@episodes.size {
-    every earlier in 0..later { not is_same_recording(@episodes[earlier], @episodes[later]) }
+    every earlier in 0..later { not repeats(@episodes[earlier], @episodes[later]) }
   }
+  // Both lists are in order of date, which silences and gaps are measured by.
+  claim is_by_date(@entries.map(it => it.release)) and is_by_date(@episodes)
+  // Each release was read against the episodes before it, and nothing else.
+  claim @episodes == episodes_among(@entries.map(it => it.release))
+
+pub spec fn is_by_date(releases: [Release]) -> Bool {
+  every later in 0..releases.size {
+    every earlier in 0..later { releases[earlier].day <= releases[later].day }
+  }
+}
+
+pub spec fn is_labeled(release: Release) -> Bool {
+  titles.has_trailer_label(release.title) or titles.has_rerun_label(release.title)
+}
+
+// This is kept apart from `is_same_recording`, so that one slip can't change both.
+spec fn repeats(a: Release, b: Release) -> Bool {
+  a.title == b.title and -1 <= a.minutes - b.minutes <= 1
+}
+
+spec fn is_counted(release: Release, episodes: [Release]) -> Bool {
+  any it in episodes {
+    it == release or (it.day <= release.day and repeats(it, release))
+  }
+}
 
 // The releases may come in any order.
 pub fn Feed.of(releases: [Release]) -> Feed {
-  claim result.entries.size == releases.size
+  // Every release is listed once, and none is made up.
+  claim is_permutation(result.entries.map(it => it.release), releases)
+  claim every episode in result.episodes { releases.has(episode) }
+
+  // Those of one day stay in the order that they came in.
+  claim keeps_ties(result.entries.map(it => it.release), releases, (a, b) => a.day < b.day)
+
+  // Caution mustn't lose real episodes. One of full length with no label counts, unless it repeats
+  // an episode that was out by then.
+  claim every release in releases {
+    if not is_labeled(release) and release.minutes > 10 { is_counted(release, result.episodes) }
+  }
+
+  claim every release in releases {
+    if not is_labeled(release)
+        and release.minutes > 10
+        and (every it in releases { it == release or it.title != release.title }) {
+      result.episodes.has(release)
+    }
+  }
 
   var feed = Feed {}
-  for release in releases.sorted_by(it => it.day) { feed.add(release) }
+  by_date = releases.sorted_by(it => it.day)
+  for at, release in by_date {
+    invariant feed.entries.map(it => it.release) == by_date[..at]
+    invariant every it in by_date[..at] {
+      if not is_labeled(it) and it.minutes > 10 { is_counted(it, feed.episodes) }
+    }
+
+    feed.add(release)
+  }
 
   feed
 }
 
 fn Feed.add(edit self, release: Release) {
-  spec is_labeled = titles.has_trailer_label(release.title) or titles.has_rerun_label(release.title)
-  claim if is_labeled { identical(@episodes, old @episodes) }
+  proved require every entry in @entries { entry.release.day <= release.day }
+  claim if is_labeled(release) { identical(@episodes, old @episodes) }
 
   // Caution mustn't lose real episodes, so one of full length with a new, unlabeled title counts.
-  claim if not is_labeled
+  claim if not is_labeled(release)
       and release.minutes > 10
       and (every it in old @episodes { it.title != release.title }) {
     @episodes == old @episodes + [release]
@@ -86,4 +136,52 @@ fn is_too_short(release: Release, earlier: [Release]) -> Bool {
   if release.minutes > longest_notice_minutes { return false }
   usual = median(latest(earlier, 10).map(it => it.minutes)) else return false
   release.minutes * 5 <= usual
+}
+
+spec fn episodes_among(releases: [Release]) -> [Release] {
+  claim result.size <= releases.size
+
+  last = releases.last() else return []
+  earlier = episodes_among(releases[..releases.size - 1])
+  if is_new(last, earlier) { earlier + [last] } else { earlier }
+}
+
+spec fn is_new(release: Release, earlier: [Release]) -> Bool {
+  opaque
+
+  claim if result { not is_labeled(release) }
+
+  earlier.size <= Size.max_items()
+    and read(release, earlier) returns _
+    and read(release, earlier) == :fresh
+}
+
+pub spec fn unlabeled(feed: Feed) -> [Release] {
+  feed.entries.map(it => it.release).filter(it => not is_labeled(it))
+}
+
+// Labeled trailers and reruns can be put anywhere in a feed, and its episodes stay the same.
+pub proof fn labeled_releases_change_nothing(a: Feed, b: Feed) {
+  require unlabeled(a) == unlabeled(b)
+  claim a.episodes == b.episodes
+
+  labeled_are_skipped(a.entries.map(it => it.release))
+  labeled_are_skipped(b.entries.map(it => it.release))
+}
+
+proof fn labeled_are_skipped(releases: [Release]) {
+  claim episodes_among(releases) == episodes_among(releases.filter(it => not is_labeled(it)))
+
+  last = releases.last() else return
+  rest = releases[..releases.size - 1]
+  labeled_are_skipped(rest)
+  kept = rest.filter(it => not is_labeled(it))
+  prove releases == rest + [last]
+  filter_join(rest, [last], it => not is_labeled(it))
+  if is_labeled(last) {
+    prove releases.filter(it => not is_labeled(it)) == kept
+  } else {
+    prove releases.filter(it => not is_labeled(it)) == kept + [last]
+    prove (kept + [last])[..kept.size] == kept
+  }
 }

@@ -31,3 +31,69 @@ test "the earlier of two copies is the episode, whichever is listed first" {
 }
 
 test "an empty feed has no episodes" { expect Feed.of([]).episodes.is_empty() }
+
+test "a title that only mentions a trailer is one up to ten minutes" {
+  expect readings([("Season 2 trailer", 10), ("A teaser for you", 10), ("Season 3 trailer", 11)])
+    == [:titled_trailer, :titled_trailer, :fresh]
+}
+
+test "a notice is at most four minutes, and a fifth of a recent episode" {
+  expect readings([("Salt", 20), ("News", 4)]) == [:fresh, :too_short]
+  expect readings([("Salt", 19), ("News", 4)]) == [:fresh, :fresh]
+  expect readings([("Salt", 90), ("News", 5)]) == [:fresh, :fresh]
+}
+
+test "a rerun may be a minute shorter or longer, and may repeat any earlier episode" {
+  expect readings([("Salt", 40), ("Tides", 40), ("Salt", each(39, 40, 41))])[2] == :repeated
+  expect readings([("Salt", 40), ("Tides", 40), ("Salt", each(38, 42))])[2] == :fresh
+}
+
+test "a run of trailers doesn't make a notice look like an episode" {
+  trailers: List<(Str, Size)> = [("Trailer", 2), ("Teaser", 2), ("Promo", 2)]
+  expect readings([("Salt", 40)] + trailers + [("News", 2)])[4] == :too_short
+}
+
+// There are few titles, lengths and days, so that copies and ties are common.
+table Title | text: Str               | labeled_as: Kind? | mentions_trailer: Bool {
+  salt      | "Salt"                  | none              | false
+  tides     | "Tides"                 | none              | false
+  news      | "News"                  | none              | false
+  caravan   | "Life in a Trailer"     | none              | true
+  promo     | "Coming soon: Salt"     | :trailer          | false
+  encore    | "Salt (from the vault)" | :rerun            | false
+}
+
+type Length = Size where it <= 5 or 9 <= it <= 11 or 19 <= it <= 22
+type Early = Int where 0 <= it <= 5
+
+// Reads a feed a day at a time, from what each title is known to mean.
+fn plain_kinds(made: [(Early, Length, Title)]) -> List<(Int, Kind)> {
+  var kinds = List<(Int, Kind)>(), episodes = List<(Title, Int)>()
+  for today in 0..=5 {
+    for (day, minutes, title) in made {
+      if day != today { continue }
+      recent = episodes[max(0, episodes.size - 10)..].map(it => it.1).sorted()
+      kind: Kind = if title.labeled_as is some(label) {
+        label
+      } else if title.mentions_trailer and minutes <= 10 {
+        :trailer
+      } else if [-1, 0, 1].any(slack => episodes.has((title, minutes + slack))) {
+        :rerun
+      } else if minutes <= 4 and recent.size > 0 and recent[(recent.size - 1) / 2] >= minutes * 5 {
+        :trailer
+      } else {
+        :episode
+      }
+
+      kinds.push((day, kind))
+      if kind == :episode { episodes.push((title, minutes)) }
+    }
+  }
+
+  kinds
+}
+
+test "a shuffled feed is read as a plain reader would" (made: List<(Early, Length, Title)>) {
+  feed = Feed.of(made.map(((day, minutes, title)) => Release { day, minutes, title: title.text }))
+  expect feed.entries.map(it => (Int(it.release.day), it.reading.kind)) == plain_kinds(made)
+}

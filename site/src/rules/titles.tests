@@ -5,6 +5,43 @@ test "a label counts only where it stands apart" {
   expect not has_trailer_label(each("Life in a Trailer", "Introducing Solids"))
 }
 
+// Returns the label as it would be written with each kind of punctuation, before or after a title.
+fn settings(label: Str) -> List<Text> {
+  [
+    label,
+    "{label}: Salt",
+    "{label.upper_ascii()} - Salt",
+    "[{label}] Salt",
+    "({label}) Salt",
+    "Salt, {label}",
+    "Salt—{label}",
+    "Salt ({label})",
+    "Salt [{label}]",
+  ]
+}
+
+test "every trailer label is known, however it's set off" {
+  label = each("Trailer", "Teaser", "Preview", "Promo", "Introducing", "Coming soon")
+  for title in settings(label) {
+    expect has_trailer_label(title) and not has_rerun_label(title)
+  }
+}
+
+test "every rerun label is known, however it's set off" {
+  labels = [
+    "Encore", "Rerun", "Replay", "Rebroadcast", "Repeat", "Best of", "From the archive",
+    "From the archives", "From the vault",
+  ]
+  for title in labels.flat_map(label => settings(label)) {
+    expect has_rerun_label(title) and not has_trailer_label(title)
+  }
+}
+
+test "every way of ending a series is known, however it's set off" {
+  label = each("Series finale", "Final episode", "The final episode")
+  for title in settings(label) { expect ending(title) == :series }
+}
+
 test "the end of a season isn't the end of the series" {
   expect ending("Salt (series finale)") == :series
   expect ending("The final episode: Salt") == :series
