@@ -185,3 +185,14 @@ proof fn labeled_are_skipped(releases: [Release]) {
     prove (kept + [last])[..kept.size] == kept
   }
 }
+
+// What was out by some day is the start of the whole history.
+pub proof fn aired_come_first(episodes: [Release], day: Int) {
+  require is_by_date(episodes)
+
+  spec aired = episodes.filter(it => it.day <= day)
+  claim aired == episodes[..aired.size]
+  claim every i, it in episodes { (it.day <= day) == (i < aired.size) }
+
+  if episodes.size > 0 { aired_come_first(episodes[..episodes.size - 1], day) }
+}

@@ -1,7 +1,8 @@
 // Puts together all that the page infers about a show.
-import ./feed { Day, Feed, Release }
+import ./feed { Day, Feed, Release, aired_come_first, is_by_date }
 import ./order { Parts, parts_of }
-import ./rhythm { Rhythm, longest_gap, rhythm_of }
+import ./rhythm { Rhythm, is_wait, longest_gap, rhythm_of }
+import ./samples { is_middle }
 import ./status { Patience, Status, patience_for, status_after }
 import ./titles
 
@@ -20,6 +21,22 @@ pub fn study(feed: Feed, day: Day) -> Habits {
   claim result.episodes == feed.episodes.filter(it => it.day <= day)
   claim if result.episodes.last() is some(last) { result.silence == day - last.day }
   claim (result.status == :unstarted) == result.episodes.is_empty()
+  claim result.rhythm == rhythm_of(result.episodes)
+
+  // The silence runs from the newest episode that was out, and not just from the last in a list.
+  claim is_by_date(result.episodes) and result.silence >= 0
+  claim every episode in result.episodes { result.silence <= day - episode.day }
+
+  // A show is finished when its latest title says so, and at no other time.
+  claim (result.status == :finished)
+    == (result.episodes.last() is some(last) and titles.ending(last.title) == :series)
+
+  // The usual break is the median of breaks that this show really took.
+  claim (result.rhythm.usual_break is none) == result.rhythm.breaks.is_empty()
+  claim every gap in result.rhythm.breaks { is_wait(gap, result.episodes) }
+  claim if result.rhythm.usual_break is some(usual) {
+    is_middle(usual, result.rhythm.breaks.map(gap => gap.to - gap.from))
+  }
 
   // A silence that's no longer than the usual break is never abandonment, or even lateness.
   claim if result.rhythm.usual_break is some(usual) and result.silence <= usual {
@@ -37,8 +54,29 @@ pub fn study(feed: Feed, day: Day) -> Habits {
   // Nor is a dead show kept alive forever.
   claim if result.silence > result.patience.overdue { result.status is :abandoned | :finished }
 
+  // That limit is the code's own, so these two go by the dates alone. A show is given up on once
+  // it's been silent for half as long again as a year, and as every wait, each with a week's grace.
+  claim if result.silence * 2 > (365 + 7) * 3
+      and (every i in 1..feed.episodes.size {
+        result.silence * 2 > (feed.episodes[i].day - feed.episodes[i - 1].day + 7) * 3
+      }) {
+    result.status is :abandoned | :finished
+  }
+
+  // It's only called releasing for four weeks, or for a week more than a wait inside its seasons.
+  claim if result.status == :releasing and result.silence > 28 {
+    any i in 1..result.episodes.size {
+      result.silence - 7 <= result.episodes[i].day - result.episodes[i - 1].day < 100
+    }
+  }
+
   episodes = feed.episodes.filter(it => it.day <= day)
+  proof aired_come_first(feed.episodes, day)
   rhythm = rhythm_of(episodes)
+  prove if rhythm.usual_break is some(usual) {
+    any i in 1..feed.episodes.size { feed.episodes[i].day - feed.episodes[i - 1].day == usual }
+  }
+
   ending = episodes.last().map(last => titles.ending(last.title)) else :open
   silence = episodes.last().map(last => day - last.day) else 0
   patience = patience_for(rhythm, ending, longest_gap(feed.episodes))

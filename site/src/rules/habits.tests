@@ -1,4 +1,4 @@
-import ./helpers { episodes_on, run }
+import ./helpers { Seasons, episodes_on, run }
 
 // These are three weekly seasons, 140 days apart. The last episode is on day 469.
 fn seasonal() -> List<Release> { episodes_on(run(0, 10) + run(203, 10) + run(406, 10)) }
@@ -17,6 +17,18 @@ test "a seasonal show's silence is a break, then lateness, and only then abandon
   expect status_on(seasonal(), 469 + each(15, 140, 147)) == :on_break
   expect status_on(seasonal(), 469 + each(148, 220)) == :overdue
   expect status_on(seasonal(), 469 + each(221, 900_000)) == :abandoned
+}
+
+// A rest that doesn't stand out as a break may be called overdue, but never abandonment.
+test "a show is active all through a break like its others" (show: Seasons) {
+  feed = Feed.of(show.releases())
+  finale = show.count * show.cycle() - show.rest
+  for silence in [0, 15, show.rest / 2, show.rest] {
+    habits = study(feed, finale + silence)
+    expect habits.is_active() or (habits.status == :overdue and not show.has_clear_breaks())
+  }
+
+  expect study(feed, finale + 1000).status == :abandoned
 }
 
 test "the same silence is abandonment for a show that never took a break" {

@@ -8,3 +8,23 @@ pub fn episodes_on(days: [Int]) -> List<Release> {
 pub fn run(from: Int, count: Size, apart: Int = 7) -> List<Int> {
   List.filled_by(count, i => from + i * apart)
 }
+
+pub type SeasonCount = Int where 2 <= it <= 4
+pub type SeasonSize = Int where 1 <= it <= 13
+pub type Spacing = Int where 0 <= it <= 14
+pub type Rest = Int where 21 <= it <= 400
+
+// A show whose seasons are all alike. `rest` is the days from each finale to the next premiere.
+pub data Seasons { count: SeasonCount, size: SeasonSize, apart: Spacing, rest: Rest }
+
+pub fn Seasons.cycle(self) -> Int { (@size - 1) * @apart + @rest }
+
+pub fn Seasons.releases(self) -> List<Release> {
+  days = run(0, @count, apart: @cycle()).flat_map(premiere => run(premiere, @size, apart: @apart))
+  List.filled_by(days.size, i => Release { day: days[i], minutes: 40, title: "#{i}" })
+}
+
+// Whether the README's table makes each rest a break.
+pub fn Seasons.has_clear_breaks(self) -> Bool {
+  @rest >= 100 or (@size > 1 and @apart > 0 and @rest >= @apart * 3)
+}

@@ -1,6 +1,6 @@
 // Finds a show's rhythm and its seasons in the gaps between its episodes.
-import ./feed { Day, Release }
-import ./samples { latest, median }
+import ./feed { Day, Release, is_by_date }
+import ./samples { is_middle, latest, median }
 
 // A wait from one day with a new episode to the next.
 pub data Gap { from: Day, to: Day }
@@ -24,12 +24,45 @@ const shortest_break = 21
 const always_a_break = 100
 const half_a_year = 182
 
-// The episodes have to be in order of date.
+// Whether the show really went from one episode to the next with this wait.
+pub spec fn is_wait(gap: Gap, episodes: [Release]) -> Bool {
+  any i in 1..episodes.size {
+    episodes[i - 1].day == gap.from and episodes[i].day == gap.to
+  }
+}
+
 pub fn rhythm_of(episodes: [Release]) -> Rhythm {
+  proved require is_by_date(episodes)
+
+  // A break is a real wait of three weeks or more, and any wait of 100 days is a break.
+  claim every gap in result.breaks { is_wait(gap, episodes) and gap.to - gap.from >= 21 }
+  claim every i in 1..episodes.size {
+    gap = Gap { from: episodes[i - 1].day, to: episodes[i].day }
+    if gap.to - gap.from >= 100 { result.breaks.has(gap) }
+  }
+
+  // None is counted twice, and the usual one is their median.
+  claim is_in_order(result.breaks)
+  claim (result.usual_break is none) == result.breaks.is_empty()
+  claim if result.usual_break is some(usual) {
+    is_middle(usual, result.breaks.map(gap => gap.to - gap.from))
+  }
+
+  // The beat comes from real waits that are too short to be sure breaks.
+  claim if result.beat is some(beat) {
+    1 <= beat.usual <= beat.longest < 100
+      and any i in 1..episodes.size { episodes[i].day - episodes[i - 1].day == beat.longest }
+  }
+
   gaps = gaps_between(episodes)
   lengths = gaps.map(gap => gap.days())
   var breaks = List<Gap>(), inside_seasons = List<Int>()
   for at, gap in gaps {
+    invariant every days in inside_seasons {
+      1 <= days < 100
+        and any i in 1..episodes.size { episodes[i].day - episodes[i - 1].day == days }
+    }
+
     if is_break(lengths, at) { breaks.push(gap) } else { inside_seasons.push(gap.days()) }
   }
 
@@ -40,8 +73,22 @@ pub fn rhythm_of(episodes: [Release]) -> Rhythm {
   }
 }
 
+pub spec fn is_in_order(gaps: [Gap]) -> Bool {
+  every later in 0..gaps.size {
+    every earlier in 0..later { gaps[earlier].to <= gaps[later].from }
+  }
+}
+
 // Episodes that come out on the same day have no gap between them.
 fn gaps_between(episodes: [Release]) -> List<Gap> {
+  proved require is_by_date(episodes)
+  claim is_in_order(result)
+  claim every gap in result { gap.from < gap.to and is_wait(gap, episodes) }
+  claim every i in 1..episodes.size {
+    gap = Gap { from: episodes[i - 1].day, to: episodes[i].day }
+    if gap.from < gap.to { result.has(gap) }
+  }
+
   var gaps = List<Gap>()
   for i in 1..episodes.size {
     gap = Gap { from: episodes[i - 1].day, to: episodes[i].day }
@@ -53,6 +100,7 @@ fn gaps_between(episodes: [Release]) -> List<Gap> {
 
 pub fn longest_gap(episodes: [Release]) -> Int {
   claim every i in 1..episodes.size { episodes[i].day - episodes[i - 1].day <= result }
+  claim result == 0 or any i in 1..episodes.size { episodes[i].day - episodes[i - 1].day == result }
 
   var longest = 0
   for i in 1..episodes.size {
@@ -78,6 +126,11 @@ fn stands_out(days: Int, neighbors: [Int]) -> Bool {
 }
 
 fn beat_of(lengths: [Int]) -> Beat? {
+  claim (result is none) == lengths.is_empty()
+  claim if result is some(beat) {
+    is_middle(beat.usual, lengths) and lengths.has(beat.longest) and beat.usual <= beat.longest
+  }
+
   usual = try median(lengths)
 
   // Two days of slack let a weekday show skip the weekend.

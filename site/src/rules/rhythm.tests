@@ -1,4 +1,4 @@
-import ./helpers { episodes_on, run }
+import ./helpers { Seasons, episodes_on, run }
 
 fn rhythm_on(days: [Int]) -> Rhythm { rhythm_of(episodes_on(days)) }
 
@@ -16,6 +16,31 @@ test "the usual break is the middle one, and breaks don't spoil the beat" {
   expect rhythm.usual_break == 70
   expect rhythm.beat == Beat { usual: 7, longest: 7, on_time: 12, out_of: 12 }
   expect not rhythm.has_even_breaks()
+}
+
+test "every rest between like seasons is found, if it stands out" (show: Seasons) {
+  rhythm = rhythm_of(show.releases())
+  expected = if show.has_clear_breaks() { List.filled(show.count - 1, Int(show.rest)) } else { [] }
+  expect rhythm.breaks.map(gap => gap.days()) == expected
+  expect rhythm.usual_break == expected.first()
+}
+
+// Returns the usual break of a steady show that has one longer wait in the middle.
+fn break_in(apart: Int, wait: Int) -> Int? {
+  rhythm_on(run(0, 8, apart: apart) + run(7 * apart + wait, 8, apart: apart)).usual_break
+}
+
+test break_in {
+  1, 20   => none
+  1, 21   => 21
+  14, 41  => none
+  14, 42  => 42
+  50, 99  => none
+  50, 100 => 100
+}
+
+test "a break is known as soon as the show is back from it" {
+  expect rhythm_on(run(0, 8) + [49 + 30]).usual_break == 30
 }
 
 test "the longest gap is between neighbors" {
