@@ -23,6 +23,7 @@ const gaps_in_a_beat = 12
 const shortest_break = 21
 const always_a_break = 100
 const half_a_year = 182
+const longest_season = 365
 
 // Whether the show really went from one episode to the next with this wait.
 pub spec fn is_wait(gap: Gap, episodes: [Release]) -> Bool {
@@ -148,22 +149,34 @@ pub fn Rhythm.has_even_breaks(self) -> Bool {
 // Returns the minutes of new episodes that arrive in a week, rounded up. It's an average over the
 // days that lead up to the latest episode.
 pub fn Rhythm.minutes_a_week(self, episodes: [Release]) -> Int {
-  first = episodes.first() else return 0
+  if episodes.is_empty() { return 0 }
   last = episodes[episodes.size - 1]
-  window = @cycle(first.day, last.day)
+  window = @cycle(episodes)
   minutes = episodes.filter(it => it.day > last.day - window).sum(it => it.minutes)
   (minutes * 7).ceil_div(window)
 }
 
-// An average is only fair over whole repeats of the show's pattern. That's from one premiere to the
-// next if it has seasons, and otherwise about half a year of its usual gaps.
-fn Rhythm.cycle(self, first: Day, last: Day) -> Int {
+// An average is only fair over whole repeats of the show's present pattern. That's from one
+// premiere to the next if it still has seasons, and otherwise up to half a year of its usual gaps.
+fn Rhythm.cycle(self, episodes: [Release]) -> Int {
+  last = episodes[episodes.size - 1].day
   match latest(@breaks, 2) {
-    [earlier, later] => later.to - earlier.to
-    [only] => only.to - first
+    [earlier, later] if last - later.to <= longest_season => later.to - earlier.to
+    [only] if last - only.to <= longest_season => only.to - episodes[0].day
     else => {
       usual = @beat?.usual else 7
-      min(last - first + usual, half_a_year.ceil_div(usual) * usual)
+      since = start_of_schedule(episodes, @beat?.longest else 0)
+      min(last - since + usual, half_a_year.ceil_div(usual) * usual)
     }
   }
+}
+
+// Returns the day since which no wait has been over `longest`. Averaging over a slower schedule
+// before then would promise her a date that the present one outruns.
+fn start_of_schedule(episodes: [Release], longest: Int) -> Day {
+  for i in reverse 1..episodes.size {
+    if episodes[i].day - episodes[i - 1].day > longest { return episodes[i].day }
+  }
+
+  episodes[0].day
 }

@@ -1,4 +1,4 @@
-import ./helpers { Seasons, episodes_on, run }
+import ./helpers { SeasonSize, Seasons, episodes_on, run }
 
 fn rhythm_on(days: [Int]) -> Rhythm { rhythm_of(episodes_on(days)) }
 
@@ -77,4 +77,35 @@ test "a seasonal show's pace counts its breaks, wherever it is in a season" {
 test "the pace is right when seasons or episodes don't divide into a year" {
   expect pace_on(run(0, 8) + run(224, 8) + run(448, each(1, 4, 8))) == 10  // 320 in 32 weeks
   expect pace_on(run(0, 20, apart: 56)) == 5
+}
+
+test "the pace follows a show that has sped up, once its rhythm has" {
+  expect pace_on(run(0, 50) + run(344, each(12, 30, 90), apart: 1)) == 280
+  expect pace_on(run(0, 20, apart: 28) + run(539, each(12, 20, 26))) == 40
+  expect pace_on(run(0, 20, apart: 14) + run(273, each(12, 20, 26))) == 40
+}
+
+// Until then, 11 daily episodes and 25 weekly ones make 1,440 minutes in 26 weeks.
+test "a burst of fewer than twelve waits is averaged with what came before" {
+  expect pace_on(run(0, 50) + run(344, 11, apart: 1)) == 56
+}
+
+test "a show that has gone a year without a break isn't averaged over an old one" {
+  expect pace_on([0] + run(1000, 53)) == 15  // That's 2,120 minutes in 1,000 days.
+  expect pace_on([0] + run(1000, each(54, 90))) == 40
+  expect pace_on([0, 200] + run(1200, each(54, 90))) == 40
+}
+
+type Apart = Int where 1 <= it <= 400
+type Count = Int where 2 <= it <= 200
+
+test "a steady show's pace is one episode for each wait" (count: Count, apart: Apart) {
+  expect pace_on(run(0, count, apart: apart)) == (40 * 7).ceil_div(apart)
+}
+
+test "a seasonal show's pace is one season for each cycle" (show: Seasons, to_come: SeasonSize) {
+  if not show.has_clear_breaks() or show.apart == 0 { return }
+  all = show.releases()
+  aired = all[..all.size - to_come % show.size]
+  expect rhythm_of(aired).minutes_a_week(aired) == (40 * show.size * 7).ceil_div(show.cycle())
 }
