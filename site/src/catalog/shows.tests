@@ -51,3 +51,21 @@ test "no silence that a show came back from is marked as abandoned" {
     for at, spell in found { expect spell.status != :abandoned or at == found.size - 1 }
   }
 }
+
+// The catalog knows the future, which the page doesn't. Lengths and skipped weeks are random, so
+// the estimate may be a fifth out, and a minute more for rounding. An erratic show has no pace.
+test "a show that goes on is paced close to what it will really release" {
+  today = day(each("2027-01-09", "2027-05-20", "2027-10-01", "2029-02-11"))
+  weeks = 4 * 52
+  for recipe in recipes() {
+    era = recipe.eras[recipe.eras.size - 1]
+    if era.until < today or era.schedule is :erratic(_, _) { continue }
+
+    habits = study(Feed.of(recipe.history(today).map(it => it.release)), today)
+    episodes = recipe.history(today + weeks * 7).filter(it => it.kind == :episode)
+    to_come = episodes.map(it => it.release).filter(it => it.day > today)
+    real = F64(to_come.sum(it => it.minutes)) / F64(weeks)
+    expect habits.is_active()
+    expect (F64(habits.minutes_a_week) - real).abs() <= real / 5.0 + 1.0
+  }
+}

@@ -70,6 +70,14 @@ pub fn study(feed: Feed, day: Day) -> Habits {
     }
   }
 
+  // A show that may yet release is expected to keep its pace, and any other to add nothing.
+  spec is_alive = result.status is :releasing | :on_break | :overdue
+  claim result.minutes_a_week
+    == if is_alive { result.rhythm.minutes_a_week(result.episodes) } else { 0 }
+  claim if is_alive and result.episodes.last() is some(last) and last.minutes > 0 {
+    result.minutes_a_week > 0
+  }
+
   episodes = feed.episodes.filter(it => it.day <= day)
   proof aired_come_first(feed.episodes, day)
   rhythm = rhythm_of(episodes)

@@ -2,6 +2,8 @@
 import ./feed { Day, Release, is_by_date }
 import ./samples { is_middle, latest, median }
 
+part proofs/rhythm
+
 // A wait from one day with a new episode to the next.
 pub data Gap { from: Day, to: Day }
 
@@ -47,6 +49,14 @@ pub fn rhythm_of(episodes: [Release]) -> Rhythm {
   claim (result.usual_break is none) == result.breaks.is_empty()
   claim if result.usual_break is some(usual) {
     is_middle(usual, result.breaks.map(gap => gap.to - gap.from))
+  }
+
+  // Every wait is either a break or inside a season.
+  claim if result.beat is none {
+    every i in 1..episodes.size {
+      gap = Gap { from: episodes[i - 1].day, to: episodes[i].day }
+      gap.from == gap.to or result.breaks.has(gap)
+    }
   }
 
   // The beat comes from real waits that are too short to be sure breaks.
@@ -146,19 +156,107 @@ pub fn Rhythm.has_even_breaks(self) -> Bool {
   latest(@breaks, 3).all(gap => (gap.days() - usual).abs() <= max(14, usual / 3))
 }
 
+// Whether this is the weekly average, rounded up, of so many days up to the latest episode.
+spec fn is_average(pace: Int, episodes: [Release], days: Int) -> Bool {
+  last = episodes.last() else return false
+  (pace - 1) * days < minutes_after(last.day - days, episodes) * 7 <= pace * days
+}
+
+spec fn minutes_after(day: Int, episodes: [Release]) -> Int {
+  episodes.filter(it => it.day > day).sum(it => it.minutes)
+}
+
+// Whether it came back from a break in the year up to its latest episode.
+pub spec fn has_seasons(rhythm: Rhythm, episodes: [Release]) -> Bool {
+  rhythm.breaks.last() is some(gap) and episodes.last() is some(last) and last.day - gap.to <= 365
+}
+
+// The day of the premiere before the latest one.
+spec fn previous_premiere(breaks: [Gap], episodes: [Release]) -> Int {
+  if breaks.size > 1 { breaks[breaks.size - 2].to } else { episodes.first()?.day else 0 }
+}
+
+pub spec fn shortest_minutes(episodes: [Release]) -> Int {
+  claim result >= 0 and every it in episodes { result <= it.minutes }
+
+  episodes.map(it => Int(it.minutes)).min() else 0
+}
+
 // Returns the minutes of new episodes that arrive in a week, rounded up. It's an average over the
 // days that lead up to the latest episode.
 pub fn Rhythm.minutes_a_week(self, episodes: [Release]) -> Int {
+  proved require is_by_date(episodes) and self == rhythm_of(episodes)
+  claim result >= 0
+
+  // It's an average from one premiere to the next, or else over 40 weeks at most.
+  claim if has_seasons(self, episodes) {
+    is_average(
+      result,
+      episodes,
+      @breaks[@breaks.size - 1].to - previous_premiere(@breaks, episodes),
+    )
+  } else if not episodes.is_empty() {
+    any days in 1..=280 { is_average(result, episodes, days) }
+  }
+
+  // However the days are chosen, a show that's putting something out isn't taken to add nothing.
+  claim if episodes.last() is some(newest) and newest.minutes > 0 { result > 0 }
+
+  // Nor is it taken to add less than its shortest episode for each of its longest waits. Without
+  // seasons, that goes by its recent waits alone, so a slower past doesn't hide a faster present.
+  claim if longest_gap(episodes) > 0 {
+    result * longest_gap(episodes) >= shortest_minutes(episodes) * 7
+  }
+
+  claim if @beat is some(beat) and not has_seasons(self, episodes) {
+    result * beat.longest >= shortest_minutes(episodes) * 7
+  }
+
   if episodes.is_empty() { return 0 }
   last = episodes[episodes.size - 1]
   window = @cycle(episodes)
   minutes = episodes.filter(it => it.day > last.day - window).sum(it => it.minutes)
-  (minutes * 7).ceil_div(window)
+  pace = (minutes * 7).ceil_div(window)
+  prove is_average(pace, episodes, window)
+  prove minutes >= last.minutes
+  spec least = shortest_minutes(episodes)
+  prove if longest_gap(episodes) > 0 { pace * longest_gap(episodes) >= least * 7 } by {
+    average_keeps_up(pace, episodes, window, longest_gap(episodes), least)
+  }
+
+  prove if @beat is some(beat) and not has_seasons(self, episodes) {
+    pace * beat.longest >= least * 7
+  } by {
+    average_keeps_up(pace, episodes, window, @beat?.longest else 0, least)
+  }
+
+  pace
+}
+
+// Whether an episode came at least this often in the days after `day`.
+spec fn is_kept_up(episodes: [Release], day: Int, wait: Int) -> Bool {
+  episodes.size > 0 and episodes[0].day - day <= wait and every i in 1..episodes.size {
+    episodes[i].day <= day or episodes[i].day - max(day, episodes[i - 1].day) <= wait
+  }
 }
 
 // An average is only fair over whole repeats of the show's present pattern. That's from one
 // premiere to the next if it still has seasons, and otherwise up to half a year of its usual gaps.
 fn Rhythm.cycle(self, episodes: [Release]) -> Int {
+  proved require not episodes.is_empty() and is_by_date(episodes) and self == rhythm_of(episodes)
+  spec end = episodes[episodes.size - 1].day
+  claim result >= 1
+  claim if has_seasons(self, episodes) {
+    result == @breaks[@breaks.size - 1].to - previous_premiere(@breaks, episodes)
+  } else {
+    result <= 280
+  }
+
+  claim if longest_gap(episodes) > 0 { is_kept_up(episodes, end - result, longest_gap(episodes)) }
+  claim if @beat is some(beat) and not has_seasons(self, episodes) {
+    is_kept_up(episodes, end - result, beat.longest)
+  }
+
   last = episodes[episodes.size - 1].day
   match latest(@breaks, 2) {
     [earlier, later] if last - later.to <= longest_season => later.to - earlier.to
@@ -174,6 +272,12 @@ fn Rhythm.cycle(self, episodes: [Release]) -> Int {
 // Returns the day since which no wait has been over `longest`. Averaging over a slower schedule
 // before then would promise her a date that the present one outruns.
 fn start_of_schedule(episodes: [Release], longest: Int) -> Day {
+  proved require is_by_date(episodes)
+  claim episodes[0].day <= result <= episodes[episodes.size - 1].day
+  claim every i in 1..episodes.size {
+    episodes[i].day <= result or episodes[i].day - episodes[i - 1].day <= longest
+  }
+
   for i in reverse 1..episodes.size {
     if episodes[i].day - episodes[i - 1].day > longest { return episodes[i].day }
   }
