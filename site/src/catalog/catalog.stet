@@ -1,21 +1,21 @@
 import ../rules/feed { Day, Feed }
-import ../rules/habits { study }
-import ../rules/show { Show }
+import ../rules/show { Listing, Show }
 import ./shows { recipes }
 
 // Returns every show, with what it had released by this day and what can be inferred from that.
 pub fn shows_on(today: Day) -> List<Show> {
+  claim every show in result { show.day == today }
+
   recipes().map(recipe => {
-    feed = Feed.of(recipe.history(today).map(it => it.release))
-    Show {
+    listing = Listing {
       id: id_for(recipe.name),
       name: recipe.name,
       blurb: recipe.blurb,
       topic: recipe.topic,
       listed_as: recipe.listed_as,
-      habits: study(feed, today),
-      feed,
     }
+
+    Show(listing, Feed.of(recipe.history(today).map(it => it.release)), today)
   })
 }
 

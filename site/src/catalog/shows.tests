@@ -2,6 +2,7 @@ import ../rules/feed { Feed }
 import ../rules/habits { study }
 import ../rules/status { Status }
 import ../rules/verdicts { spells }
+import ./catalog { shows_on }
 
 fn named(name: Str) -> Recipe {
   recipes().first_where(it => it.name == name) else panic("no show")
@@ -68,4 +69,10 @@ test "a show that goes on is paced close to what it will really release" {
     expect habits.is_active()
     expect (F64(habits.minutes_a_week) - real).abs() <= real / 5.0 + 1.0
   }
+}
+
+// The tray, her progress and a show's address all go by its id.
+test "each show has an id of its own, whatever the device's clock says" {
+  shows = shows_on(day(each("1970-01-01", "2022-06-01", "2027-01-09", "2040-02-29")))
+  expect Set.of(shows.map(it => it.id)).size == 26
 }

@@ -1,7 +1,7 @@
 // Puts together all that the page infers about a show.
 import ./feed { Day, Feed, Release, aired_come_first, is_by_date }
 import ./order { Parts, parts_of }
-import ./rhythm { Rhythm, is_wait, longest_gap, rhythm_of }
+import ./rhythm { Rhythm, has_seasons, is_wait, longest_gap, rhythm_of, shortest_minutes }
 import ./samples { is_middle }
 import ./status { Patience, Status, patience_for, status_after }
 import ./titles
@@ -14,6 +14,15 @@ pub data Habits {
   patience: Patience,
   status: Status,
   minutes_a_week: Size,  // This is the new listening to expect from now on.
+}
+
+// The longest that the show has kept her waiting: lately, or if it has seasons then ever.
+pub spec fn slowest_wait(habits: Habits) -> Int {
+  if habits.rhythm.beat is some(beat) and not has_seasons(habits.rhythm, habits.episodes) {
+    beat.longest
+  } else {
+    longest_gap(habits.episodes)
+  }
 }
 
 // Returns how the show stood on this day, going by the episodes that were out by then.
@@ -76,6 +85,10 @@ pub fn study(feed: Feed, day: Day) -> Habits {
     == if is_alive { result.rhythm.minutes_a_week(result.episodes) } else { 0 }
   claim if is_alive and result.episodes.last() is some(last) and last.minutes > 0 {
     result.minutes_a_week > 0
+  }
+
+  claim if is_alive and slowest_wait(result) > 0 {
+    result.minutes_a_week * slowest_wait(result) >= shortest_minutes(result.episodes) * 7
   }
 
   episodes = feed.episodes.filter(it => it.day <= day)

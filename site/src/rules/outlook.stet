@@ -1,6 +1,6 @@
 // What the tray shows: whether its shows fit together, and when she'd catch up with each.
-import ./plan { Listener, Load, days_to_catch_up, fits }
-import ./profile { Profile }
+import ./plan { Listener, Load, days_to_catch_up, fits, is_first_enough }
+import ./profile { Profile, backlog, outruns_her }
 import ./show { Show }
 
 // `at` is the show's position in the directory.
@@ -17,6 +17,31 @@ pub fn picks_in(profile: Profile, shows: [Show]) -> List<Pick> {
     (pick.days is none) == (result.sum(it => it.load.arriving) * 100 >= audio)
   }
 
+  claim if (any pick in result { outruns_her(profile, shows[pick.at]) }) {
+    every pick in result { pick.days is none }
+  }
+
+  // The rows are her shows, in her order, and each has its own name and backlog.
+  claim result.map(it => it.id) == profile.tray.ids.filter(id => shows.any(show => show.id == id))
+  claim every pick in result {
+    show = shows[pick.at]
+    pick.id == show.id and pick.name == show.name and pick.load.backlog == backlog(profile, show)
+  }
+
+  // Each row's days are the first that cover what her approach puts before that show's end.
+  claim every i, pick in result {
+    if pick.days is some(days) {
+      loads = result.map(it => it.load)
+      (heard, arriving) = match profile.approach {
+        :in_turn => (loads[..i + 1].sum(it => it.backlog), loads[..i + 1].sum(it => it.arriving))
+        :together =>
+          (loads.sum(it => min(it.backlog, pick.load.backlog)), loads.sum(it => it.arriving))
+      }
+
+      is_first_enough(days, profile.listener, heard, arriving)
+    }
+  }
+
   chosen = profile.tray.ids.filter_map(id => shows.find_where(show => show.id == id))
   loads = chosen.map(at => profile.load_of(shows[at]))
   List.filled_by(chosen.size, i => Pick {
@@ -28,8 +53,15 @@ pub fn picks_in(profile: Profile, shows: [Show]) -> List<Pick> {
   })
 }
 
+spec fn fit_without(dropped: Pick, picks: [Pick], listener: Listener) -> Bool {
+  picks.filter(it => it.id != dropped.id).sum(it => it.load.arriving) * 100
+    < listener.minutes_a_week * listener.speed
+}
+
 // Returns the lightest show whose removal would let the others fit, if there's one.
 pub fn one_too_many(picks: [Pick], listener: Listener) -> Pick? {
+  claim if result is some(dropped) { picks.has(dropped) and fit_without(dropped, picks, listener) }
+
   if picks.size < 2 { return none }
   enough = picks.filter(
     pick => fits(picks.filter(other => other.id != pick.id).map(it => it.load), listener)

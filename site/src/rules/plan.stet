@@ -32,15 +32,17 @@ fn spare(listener: Listener, arriving: Int) -> Int {
 }
 
 pub fn fits(loads: [Load], listener: Listener) -> Bool {
+  claim result == (loads.sum(it => it.arriving) * 100 < listener.minutes_a_week * listener.speed)
+
   spare(listener, loads.sum(it => it.arriving)) > 0
 }
 
 // Whether so many days of her listening cover a backlog, and all that arrives in those days too.
-spec fn is_enough(days: Int, listener: Listener, backlog: Int, arriving: Int) -> Bool {
+pub spec fn is_enough(days: Int, listener: Listener, backlog: Int, arriving: Int) -> Bool {
   days * listener.minutes_a_week * listener.speed >= (7 * backlog + days * arriving) * 100
 }
 
-spec fn is_first_enough(days: Int, listener: Listener, backlog: Int, arriving: Int) -> Bool {
+pub spec fn is_first_enough(days: Int, listener: Listener, backlog: Int, arriving: Int) -> Bool {
   is_enough(days, listener, backlog, arriving)
     and not is_enough(days - 1, listener, backlog, arriving)
 }
@@ -94,6 +96,13 @@ pub fn minutes_to_finish_in_a_year(loads: [Load], speed: Speed) -> Int {
 
   audio = loads.sum(it => it.backlog) + 52 * loads.sum(it => it.arriving)
   (audio * 100 / (52 * speed * minutes_step) + 1) * minutes_step
+}
+
+// The time that's suggested does what it says, for every show and either approach.
+pub proof fn suggested_time_is_enough(loads: [Load], at: Size, listener: Listener, way: Approach) {
+  require at < loads.size
+  require listener.minutes_a_week >= minutes_to_finish_in_a_year(loads, listener.speed)
+  claim days_to_catch_up(loads, at, listener, way) is some(days) and days <= 364
 }
 
 // Returns the minutes that so much audio takes her, rounded up.

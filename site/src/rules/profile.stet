@@ -1,7 +1,9 @@
 // All that the page remembers about its listener.
 import json { Json }
-import ./plan { Approach, Listener, Load, days_to_catch_up }
-import ./show { Show }
+import ./habits { slowest_wait }
+import ./plan { Approach, Listener, Load, days_to_catch_up, is_first_enough }
+import ./rhythm { shortest_minutes }
+import ./show { Show, episodes_left }
 import ./tray { Tray }
 
 pub data Profile {
@@ -13,16 +15,43 @@ pub data Profile {
 
 pub Profile is Json
 
+// The minutes of the episodes that she hasn't marked as heard.
+pub spec fn backlog(profile: Profile, show: Show) -> Int {
+  episodes_left(show, profile.heard.get(show.id) else 0).sum(it => it.minutes)
+}
+
+// Whether she hears no more than the show's shortest episode in its longest wait. This goes by the
+// episodes, and not by the pace that was worked out from them.
+pub spec fn outruns_her(profile: Profile, show: Show) -> Bool {
+  claim if result {
+    show.habits.minutes_a_week * 100 >= profile.listener.minutes_a_week * profile.listener.speed
+  }
+
+  audio = profile.listener.minutes_a_week * profile.listener.speed
+  wait = slowest_wait(show.habits)
+  show.habits.status is :releasing | :on_break | :overdue
+    and wait > 0
+    and shortest_minutes(show.habits.episodes) * 7 * 100 >= audio * wait
+}
+
 pub fn Profile.heard_of(self, show: Show) -> Size {
   min(@heard.get(show.id) else 0, show.habits.episodes.size)
 }
 
-pub fn Profile.load_of(self, show: Show) -> Load { show.load(@heard_of(show)) }
+pub fn Profile.load_of(self, show: Show) -> Load {
+  claim result.backlog == backlog(self, show) and result.arriving == show.habits.minutes_a_week
+
+  show.load(@heard_of(show))
+}
 
 // Returns the days that she'd take to catch up if she listened to nothing else.
 pub fn Profile.days_alone(self, show: Show) -> Int? {
   claim (result is none)
     == (show.habits.minutes_a_week * 100 >= @listener.minutes_a_week * @listener.speed)
+  claim if outruns_her(self, show) { result is none }
+  claim if result is some(days) {
+    is_first_enough(days, @listener, backlog(self, show), show.habits.minutes_a_week)
+  }
 
   days_to_catch_up([@load_of(show)], 0, @listener, :in_turn)
 }

@@ -1,24 +1,53 @@
 import ../catalog/topics { Topic }
-import ./feed { Feed, Release }
-import ./habits { Habits }
+import ./feed { Day, Feed, Release }
+import ./habits { Habits, study }
 import ./plan { Load }
 
 // `listed_as` is the schedule that other directories give, which nothing here goes by.
-pub data Show {
-  key id: Text,
-  name: Text,
-  blurb: Text,
-  topic: Topic,
-  listed_as: Text,
-  feed: Feed,
-  habits: Habits,
+pub data Listing { id: Text, name: Text, blurb: Text, topic: Topic, listed_as: Text }
+
+pub type Show {
+  pub readonly key id: Text,
+  pub readonly name: Text,
+  pub readonly blurb: Text,
+  pub readonly topic: Topic,
+  pub readonly listed_as: Text,
+  pub readonly feed: Feed,
+  pub readonly day: Day,
+  pub readonly habits: Habits,
+}
+  // A show's habits are those of its own feed, as it stood on that day.
+  claim study(@feed, @day) returns _ and @habits == study(@feed, @day)
+
+pub fn Show.new(take listing: Listing, take feed: Feed, day: Day) -> Show {
+  Listing { id, name, blurb, topic, listed_as } = take listing
+  Show { id, name, blurb, topic, listed_as, day, habits: study(feed, day), feed }
+}
+
+// The episodes that are out and that come after the first `heard`, going by the feed itself.
+pub spec fn episodes_left(show: Show, heard: Size) -> [Release] {
+  aired = show.feed.episodes.filter(it => it.day <= show.day)
+  aired[min(heard, aired.size)..]
 }
 
 // Returns the episodes after the first `heard`. Only new episodes are ever hers to catch up on.
 pub fn Show.unheard(self, heard: Size) -> [Release] {
+  claim result == episodes_left(self, heard)
+  claim every release in result {
+    any entry in @feed.entries { entry.release == release and entry.reading.kind == :episode }
+  }
+
+  prove every release in @feed.episodes {
+    any entry in @feed.entries { entry.release == release and entry.reading.kind == :episode }
+  }
+
+  prove every release in @habits.episodes { @feed.episodes.has(release) }
   @habits.episodes[min(heard, @habits.episodes.size)..]
 }
 
 pub fn Show.load(self, heard: Size) -> Load {
+  claim result.backlog == episodes_left(self, heard).sum(it => it.minutes)
+  claim result.arriving == @habits.minutes_a_week
+
   Load { backlog: @unheard(heard).sum(it => it.minutes), arriving: @habits.minutes_a_week }
 }
