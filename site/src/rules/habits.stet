@@ -36,6 +36,13 @@ pub fn study(feed: Feed, day: Day) -> Habits {
   claim is_by_date(result.episodes) and result.silence >= 0
   claim every episode in result.episodes { result.silence <= day - episode.day }
 
+  // Only the silence changes from one episode to the next.
+  claim if result.episodes.last() is some(last) {
+    ending = titles.ending(last.title)
+    result.patience == patience_for(result.rhythm, ending, longest_gap(feed.episodes))
+      and result.status == status_after(result.silence, result.patience, ending)
+  }
+
   // A show is finished when its latest title says so, and at no other time.
   claim (result.status == :finished)
     == (result.episodes.last() is some(last) and titles.ending(last.title) == :series)

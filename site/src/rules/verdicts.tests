@@ -28,3 +28,12 @@ test "the spells agree with a study of every day" (waits: [Wait; 6], has_finale:
 
   expect next == today + 1
 }
+
+test "the spells stop at today, and there are none before the first episode" {
+  feed = Feed.of(episodes_on([10, 17, 400]))
+  expect spells(Feed.of([]), 9).is_empty() and spells(feed, 9).is_empty()
+  expect spells(feed, 40) == [
+    Spell { from: 10, to: 31, status: :releasing },
+    Spell { from: 32, to: 40, status: :overdue },
+  ]
+}
