@@ -41,9 +41,24 @@ pub proof fn shelves_are_honest(show: Show) {
   claim if show.habits.status == :on_break {
     Shelf.active.holds(show) and not Shelf.quiet.holds(show)
   }
+
+  // Nor does a shelf leave out a show that belongs on it.
+  claim Shelf.any.holds(show)
+  claim Shelf.active.holds(show) == (show.habits.status is :releasing | :on_break)
+  claim Shelf.finished.holds(show) == (show.habits.status == :finished)
+  claim Shelf.quiet.holds(show) == (show.habits.status is :overdue | :abandoned)
+  claim if Shelf.dependable.holds(show) { Shelf.active.holds(show) }
 }
 
 pub fn Search.finds(self, show: Show, profile: Profile) -> Bool {
+  claim if result { @shelf.holds(show) }
+  claim if @text.is_empty() and not @starts_anywhere and not @within_a_year {
+    result == @shelf.holds(show)
+  }
+
+  // A show that she'd never gain on isn't offered as one to catch up with in a year.
+  claim if result and @within_a_year { profile.days_alone(show) is some(days) and days <= 365 }
+
   if @starts_anywhere or @within_a_year {
     if show.habits.status == :unstarted { return false }
     if @starts_anywhere and show.habits.parts.order() != :any_order { return false }
@@ -56,6 +71,16 @@ pub fn Search.finds(self, show: Show, profile: Profile) -> Bool {
 
 // Returns the positions of the shows that are found, which saves copying their histories.
 pub fn Search.results(self, shows: [Show], sort: Sort, profile: Profile) -> List<Int> {
+  // However they're sorted, the shows that are found are each listed once, and no others are.
+  claim every at in result { 0 <= at < shows.size and @finds(shows[at], profile) }
+  claim every at, show in shows {
+    if @finds(show, profile) { result.has(at) }
+  }
+
+  claim every later in 0..result.size {
+    every earlier in 0..later { result[earlier] != result[later] }
+  }
+
   var found = List.filled_by(shows.size, at => at).filter(at => @finds(shows[at], profile))
   match sort {
     :featured => {}
