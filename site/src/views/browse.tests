@@ -1,5 +1,5 @@
 // A test's clock starts on Monday, 1 March 2027.
-import test_tabs { BrowserTab, css, open_tab, wait }
+import test_tabs { BrowserTab, css, open_blank_tab, open_tab, wait }
 
 with test_tabs
 
@@ -19,6 +19,13 @@ test "the date moves on in a tab that's left open" {
   expect tab.is_visible("Made-up shows, as of 1 Mar 2027")
   wait(24h)
   expect tab.is_visible("Made-up shows, as of 2 Mar 2027")
+}
+
+test "the date is the listener's own" {
+  tab = open_blank_tab()
+  tab.set_time_zone("Pacific/Honolulu")
+  tab.visit("/")
+  expect tab.is_visible("Made-up shows, as of 28 Feb 2027")
 }
 
 fn names(tab: BrowserTab) -> List<Text> { tab.texts(css("article h2")) }

@@ -119,3 +119,12 @@ test "the feed's table says why a release didn't count" {
   expect tab.texts(css("tbody td"))
     == ["Trailer", "28 Aug 2021", "2", "Trailer · its title says so"]
 }
+
+test "rewinding one show doesn't rewind the next one that she opens" {
+  tab = open_tab("/shows/ferment")
+  tab.click("Add Ferment")
+  tab.visit("/shows/owl-hours")
+  tab.type("Rewind", "-950")
+  tab.click(css(".pick a"))
+  expect tab.texts(css("h1, .judgment h2")) == ["Ferment", "Releasing"]
+}

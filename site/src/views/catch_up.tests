@@ -1,0 +1,73 @@
+import test_tabs { BrowserTab, css, open_tab, wait }
+import time
+import ../catalog/catalog { shows_on }
+import ../catalog/shows { recipes }
+
+with test_tabs
+
+const today = 20_878  // A test's clock starts on 1 March 2027.
+
+// Counts the days until her listening has covered the backlog and all that has come since.
+fn plain_promise(backlog: Int, pace: Int, minutes: Int, speed: Int) -> Text {
+  if pace * 100 >= minutes * speed { return "You'd never gain on it" }
+  for days in 0..=100 * 365 {
+    if days * minutes * speed < (backlog * 7 + days * pace) * 100 { continue }
+    if days == 0 { return "You're caught up" }
+    date = time.Date.from_day_number(today + days)
+    return "Caught up by {date.day} {time.month_names[date.month - 1][..3]} {date.year}"
+  }
+
+  "Over a century to catch up"
+}
+
+// The backlogs come from what each release was made to be, and not from how the page reads it.
+// The middle two weeks fall just short of Small Wonders' 23 minutes, and just clear The Green
+// Room's 130.
+test "every card's promise is the one that her week can keep" {
+  (minutes, speed) = each((15, 75), (30, 75), (135, 100), (1200, 200))
+  tab = open_tab("/")
+  tab.type("Listening time", "{minutes}")
+  tab.click(words.speed(speed))
+
+  shows = shows_on(today)
+  promises = tab.texts(css(".catch-up b"))
+  expect promises.size == shows.size
+  for at, recipe in recipes() {
+    episodes = recipe.history(today).filter(it => it.kind == :episode)
+    backlog = episodes.sum(it => it.release.minutes)
+    expect promises[at]
+      == if episodes.is_empty() {
+        "Nothing to hear yet"
+      } else {
+        plain_promise(backlog, shows[at].habits.minutes_a_week, minutes, speed)
+      }
+  }
+}
+
+fn left_of(tab: BrowserTab, id: Str) -> Text {
+  tab.texts(css("#card-{id} .catch-up small"))[0].cut_text(" · ").1?.cut(',').0 else ""
+}
+
+// Small Wonders has an episode on 3 March, and Tide Tables an unlabeled rerun.
+test "a tab that's left open adds a new episode to her backlog, but not a rerun" {
+  tab = open_tab("/")
+  expect left_of(tab, "small-wonders") == "217 episodes"
+  expect left_of(tab, "tide-tables") == "130 episodes"
+  wait(48h)
+  expect left_of(tab, "small-wonders") == "218 episodes"
+  expect left_of(tab, "tide-tables") == "130 episodes"
+  tab.click("Tide Tables")
+  expect tab.is_visible(
+    "The feed was updated today, but only with 11 reruns. That's no sign of life."
+  )
+}
+
+test "what she has heard of one show is taken off no other" {
+  tab = open_tab("/shows/ten-cities")
+  other = open_tab("/shows/eighty-suppers")
+  tab.type("Already heard", "5")
+  other.type("Already heard", "70")
+  tab.visit("/")
+  expect ["ten-cities", "eighty-suppers", "the-lighthouse-tapes"].map(id => left_of(tab, id))
+    == ["15 episodes", "10 episodes", "32 episodes"]
+}
