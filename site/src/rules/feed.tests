@@ -43,6 +43,21 @@ test "a notice is at most four minutes, and a fifth of a recent episode" {
   expect readings([("Salt", 90), ("News", 5)]) == [:fresh, :fresh]
 }
 
+// Reads a three-minute release, after twenty hour-long episodes and so many short ones.
+fn after_shortening(count: Int) -> Reading {
+  episodes = List.filled_by(20 + count, i => Release {
+    day: i,
+    minutes: if i < 20 { 60 } else { 10 },
+    title: "#{i}",
+  })
+
+  Feed.of(episodes + [Release { day: 99, minutes: 3, title: "News" }]).entries[20 + count].reading
+}
+
+test "a notice is measured against the last ten episodes" {
+  expect after_shortening(4) == :too_short and after_shortening(5) == :fresh
+}
+
 test "a rerun may be a minute shorter or longer, and may repeat any earlier episode" {
   expect readings([("Salt", 40), ("Tides", 40), ("Salt", each(39, 40, 41))])[2] == :repeated
   expect readings([("Salt", 40), ("Tides", 40), ("Salt", each(38, 42))])[2] == :fresh

@@ -37,6 +37,17 @@ test "the same silence is abandonment for a show that never took a break" {
   expect status_on(weekly, 469 + each(121, 140)) == :abandoned
 }
 
+test "one long break earns a show half as long again, though its usual break is short" {
+  uneven = episodes_on(run(0, 6) + run(95, 6) + run(200, 6) + run(635, 6))  // 60, 70 and 400 days
+  expect status_on(uneven, 670 + each(78, 600)) == :overdue
+  expect status_on(uneven, 670 + 601) == :abandoned
+}
+
+test "a show with one episode is given four weeks for its next" {
+  expect status_on(episodes_on([0]), 28) == :releasing
+  expect status_on(episodes_on([0]), 29) == :overdue
+}
+
 test "looking back, a first break was only lateness" {
   expect status_on(seasonal(), 63 + each(15, 139)) == :overdue
 }
@@ -49,7 +60,8 @@ test "a series finale finishes a show, until a new episode follows it" {
 
 test "a first season's finale earns a year's break" {
   first = episodes_on(run(0, 9)) + [Release { day: 63, minutes: 40, title: "Salt (season finale)" }]
-  expect status_on(first, 63 + 365) == :on_break
+  expect status_on(first, 63 + each(365, 372)) == :on_break
+  expect status_on(first, 63 + each(373, 558)) == :overdue
   expect status_on(first, 63 + 600) == :abandoned
 }
 

@@ -43,6 +43,28 @@ test "a break is known as soon as the show is back from it" {
   expect rhythm_on(run(0, 8) + [49 + 30]).usual_break == 30
 }
 
+test "a missed week beside a break doesn't hide it" {
+  expect rhythm_on(run(0, 8) + [79] + run(93, 8)).usual_break == 30
+  expect rhythm_on(run(0, 8) + [63] + run(93, 8)).usual_break == 30
+}
+
+test "a wait is on time within a fifth of the usual one, or two days" {
+  expect rhythm_on(run(0, 5, apart: 30) + [156, 193]).beat?.on_time == 5  // 36 is, and 37 isn't.
+  expect rhythm_on(run(0, 5) + [37, 47]).beat?.on_time == 5               // 9 is, and 10 isn't.
+}
+
+fn are_even(breaks: [Int]) -> Bool {
+  var days: List<Int> = [0]
+  for length in breaks { days.push(days[days.size - 1] + length) }
+
+  rhythm_on(days).has_even_breaks()
+}
+
+test "breaks are even if the last three are within a third of the usual one" {
+  expect are_even([200, 150, 150]) and not are_even([201, 150, 150])
+  expect are_even([400, 150, 150, 150])
+}
+
 test "the longest gap is between neighbors" {
   expect longest_gap(episodes_on([0, 7, 407, 467])) == 400 and longest_gap([]) == 0
 }

@@ -58,6 +58,9 @@ pub fn Search.finds(self, show: Show, profile: Profile) -> Bool {
 
   // A show that she'd never gain on isn't offered as one to catch up with in a year.
   claim if result and @within_a_year { profile.days_alone(show) is some(days) and days <= 365 }
+  claim if @text.is_empty() and not @starts_anywhere and show.habits.status != :unstarted {
+    if profile.days_alone(show) is some(days) and days <= 365 { result == @shelf.holds(show) }
+  }
 
   if @starts_anywhere or @within_a_year {
     if show.habits.status == :unstarted { return false }

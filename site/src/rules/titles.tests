@@ -46,7 +46,7 @@ test "the end of a season isn't the end of the series" {
   expect ending("Salt (series finale)") == :series
   expect ending("The final episode: Salt") == :series
   expect ending(each("Salt (season finale)", "Season 2 finale: Salt")) == :season
-  expect ending(each("Salt", "The Finale of Beethoven's Ninth")) == :open
+  expect ending(each("Salt", "A grand finale", "The Finale of Beethoven's Ninth")) == :open
 }
 
 test "parts and chapters are numbered, but a running count isn't a part" {

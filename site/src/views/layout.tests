@@ -14,6 +14,14 @@ test "on a phone, the week and the tray open from the bottom of the screen" {
   expect tab.texts(css(".dock b, .dock small")) == ["1 show, which fits", "4 h a week at 2×"]
 }
 
+test "the dock judges the shows together, and not one by one" {
+  tab = open_tab("/")
+  tab.resize(390, 800)
+  tab.click("Add Dice & Daggers")  // These add 158 and 130 minutes a week, and she has 240.
+  tab.click("Add The Green Room")
+  expect tab.texts(css(".dock b")) == ["2 shows, which don't fit"]
+}
+
 test "a link in the sheet closes it" {
   tab = open_tab("/")
   tab.resize(390, 800)

@@ -76,6 +76,15 @@ test "rewinding shows what was known on an earlier day" {
   expect tab.attribute(css("#year-2025 path.episode"), "d")?.starts_with("M6 36v") == true
 }
 
+test "rewinding counts only the reruns that were out by then, and keeps the whole line" {
+  tab = open_tab("/shows/tide-tables")
+  spells = tab.count(css(".ribbon span"))
+  tab.type("Rewind", "-123")  // That's 29 October, the day after the second rerun.
+  expect verdict(tab)[2]
+    == "The feed was updated yesterday, but only with 2 reruns. That's no sign of life."
+  expect spells > 0 and tab.count(css(".ribbon span")) == spells
+}
+
 test "the line under a year gives each verdict its dates" {
   tab = open_tab("/shows/owl-hours")
   expect [1, 2, 3].map(

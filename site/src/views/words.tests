@@ -25,5 +25,6 @@ test "a cadence is named by the usual gap" {
 
 test "a catch-up date that's centuries away isn't spelled out" {
   expect caught_up(0, 31) == "Caught up by 1 Feb 1970"
-  expect caught_up(0, 70_000_000) == "Over a century to catch up"
+  expect caught_up(0, 36_500) == "Caught up by 7 Dec 2069"
+  expect caught_up(0, each(36_501, 70_000_000)) == "Over a century to catch up"
 }
