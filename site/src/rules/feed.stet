@@ -3,6 +3,8 @@ import time
 import ./samples { latest, median }
 import ./titles
 
+part proofs/feed
+
 // A date, counted in days from the start of 1970.
 pub type Day = time.DayNumber
 
@@ -138,6 +140,7 @@ fn is_too_short(release: Release, earlier: [Release]) -> Bool {
   release.minutes * 5 <= usual
 }
 
+// The episodes of a feed that has these releases, in this order.
 spec fn episodes_among(releases: [Release]) -> [Release] {
   claim result.size <= releases.size
 
@@ -165,25 +168,11 @@ pub proof fn labeled_releases_change_nothing(a: Feed, b: Feed) {
   require unlabeled(a) == unlabeled(b)
   claim a.episodes == b.episodes
 
+  // Each feed has the episodes that its unlabeled releases would give by themselves.
   labeled_are_skipped(a.entries.map(it => it.release))
+
+  // So does this one, and those releases are the same.
   labeled_are_skipped(b.entries.map(it => it.release))
-}
-
-proof fn labeled_are_skipped(releases: [Release]) {
-  claim episodes_among(releases) == episodes_among(releases.filter(it => not is_labeled(it)))
-
-  last = releases.last() else return
-  rest = releases[..releases.size - 1]
-  labeled_are_skipped(rest)
-  kept = rest.filter(it => not is_labeled(it))
-  prove releases == rest + [last]
-  filter_join(rest, [last], it => not is_labeled(it))
-  if is_labeled(last) {
-    prove releases.filter(it => not is_labeled(it)) == kept
-  } else {
-    prove releases.filter(it => not is_labeled(it)) == kept + [last]
-    prove (kept + [last])[..kept.size] == kept
-  }
 }
 
 // What was out by some day is the start of the whole history.

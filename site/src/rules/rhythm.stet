@@ -218,7 +218,6 @@ pub fn Rhythm.minutes_a_week(self, episodes: [Release]) -> Int {
   minutes = episodes.filter(it => it.day > last.day - window).sum(it => it.minutes)
   pace = (minutes * 7).ceil_div(window)
   prove is_average(pace, episodes, window)
-  prove minutes >= last.minutes
   spec least = shortest_minutes(episodes)
   prove if longest_gap(episodes) > 0 { pace * longest_gap(episodes) >= least * 7 } by {
     average_keeps_up(pace, episodes, window, longest_gap(episodes), least)

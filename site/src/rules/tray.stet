@@ -45,11 +45,9 @@ pub fn Tray.move(edit self, id: Str, before: Text?) {
   if before == id { return }
   from = @ids.find(id) else return
   moved = @ids.remove(from)
-  prove @ids == (old @ids).filter(it => it != id)
   spec others = @ids
   to = if before is some(next) { @ids.find(next) else @ids.size } else { @ids.size }
   @ids.insert(to, moved)
-  prove @ids == others[..to] + [id] + others[to..]
   prove @ids.filter(it => it != id) == others
 }
 

@@ -10,7 +10,6 @@ proof fn average_keeps_up(pace: Int, episodes: [Release], days: Int, wait: Int, 
   day = episodes[episodes.size - 1].day - days
   minutes_keep_up(episodes, day, wait, least)
   prove pace * days * wait >= minutes_after(day, episodes) * 7 * wait
-  prove (pace * wait) * days >= (least * 7) * days
 }
 
 proof fn minutes_keep_up(episodes: [Release], day: Int, wait: Int, least: Int) {
@@ -18,11 +17,6 @@ proof fn minutes_keep_up(episodes: [Release], day: Int, wait: Int, least: Int) {
   require every it in episodes { it.minutes >= least }
   claim minutes_after(day, episodes) * wait >= (episodes[episodes.size - 1].day - day) * least
 
-  last = episodes[episodes.size - 1]
   rest = episodes[..episodes.size - 1]
-  prove minutes_after(day, rest) >= 0
-  prove minutes_after(day, episodes)
-    == minutes_after(day, rest) + if last.day > day { Int(last.minutes) } else { 0 }
-  prove last.minutes * wait >= least * wait
   if rest.size > 0 { minutes_keep_up(rest, day, wait, least) }
 }

@@ -33,13 +33,4 @@ proof fn one_study_will_do(feed: Feed, at: Int, day: Day) {
 
   aired_by(feed, at, day)
   aired_by(feed, at, episode.day)
-  prove if study(feed, episode.day) returns then {
-    if study(feed, day) returns now {
-      identical(now.episodes, then.episodes) and now.silence == day - episode.day
-    }
-  }
-
-  prove if study(feed, episode.day) returns then {
-    if study(feed, day) returns now { now.patience == then.patience }
-  }
 }
