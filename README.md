@@ -20,25 +20,40 @@ The page is written in Stet, whose pages are experimental and have been tried mo
 
 - **What if the tray as a whole doesn't fit?** None of its shows gets a date there, even one that would fit alone. Nor is there a date when episodes arrive exactly as fast as she listens.
 - **How fast does a seasonal show arrive?** At its average from one premiere to the next, breaks included. So it may outrun her mid-season, and its date is an estimate. An overdue show is assumed to come back at its old pace.
+- **And one that changes its schedule?** Its pace follows a faster schedule once that has lasted 12 waits, and seasons stop counting after a year with no break. Until then it's averaged with its slower past, so she may get a date that the new schedule outruns.
 - **What about a show that has no usual break yet?** It gets a year if its latest title says "season finale". Otherwise it's overdue, and is called abandoned after 120 days at the soonest.
 
 ## The rules, and what's proved
 
-The proofs are about the functions in site/src/rules/, for every input on which they return.
+The proofs are about the functions in site/src/rules/, for every input on which they return. They don't rule out a panic, such as an overflow from absurd lengths. They stop at the views, so all that's drawn or put into words is only tested. A saved week and tray are checked as they're read, and a profile that fails is replaced by a new one.
 
 **Trailers and reruns never count as new episodes or as signs of life.**
-- Proved: nothing that's read as a trailer or a rerun is among a show's episodes, and nor is a second release with the same title and length, to within a minute. Two feeds with the same episodes get the same status, rhythm and pace, whatever else is in them. An unlabeled release of over ten minutes with a new title always counts.
-- Only tested: recognizing labels such as "Encore:", comparing two releases' titles and lengths, and spotting an unlabeled notice by its length. A rerun under a new title would be missed.
+- Proved: a feed lists each release once, in order of date. Nothing that's labeled or read as a trailer or a rerun is among its episodes, and nor is a second release with the same title and length, to within a minute.
+- Proved: two feeds that differ only in labeled trailers and reruns have the same episodes. Two feeds with the same episodes get the same status, rhythm and pace, whatever else is in them.
+- Proved: an unlabeled release of over ten minutes always counts, unless it has the title and length of an episode that was out by then.
+- Proved: a backlog is the minutes of that show's episodes that are out, after the number that she has heard.
+- Only tested: recognizing labels such as "Encore:", and spotting an unlabeled trailer or notice of ten minutes or less.
+- Missed: a rerun under a new title, and an unlabeled notice that comes before a show's first episode. The catalog has neither, and a test checks that each of its releases is read as what it was made to be.
 
 **A silence no longer than a show's usual break is never called abandonment.**
-- Proved: such a silence isn't called abandoned, or even overdue. In case the breaks were misjudged, an abandoned show has also been silent for over 120 days, and for longer than any silence that it has come back from. The Active, Dependable and Finished filters never accept an overdue or abandoned show.
-- Only tested: putting releases in order of date, finding the breaks, and which of them is the usual one.
+- Proved: such a silence isn't called abandoned, or even overdue. The silence runs from the newest episode. The usual break is the median of the breaks that were found. Each of those is a real wait of three weeks or more, none is counted twice, and every wait of 100 days is among them.
+- Proved: in case the breaks were misjudged, an abandoned show has also been silent for over 120 days, and for longer than any silence that it has come back from. Nor is a dead show kept alive: it's abandoned or finished once its silence is over 558 days, and over one and a half times the sum of its longest wait and a week.
+- Proved: a show's colored history covers each day from its first episode until today, once, with the status that rewinding to that day gives.
+- Proved: with no other filter on, Active lists just the shows that are releasing or on a break, Finished the finished ones, and Gone quiet the overdue and abandoned ones. Other filters only narrow those lists, and Dependable lists only active shows.
+- Only tested: which waits of under 100 days stand out as breaks, recognizing a finale's title, and the exact day on which a status gives way to the next.
 
 **No catch-up date is given when new episodes would arrive faster than she listens.**
-- Proved: a show on its own, or a tray, gets a number of days if and only if she hears more in a week than is expected to arrive. That number is the first day by which her time covers the backlog that her approach puts first, and the new episodes that come with it. No show is in the tray twice.
-- Only tested: the expected pace, adding up each show's backlog and matching it to its row, and turning days into a date. The days are also compared with an hour-by-hour simulation of her listening.
+- Proved: a show on its own, or a tray, gets a number of days if and only if she hears more in a week than its pace. That number is the first day by which her time covers the backlog that her approach puts first, and the new episodes that come with it. Each row's backlog, pace and days are its own show's.
+- Proved: a show that's releasing, on a break or overdue has a pace that's the weekly average of its latest episodes, rounded up, and any other show has none. With seasons, the average covers as many days as lay between its last two premieres, and without them 40 weeks at most.
+- Proved: that pace is above zero, unless the latest episode has no length. It's also at least the show's shortest episode for each of its longest waits, so a listener who hears no more than that gets no date, alone or in a tray.
+- Proved: "Catch up within a year" lists only shows that have a date within a year. The weekly time that the tray suggests is enough for a year, and the rest do fit without the show that it suggests dropping.
+- Only tested: how far back the average goes for a show without seasons, and so following a change of schedule; and turning days into a date. The pace is an estimate, which a test compares with what the made-up shows go on to release. The days are also compared with an hour-by-hour simulation of her listening.
 
-Dependability, listening order, searching, sorting, saving, and all that's drawn or put into words are only tested.
+**The tray keeps her shows in her order.**
+- Proved: no show is there twice. Adding, removing or moving one keeps all the others in their order, and a moved show lands in front of the one that was named. The rows are those of her shows that the directory still has, in that order.
+- Only tested: dragging by mouse, finger and keyboard, saving, and changes from two tabs at once.
+
+Dependability, listening order, searching by words and the order of a sorted list are only tested.
 
 ## How a show is judged
 
@@ -46,6 +61,7 @@ Dependability, listening order, searching, sorting, saving, and all that's drawn
 |-|-|
 | Rhythm | The median of the last 12 waits inside seasons. It's irregular if fewer than three in five are close to that. |
 | Break | A wait of 100 days, or one of three weeks that's three times as long as the steady waits around it. The usual break is their median. |
+| Pace | Minutes a week, averaged from one premiere to the next if there was a break in the year up to its latest episode. Otherwise it's averaged over about half a year, or since the last wait that was longer than any of its last 12, if that's later. |
 | Releasing | Silent for at most a week more than its longest recent wait. |
 | On a break | Silent for at most a week more than its usual break. |
 | Overdue | Silent for at most one and a half times its longest silence or allowed break, or 120 days if that's more. After that, it's abandoned. |
@@ -55,6 +71,6 @@ Dependability, listening order, searching, sorting, saving, and all that's drawn
 
 ## The code
 
-In site/src/, rules/ infers and plans, catalog/ makes up the shows, and views/ draws. directory.stet and mine.stet hold the state.
+In site/src/, rules/ infers and plans, catalog/ makes up the shows, and views/ draws. The longer lemmas are in rules/proofs/. directory.stet and mine.stet hold the state.
 
 The page uses Stet's look, icons, data_table, sortable, dialog, toasts and tooltips. It leaves out tabs, since the filters are toggles on one list; combobox, since the search filters in place; range_slider, since each slider has one thumb; panes, since the side panel has one good width; and zoomable, since a year fits on a row.
