@@ -43,8 +43,8 @@ The proofs are about the functions in site/src/rules/, for every input on which 
 - Only tested: which waits of under 100 days stand out as breaks, recognizing a finale's title, and the exact day on which a status gives way to the next.
 
 **No catch-up date is given when new episodes would arrive faster than she listens.**
-- Proved: a show on its own, or a tray, gets a number of days if and only if she hears more in a week than its pace. That number is the first day by which her time covers the backlog that her approach puts first, and the new episodes that come with it. Each row's backlog, pace and days are its own show's.
-- Proved: a show that's releasing, on a break or overdue has a pace that's the weekly average of its latest episodes, rounded up, and any other show has none. With seasons, the average covers as many days as lay between its last two premieres, and without them 40 weeks at most.
+- Proved: a show on its own, or a tray, gets a number of days if and only if she hears more in a week than its pace, or the sum of the tray's paces. That number is the first day by which her time covers the backlog that her approach puts first, and the new episodes that come with it. Each row's backlog, pace and days are its own show's.
+- Proved: a show that's releasing, on a break or overdue has a pace that's the weekly average of its latest episodes, rounded up, and any other show is expected to add nothing. With seasons, the average covers as many days as lay between its last two premieres, and without them 40 weeks at most.
 - Proved: that pace is above zero, unless the latest episode has no length. It's also at least the show's shortest episode for each of its longest waits, so a listener who hears no more than that gets no date, alone or in a tray.
 - Proved: "Catch up within a year" lists only shows that have a date within a year. The weekly time that the tray suggests is enough for a year, and the rest do fit without the show that it suggests dropping.
 - Only tested: how far back the average goes for a show without seasons, and so following a change of schedule; and turning days into a date. The pace is an estimate, which a test compares with what the made-up shows go on to release. The days are also compared with an hour-by-hour simulation of her listening.
