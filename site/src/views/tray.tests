@@ -157,3 +157,12 @@ test "a faster speed can make the same shows fit" {
     "New episodes take 3 h 28 min of your 4 h. The rest goes on catching up.",
   ]
 }
+
+test "a finished show that she has heard doesn't wait for the shows above it" {
+  tab = with_tray(["Small Wonders", "Ten Cities"])
+  tab.visit("/shows/ten-cities")
+  tab.type("Already heard", "20")
+  expect dates(tab) == ["Caught up by 3 Aug 2027", "You're caught up"]
+  expect tab.texts(css(".burndown b, .burndown span"))
+    == ["80 h to hear", "today", "all heard in 5 months"]
+}
