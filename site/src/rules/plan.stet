@@ -47,6 +47,8 @@ pub spec fn is_first_enough(days: Int, listener: Listener, backlog: Int, arrivin
     and not is_enough(days - 1, listener, backlog, arriving)
 }
 
+pub spec fn is_spent(load: Load) -> Bool { load.backlog == 0 and load.arriving == 0 }
+
 // Returns the days until she catches up with the show at this position. If the shows don't fit
 // together then none of them gets a date, since it could only be met by neglecting the others.
 pub fn days_to_catch_up(loads: [Load], at: Size, listener: Listener, approach: Approach) -> Int? {
@@ -58,6 +60,9 @@ pub fn days_to_catch_up(loads: [Load], at: Size, listener: Listener, approach: A
   claim if result is some(days) {
     days >= 0 and is_enough(days, listener, loads[at].backlog, loads[at].arriving)
   }
+
+  // Whatever else is in her tray, she doesn't wait for a show that has nothing left to give her.
+  claim if result is some(days) and is_spent(loads[at]) { days == 0 }
 
   // It's the first day by which she has had time for all that her approach puts before then.
   claim if result is some(days) and approach == :in_turn {
