@@ -22,8 +22,9 @@ pub fn layers(picks: [Pick], approach: Approach) -> List<Layer> {
 // together, it bends whenever one of them runs out, by when each has shrunk by that one's backlog.
 fn edge(stack: [Pick], approach: Approach) -> List<Point> {
   var points: List<Point> = [Point { day: 0, minutes: stack.sum(it => it.load.backlog) }]
+  var day = 0
   for i, pick in stack {
-    day = pick.days else panic("every pick has a date")
+    day = max(day, pick.days else panic("every pick has a date"))
     if approach == :together {
       minutes = stack[i..].sum(it => it.load.backlog - pick.load.backlog)
       points.push(Point { day, minutes })

@@ -1,5 +1,5 @@
 // What the tray shows: whether its shows fit together, and when she'd catch up with each.
-import ./plan { Listener, Load, days_to_catch_up, fits, is_first_enough }
+import ./plan { Listener, Load, days_to_catch_up, fits, is_first_enough, is_spent }
 import ./profile { Profile, backlog, outruns_her }
 import ./show { Show }
 
@@ -38,7 +38,11 @@ pub fn picks_in(profile: Profile, shows: [Show]) -> List<Pick> {
           (loads.sum(it => min(it.backlog, pick.load.backlog)), loads.sum(it => it.arriving))
       }
 
-      is_first_enough(days, profile.listener, heard, arriving)
+      if is_spent(pick.load) {
+        days == 0
+      } else {
+        is_first_enough(days, profile.listener, heard, arriving)
+      }
     }
   }
 

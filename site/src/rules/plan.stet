@@ -65,7 +65,7 @@ pub fn days_to_catch_up(loads: [Load], at: Size, listener: Listener, approach: A
   claim if result is some(days) and is_spent(loads[at]) { days == 0 }
 
   // It's the first day by which she has had time for all that her approach puts before then.
-  claim if result is some(days) and approach == :in_turn {
+  claim if result is some(days) and approach == :in_turn and not is_spent(loads[at]) {
     so_far = loads[..at + 1]
     is_first_enough(days, listener, so_far.sum(it => it.backlog), so_far.sum(it => it.arriving))
   }
@@ -75,6 +75,7 @@ pub fn days_to_catch_up(loads: [Load], at: Size, listener: Listener, approach: A
   }
 
   if not fits(loads, listener) { return none }
+  if loads[at].backlog == 0 and loads[at].arriving == 0 { return 0 }
   match approach {
     :in_turn => {
       so_far = loads[..at + 1]

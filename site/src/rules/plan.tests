@@ -33,7 +33,8 @@ test "the approach changes who comes first, but not when she's done" {
 // Lives through her listening an hour at a time, and returns the day on which each show runs out.
 fn lived(loads: [Load], listener: Listener, approach: Approach) -> List<F64> {
   hours_a_week = 168.0
-  var left = loads.map(it => F64(it.backlog)), ended = loads.map(_ => -1.0), hour = 0
+  var left = loads.map(it => F64(it.backlog)), hour = 0
+  var ended = loads.map(it => if it.backlog + it.arriving == 0 { 0.0 } else { -1.0 })
   while ended.has(-1.0) {
     hour += 1
     var time = F64(listener.minutes_a_week * listener.speed) / 100.0 / hours_a_week
