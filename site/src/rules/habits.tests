@@ -111,3 +111,9 @@ test "a punctual show isn't dependable if its breaks are of any length" {
   habits = study(Feed.of(episodes_on(run(0, 10) + run(103, 10) + run(466, 10))), 530)
   expect habits.is_active() and not habits.is_dependable()
 }
+
+test "a release that calls itself a trailer or a rerun doesn't revive a dead show" {
+  title = each("Season 3 trailer", "Season 2 Trailer!", "Encore – Salt", "Re-run: Salt")
+  extra = Release { day: 600, minutes: 11, title }
+  expect status_on(episodes_on(run(0, 20)) + [extra], 601) == :abandoned
+}
