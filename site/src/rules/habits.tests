@@ -117,3 +117,39 @@ test "a release that calls itself a trailer or a rerun doesn't revive a dead sho
   extra = Release { day: 600, minutes: 11, title }
   expect status_on(episodes_on(run(0, 20)) + [extra], 601) == :abandoned
 }
+
+table Label | text: Str {
+  trailer   | "Trailer"
+  official  | "Official trailer"
+  seasonal  | "Season 12 trailer"
+  british   | "Series 2 teaser"
+  preview   | "Season 2 preview"
+  promo     | "Promo"
+  encore    | "Encore"
+  formal    | "Encore presentation"
+  episode   | "Encore episode"
+  rerun     | "Rerun"
+  hyphened  | "Re-run"
+  reissued  | "Re-release"
+  vault     | "From the vault"
+}
+
+// These are the ways in which people set a label off from the rest of a title.
+const marks: List<Text> = [
+  ": ", ", ", "; ", ". ", "! ", "? ", "… ", "... ", " - ", " -- ", " – ", "–", " — ", " | ", " / ",
+  " • ", " · ",
+]
+
+type Minutes = Size where it <= 200
+
+test "no label is missed for how it's written, or for its length" (label: Label, minutes: Minutes) {
+  dead = episodes_on(run(0, 5))
+  for mark in marks {
+    for text in [label.text, label.text.upper_ascii()] {
+      for title in ["{text}{mark}Salt", "Salt{mark}{text}", "{text}{mark.trim()}"] {
+        extra = Release { day: 600, minutes, title }
+        expect study(Feed.of(dead + [extra]), 601) == study(Feed.of(dead), 601)
+      }
+    }
+  }
+}
