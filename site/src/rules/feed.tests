@@ -33,7 +33,7 @@ test "the earlier of two copies is the episode, whichever is listed first" {
 test "an empty feed has no episodes" { expect Feed.of([]).episodes.is_empty() }
 
 test "a title that only mentions a trailer is one up to ten minutes" {
-  expect readings([("Season 2 trailer", 10), ("A teaser for you", 10), ("Season 3 trailer", 11)])
+  expect readings([("Our new trailer", 10), ("A teaser for you", 10), ("Life in a Trailer", 11)])
     == [:titled_trailer, :titled_trailer, :fresh]
 }
 

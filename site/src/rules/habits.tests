@@ -136,7 +136,7 @@ table Label | text: Str {
 
 // These are the ways in which people set a label off from the rest of a title.
 const marks: List<Text> = [
-  ": ", ", ", "; ", ". ", "! ", "? ", "… ", "... ", " - ", " -- ", " – ", "–", " — ", " | ", " / ",
+  ": ", ", ", "; ", ". ", "! ", "… ", "... ", " - ", " -- ", " – ", "–", " — ", " | ", " / ",
   " • ", " · ",
 ]
 
@@ -146,7 +146,7 @@ test "no label is missed for how it's written, or for its length" (label: Label,
   dead = episodes_on(run(0, 5))
   for mark in marks {
     for text in [label.text, label.text.upper_ascii()] {
-      for title in ["{text}{mark}Salt", "Salt{mark}{text}", "{text}{mark.trim()}"] {
+      for title in ["{text}{mark}Salt", "Salt{mark}{text}", "{text}{mark.trim()}", "Why? {text}"] {
         extra = Release { day: 600, minutes, title }
         expect study(Feed.of(dead + [extra]), 601) == study(Feed.of(dead), 601)
       }

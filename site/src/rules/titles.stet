@@ -10,13 +10,23 @@ const trailer_labels: List<Text> = [
 
 const rerun_labels: List<Text> = [
   "encore", "rerun", "replay", "rebroadcast", "repeat", "best of", "from the archive",
-  "from the archives", "from the vault",
+  "from the archives", "from the vault", "encore episode", "encore presentation", "re-run",
+  "re-release",
 ]
 
 const series_endings: List<Text> = ["series finale", "final episode", "the final episode"]
 
 pub fn has_trailer_label(title: Str) -> Bool {
-  phrases(title).any(phrase => trailer_labels.has(phrase))
+  phrases(title).any(phrase => trailer_labels.has(unqualified(phrase)))
+}
+
+// Returns the "trailer" of "season 3 trailer" or "official trailer".
+fn unqualified(phrase: Str) -> Str {
+  match phrase.words().list() {
+    ["season" | "series", number, label] if number.to_int() is not none => label
+    ["official", label] => label
+    else => phrase
+  }
 }
 
 // This is weaker evidence than a label, since it's also true of "Life in a Trailer".
@@ -50,10 +60,19 @@ pub fn part_number(title: Str) -> Int? {
   none
 }
 
-// Cuts a title at its punctuation, and returns the pieces in lower case.
+// A lone period, hyphen or slash needs a space after it, since it can also be part of a word.
+const marks: List<Text> = [
+  ":", ",", ";", "!", "…", "(", ")", "[", "]", "–", "—", "•", "·", "...", "--", ". ", "- ",
+  "/ ",
+]
+
+// Cuts a title at its punctuation, and returns the pieces in lower case. A question keeps its mark,
+// since "The final episode?" doesn't say that it is.
 fn phrases(title: Str) -> List<Text> {
-  var marked = title.lower_ascii()
-  for mark in [":", ",", "(", ")", "[", "]", " - ", "—"] { marked = marked.replace(mark, "|") }
+  var marked = "{title.lower_ascii()} ".replace("?", "?|")
+  for mark in marks {
+    if marked.contains(mark) { marked = marked.replace(mark, "|") }
+  }
 
   marked.split('|').list().map(phrase => phrase.trim())
 }

@@ -5,6 +5,15 @@ test "a label counts only where it stands apart" {
   expect not has_trailer_label(each("Life in a Trailer", "Introducing Solids"))
 }
 
+test "a word isn't made a label by what comes before it, or by a mark inside a word" {
+  expect not has_trailer_label(each("Season Ticket Promo", "The Official Preview", "Semi-trailer"))
+  expect not has_rerun_label(each("Repeat-Offenders", "Record/Replay", "Replay.com"))
+}
+
+test "a question is no label" {
+  expect ending("The final episode?") == :open and not has_rerun_label("Repeat? Never")
+}
+
 // Returns the label as it would be written with each kind of punctuation, before or after a title.
 fn settings(label: Str) -> List<Text> {
   [
@@ -45,6 +54,7 @@ test "every way of ending a series is known, however it's set off" {
 test "the end of a season isn't the end of the series" {
   expect ending("Salt (series finale)") == :series
   expect ending("The final episode: Salt") == :series
+  expect ending(each("Salt – series finale", "Series finale!")) == :series
   expect ending(each("Salt (season finale)", "Season 2 finale: Salt")) == :season
   expect ending(each("Salt", "A grand finale", "The Finale of Beethoven's Ninth")) == :open
 }
