@@ -131,3 +131,9 @@ test "a seasonal show's pace is one season for each cycle" (show: Seasons, to_co
   aired = all[..all.size - to_come % show.size]
   expect rhythm_of(aired).minutes_a_week(aired) == (40 * show.size * 7).ceil_div(show.cycle())
 }
+
+test "a show that paused once isn't paced as if it always will" {
+  expect pace_on([0] + run(300, 20)) == 40         // A pilot, and then a weekly show.
+  expect pace_on(run(0, 66) + run(672, 20)) == 40  // These are the dates of Owl Hours.
+  expect pace_on(run(0, 150) + run(1064, 8) + run(1114, 90, apart: 1)) == 280
+}
