@@ -166,9 +166,13 @@ spec fn minutes_after(day: Int, episodes: [Release]) -> Int {
   episodes.filter(it => it.day > day).sum(it => it.minutes)
 }
 
-// Whether it came back from a break in the year up to its latest episode.
+// Whether the runs on either side of its latest break look like seasons. Neither has lasted over a
+// year, and the present one hasn't gone on for four weeks more than twice the one before.
 pub spec fn has_seasons(rhythm: Rhythm, episodes: [Release]) -> Bool {
-  rhythm.breaks.last() is some(gap) and episodes.last() is some(last) and last.day - gap.to <= 365
+  gap = rhythm.breaks.last() else return false
+  last = episodes.last() else return false
+  previous = gap.from - previous_premiere(rhythm.breaks, episodes)
+  previous <= 365 and last.day - gap.to <= 365 and last.day - gap.to <= 2 * previous + 28
 }
 
 // The day of the premiere before the latest one.
