@@ -26,6 +26,7 @@ const shortest_break = 21
 const always_a_break = 100
 const half_a_year = 182
 const longest_season = 365
+const season_slack = 28
 
 // Whether the show really went from one episode to the next with this wait.
 pub spec fn is_wait(gap: Gap, episodes: [Release]) -> Bool {
@@ -260,16 +261,22 @@ fn Rhythm.cycle(self, episodes: [Release]) -> Int {
     is_kept_up(episodes, end - result, beat.longest)
   }
 
-  last = episodes[episodes.size - 1].day
-  match latest(@breaks, 2) {
-    [earlier, later] if last - later.to <= longest_season => later.to - earlier.to
-    [only] if last - only.to <= longest_season => only.to - episodes[0].day
-    else => {
-      usual = @beat?.usual else 7
-      since = start_of_schedule(episodes, @beat?.longest else 0)
-      min(last - since + usual, half_a_year.ceil_div(usual) * usual)
-    }
+  if @days_between_premieres(episodes) is some(days) { return days }
+  usual = @beat?.usual else 7
+  since = start_of_schedule(episodes, @beat?.longest else 0)
+  min(episodes[episodes.size - 1].day - since + usual, half_a_year.ceil_div(usual) * usual)
+}
+
+// Returns none if the show has no seasons, since one hiatus is no reason to expect another.
+fn Rhythm.days_between_premieres(self, episodes: [Release]) -> Int? {
+  gap = try @breaks.last()
+  earlier = if @breaks.size > 1 { @breaks[@breaks.size - 2].to } else { episodes[0].day }
+  (previous, present) = (gap.from - earlier, episodes[episodes.size - 1].day - gap.to)
+  if max(previous, present) > longest_season or present > 2 * previous + season_slack {
+    return none
   }
+
+  gap.to - earlier
 }
 
 // Returns the day since which no wait has been over `longest`. Averaging over a slower schedule

@@ -113,9 +113,17 @@ test "a burst of fewer than twelve waits is averaged with what came before" {
 }
 
 test "a show that has gone a year without a break isn't averaged over an old one" {
-  expect pace_on([0] + run(1000, 53)) == 15  // That's 2,120 minutes in 1,000 days.
+  expect pace_on(run(0, 40) + run(1000, 53)) == 15  // That's 2,120 minutes in 1,000 days.
+  expect pace_on(run(0, 40) + run(1000, each(54, 90))) == 40
   expect pace_on([0] + run(1000, each(54, 90))) == 40
   expect pace_on([0, 200] + run(1200, each(54, 90))) == 40
+}
+
+test "a run is no season if it lasted over a year, or has far outlasted the one before" {
+  expect pace_on(run(0, 53) + run(728, 10)) == 21  // That's 53 episodes in 104 weeks.
+  expect pace_on(run(0, 54) + run(728, 10)) == 40
+  expect pace_on(run(0, 5) + run(364, 13)) == 10  // Four weeks allow the next season twelve.
+  expect pace_on(run(0, 5) + run(364, 14)) == 40
 }
 
 type Apart = Int where 1 <= it <= 400
