@@ -28,3 +28,11 @@ test "a catch-up date that's centuries away isn't spelled out" {
   expect caught_up(0, 36_500) == "Caught up by 7 Dec 2069"
   expect caught_up(0, each(36_501, 70_000_000)) == "Over a century to catch up"
 }
+
+test "a show that's said to come most days is paced as one" {
+  weekly = run(0, 50)
+  for days in [run(344, 8, apart: 1), run(344, 20, apart: 1) + run(370, 10, apart: 1)] {
+    habits = study(Feed.of(episodes_on(weekly + days)), days[days.size - 1])
+    expect cadence(habits) == "Most days" and habits.minutes_a_week > 200
+  }
+}
