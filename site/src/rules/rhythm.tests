@@ -145,3 +145,25 @@ test "a show that paused once isn't paced as if it always will" {
   expect pace_on(run(0, 66) + run(672, 20)) == 40  // These are the dates of Owl Hours.
   expect pace_on(run(0, 150) + run(1064, 8) + run(1114, 90, apart: 1)) == 280
 }
+
+type Quick = Int where 1 <= it <= 10
+type Slower = Int where 3 <= it <= 20
+type Since = Int where 1 <= it <= 17
+
+// `lapse` is the one wait, if it has come yet, in which the show fell back to its old schedule.
+test "a slower past is dropped with its rhythm" (
+  apart: Quick,
+  extra: Slower,
+  count: Since,
+  lapse: Since?,
+) {
+  slow = min(20, apart + extra)  // Three weeks could be a break.
+  var days = run(0, 30, apart: slow)
+  for at in 0..count {
+    days.push(days[days.size - 1] + if at == lapse { slow } else { apart })
+  }
+
+  beat = rhythm_on(days).beat else panic("it has waits")
+  if not beat.is_steady() or beat.usual != apart { return }
+  expect pace_on(days) * (days[days.size - 1] - days[29]) >= count * 40 * 7
+}
