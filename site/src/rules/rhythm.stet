@@ -22,6 +22,9 @@ pub data Rhythm {
 }
 
 const gaps_in_a_beat = 12
+
+// A steady beat has at most four late waits, so five belong to another schedule.
+const slow_run = 5
 const shortest_break = 21
 const always_a_break = 100
 const half_a_year = 182
@@ -144,12 +147,12 @@ fn beat_of(lengths: [Int]) -> Beat? {
   }
 
   usual = try median(lengths)
-
-  // Two days of slack let a weekday show skip the weekend.
-  slack = max(2, usual / 5)
-  on_time = lengths.count(days => (days - usual).abs() <= slack)
+  on_time = lengths.count(days => (days - usual).abs() <= slack(usual))
   Beat { usual, longest: try lengths.max(), on_time, out_of: lengths.size }
 }
+
+// How far from the usual wait is still on time. Two days let a weekday show skip the weekend.
+fn slack(usual: Int) -> Int { max(2, usual / 5) }
 
 // Whether the latest breaks were all about as long as the usual one.
 pub fn Rhythm.has_even_breaks(self) -> Bool {
@@ -263,7 +266,11 @@ fn Rhythm.cycle(self, episodes: [Release]) -> Int {
 
   if @days_between_premieres(episodes) is some(days) { return days }
   usual = @beat?.usual else 7
-  since = start_of_schedule(episodes, @beat?.longest else 0)
+  var since = start_of_schedule(episodes, @beat?.longest else 0)
+  if @beat is some(beat) and beat.is_steady() {
+    since = max(since, end_of_slow_run(episodes, usual))
+  }
+
   min(episodes[episodes.size - 1].day - since + usual, half_a_year.ceil_div(usual) * usual)
 }
 
@@ -290,6 +297,22 @@ fn start_of_schedule(episodes: [Release], longest: Int) -> Day {
 
   for i in reverse 1..episodes.size {
     if episodes[i].day - episodes[i - 1].day > longest { return episodes[i].day }
+  }
+
+  episodes[0].day
+}
+
+// Returns the day on which the show last ended a run of late waits, or else its first day. This
+// finds a slower schedule even while one of its waits, or a lapse as long, is still in the beat.
+fn end_of_slow_run(episodes: [Release], usual: Int) -> Day {
+  proved require is_by_date(episodes)
+  claim result <= episodes[episodes.size - 1].day
+
+  gaps = gaps_between(episodes)
+  for end in reverse slow_run..=gaps.size {
+    if gaps[end - slow_run..end].all(gap => gap.days() > usual + slack(usual)) {
+      return gaps[end - 1].to
+    }
   }
 
   episodes[0].day

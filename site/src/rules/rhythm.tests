@@ -107,9 +107,16 @@ test "the pace follows a show that has sped up, once its rhythm has" {
   expect pace_on(run(0, 20, apart: 14) + run(273, each(12, 20, 26))) == 40
 }
 
-// Until then, 11 daily episodes and 25 weekly ones make 1,440 minutes in 26 weeks.
-test "a burst of fewer than twelve waits is averaged with what came before" {
-  expect pace_on(run(0, 50) + run(344, 11, apart: 1)) == 56
+// Until then, 7 daily episodes and 25 weekly ones make 1,280 minutes in 26 weeks.
+test "a burst of fewer than eight waits is averaged with what came before" {
+  expect pace_on(run(0, 50) + run(344, 7, apart: 1)) == 50
+  expect pace_on(run(0, 50) + run(344, each(8, 11), apart: 1)) == 280
+}
+
+// Four fortnights leave 22 episodes in 26 weeks.
+test "a few missed weeks in a row aren't a slower schedule" {
+  expect pace_on(run(0, 30) + run(217, 4, apart: 14) + run(266, 8)) == 34
+  expect pace_on(run(0, 30) + run(217, 5, apart: 14) + run(280, 8)) == 40
 }
 
 test "a show that has gone a year without a break isn't averaged over an old one" {
