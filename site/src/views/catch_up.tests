@@ -71,3 +71,14 @@ test "what she has heard of one show is taken off no other" {
   expect ["ten-cities", "eighty-suppers", "the-lighthouse-tapes"].map(id => left_of(tab, id))
     == ["15 episodes", "10 episodes", "32 episodes"]
 }
+
+// Salt & Empire has seven weekly episodes to go, and last year's made 310 minutes. With the 59 that
+// she has left, they take her 87 days.
+test "she isn't promised a day in a season that outruns her" {
+  tab = open_tab("/shows/salt-and-empire")
+  tab.type("Listening time", "30")
+  tab.type("Already heard", "76")
+  tab.click("Add Salt & Empire")
+  expect tab.texts(css(".catch-up b, .pick .when"))
+    == ["Caught up by 27 May 2027", "Caught up by 27 May 2027"]
+}
