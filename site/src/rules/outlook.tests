@@ -1,5 +1,5 @@
 import ./feed { Feed, Release }
-import ./helpers { episodes_on, run }
+import ./helpers { Seasons, episodes_on, run }
 import ./show { Listing }
 
 fn show_on(day: Int, id: Str, releases: [Release]) -> Show {
@@ -58,4 +58,44 @@ test "the show to drop is the lightest that's enough, if one is" {
   expect to_drop(["weekly", "over", "fortnightly"], 30) == "weekly"
   expect to_drop(["weekly", "over", "fortnightly"], 15) is none
   expect to_drop(["weekly"], 15) is none
+}
+
+type Week = Int where 1 <= it <= 16
+type Behind = Int where 0 <= it <= 12
+type Share = Int where 0 <= it <= 99
+
+// Whether her time covers, on some day up to this one, her backlog and all that has really come.
+fn catches_up(show: Seasons, today: Int, days: Int, backlog: Int, minutes_a_week: Int) -> Bool {
+  var owed = backlog
+  for passed in 0..=days {
+    since_premiere = (today + passed) % show.cycle()
+    if passed > 0 {
+      owed += 40 * run(0, show.size, apart: show.apart).count(it => it == since_premiere)
+    }
+
+    if passed * minutes_a_week >= owed * 7 { return true }
+  }
+
+  false
+}
+
+// The show goes on just as it has. Today is anywhere in its latest season, or in the break after
+// it.
+test "a seasonal show keeps its promised date" (
+  show: Seasons,
+  share: Share,
+  week: Week,
+  behind: Behind,
+) {
+  if not show.has_clear_breaks() { return }
+  today = (show.count - 1) * show.cycle() + show.cycle() * share / 100
+  listed = show_on(today, "seasonal", show.releases())
+  var profile = choosing(["seasonal"], week * 15)
+  left = min(behind, listed.habits.episodes.size)
+  profile.heard["seasonal"] = listed.habits.episodes.size - left
+
+  promised = profile.days_alone(listed)
+  expect picks_in(profile, [listed]).map(it => it.days) == [promised]
+  expect (promised is none) == ((40 * show.size * 7).ceil_div(show.cycle()) >= week * 15)
+  if promised is some(days) { expect catches_up(show, today, days, left * 40, week * 15) }
 }
