@@ -1,5 +1,6 @@
 // Puts together all that the page infers about a show.
 import ./feed { Day, Feed, Release, aired_come_first, is_by_date }
+import ./forecast { Forecast }
 import ./order { Parts, parts_of }
 import ./rhythm { Rhythm, has_seasons, is_wait, longest_gap, rhythm_of, shortest_minutes }
 import ./samples { is_middle }
@@ -14,6 +15,7 @@ pub data Habits {
   patience: Patience,
   status: Status,
   minutes_a_week: Size,  // This is the new listening to expect from now on.
+  forecast: Forecast?,   // This says when to expect it, if the show has seasons.
 }
 
 // The longest that the show has kept her waiting: lately, or if it has seasons then ever.
@@ -98,6 +100,13 @@ pub fn study(feed: Feed, day: Day) -> Habits {
     result.minutes_a_week * slowest_wait(result) >= shortest_minutes(result.episodes) * 7
   }
 
+  // Such a show has a forecast if it has seasons, which brings no more than its pace in the long
+  // run.
+  claim (result.forecast is not none) == (is_alive and has_seasons(result.rhythm, result.episodes))
+  claim if result.forecast is some(forecast) {
+    forecast.minutes_a_cycle() * 7 <= result.minutes_a_week * forecast.cycle
+  }
+
   episodes = feed.episodes.filter(it => it.day <= day)
   proof aired_come_first(feed.episodes, day)
   rhythm = rhythm_of(episodes)
@@ -109,7 +118,9 @@ pub fn study(feed: Feed, day: Day) -> Habits {
   silence = episodes.last().map(last => day - last.day) else 0
   patience = patience_for(rhythm, ending, longest_gap(feed.episodes))
   status = if episodes.is_empty() { :unstarted } else { status_after(silence, patience, ending) }
+  cycle = if status.may_release { rhythm.days_between_premieres(episodes) } else { none }
   Habits {
+    forecast: cycle.map(days => Forecast.of(episodes, days, day)),
     parts: parts_of(episodes),
     minutes_a_week: if status.may_release { rhythm.minutes_a_week(episodes) } else { 0 },
     episodes,

@@ -1,5 +1,5 @@
 // What the tray shows: whether its shows fit together, and when she'd catch up with each.
-import ./plan { Listener, Load, days_to_catch_up, fits, is_first_enough, is_spent }
+import ./plan { Listener, Load, days_to_catch_up, fits, is_her_day }
 import ./profile { Profile, backlog, outruns_her }
 import ./show { Show }
 
@@ -25,36 +25,31 @@ pub fn picks_in(profile: Profile, shows: [Show]) -> List<Pick> {
   claim result.map(it => it.id) == profile.tray.ids.filter(id => shows.any(show => show.id == id))
   claim every pick in result {
     show = shows[pick.at]
-    pick.id == show.id and pick.name == show.name and pick.load.backlog == backlog(profile, show)
+    pick.id == show.id
+      and pick.name == show.name
+      and pick.load.backlog == backlog(profile, show)
+      and pick.load.forecast == show.habits.forecast
   }
 
   // Each row's days are the first that cover what her approach puts before that show's end.
   claim every i, pick in result {
     if pick.days is some(days) {
-      loads = result.map(it => it.load)
-      (heard, arriving) = match profile.approach {
-        :in_turn => (loads[..i + 1].sum(it => it.backlog), loads[..i + 1].sum(it => it.arriving))
-        :together =>
-          (loads.sum(it => min(it.backlog, pick.load.backlog)), loads.sum(it => it.arriving))
-      }
-
-      if is_spent(pick.load) {
-        days == 0
-      } else {
-        is_first_enough(days, profile.listener, heard, arriving)
-      }
+      is_her_day(days, result.map(it => it.load), i, profile.listener, profile.approach)
     }
   }
 
   chosen = profile.tray.ids.filter_map(id => shows.find_where(show => show.id == id))
   loads = chosen.map(at => profile.load_of(shows[at]))
-  List.filled_by(chosen.size, i => Pick {
+  picks = List.filled_by(chosen.size, i => Pick {
     id: shows[chosen[i]].id,
     name: shows[chosen[i]].name,
     at: chosen[i],
     load: loads[i],
     days: days_to_catch_up(loads, i, profile.listener, profile.approach),
   })
+
+  prove identical(picks.map(it => it.load), loads)
+  picks
 }
 
 spec fn fit_without(dropped: Pick, picks: [Pick], listener: Listener) -> Bool {

@@ -1,6 +1,9 @@
 // Works out whether some shows fit a listener's week, and when she would catch up with each.
 
 import json { Json }
+import ./forecast { Forecast, expected_within, more_comes_in_longer }
+
+part proofs/plan
 
 pub const minutes_step = 15
 pub const most_minutes = 20 * 60
@@ -14,7 +17,24 @@ pub data Listener { minutes_a_week: WeeklyMinutes = 240, speed: Speed = 100 }
 pub Listener is Json
 
 // What a show asks of her, in minutes of audio: what she has yet to hear, and what a week adds.
-pub data Load { backlog: Size, arriving: Size }
+// If she gains on the pace then she gains on the forecast too, so the search for her date ends.
+pub data Load { backlog: Size, arriving: Size, forecast: Forecast? = none }
+  where forecast is not some(seasons) or seasons.minutes_a_cycle() * 7 <= arriving * seasons.cycle
+
+fn Load.seasonal_within(self, days: Int) -> Int {
+  claim result == seasonal(self, days)
+
+  @forecast?.minutes_within(days) else 0
+}
+
+// A show's new episodes come either in seasons, as forecast, or evenly at its pace.
+spec fn seasonal(load: Load, days: Int) -> Int {
+  if load.forecast is some(forecast) { expected_within(forecast, days) } else { 0 }
+}
+
+spec fn even(load: Load) -> Int {
+  if load.forecast is none { load.arriving } else { 0 }
+}
 
 pub table Approach | label: Str {
   // She catches up with the first show, and keeps up with it while she starts on the next.
@@ -42,12 +62,42 @@ pub spec fn is_enough(days: Int, listener: Listener, backlog: Int, arriving: Int
   days * listener.minutes_a_week * listener.speed >= (7 * backlog + days * arriving) * 100
 }
 
-pub spec fn is_first_enough(days: Int, listener: Listener, backlog: Int, arriving: Int) -> Bool {
-  is_enough(days, listener, backlog, arriving)
-    and not is_enough(days - 1, listener, backlog, arriving)
+// The same, with each season's episodes counted on the days when they're expected.
+spec fn outlasts_seasons(days: Int, listener: Listener, backlog: Int, loads: [Load]) -> Bool {
+  is_enough(days, listener, backlog + loads.sum(it => seasonal(it, days)), loads.sum(even))
 }
 
-pub spec fn is_spent(load: Load) -> Bool { load.backlog == 0 and load.arriving == 0 }
+// Whether she has caught up by then on both reckonings. A new season may since have put her behind.
+spec fn is_caught_up(days: Int, listener: Listener, backlog: Int, loads: [Load]) -> Bool {
+  is_enough(days, listener, backlog, loads.sum(it => it.arriving))
+    and any day in 0..=days { outlasts_seasons(day, listener, backlog, loads) }
+}
+
+pub spec fn is_first_caught_up(days: Int, listener: Listener, backlog: Int, loads: [Load]) -> Bool {
+  is_caught_up(days, listener, backlog, loads)
+    and not is_caught_up(days - 1, listener, backlog, loads)
+}
+
+spec fn is_spent(load: Load) -> Bool { load.backlog == 0 and load.arriving == 0 }
+
+// Whether it's the first day by which she has had time for all that her approach puts before the
+// end of the show at this position.
+pub spec fn is_her_day(
+  days: Int,
+  loads: [Load],
+  at: Int,
+  listener: Listener,
+  way: Approach,
+) -> Bool {
+  load = loads.get(at) else return false
+  if is_spent(load) { return days == 0 }
+  match way {
+    :in_turn =>
+      is_first_caught_up(days, listener, loads[..at + 1].sum(it => it.backlog), loads[..at + 1])
+    :together =>
+      is_first_caught_up(days, listener, loads.sum(it => min(it.backlog, load.backlog)), loads)
+  }
+}
 
 // Returns the days until she catches up with the show at this position. If the shows don't fit
 // together then none of them gets a date, since it could only be met by neglecting the others.
@@ -64,43 +114,72 @@ pub fn days_to_catch_up(loads: [Load], at: Size, listener: Listener, approach: A
   // Whatever else is in her tray, she doesn't wait for a show that has nothing left to give her.
   claim if result is some(days) and is_spent(loads[at]) { days == 0 }
 
-  // It's the first day by which she has had time for all that her approach puts before then.
-  claim if result is some(days) and approach == :in_turn and not is_spent(loads[at]) {
-    so_far = loads[..at + 1]
-    is_first_enough(days, listener, so_far.sum(it => it.backlog), so_far.sum(it => it.arriving))
-  }
-
-  claim if result is some(days) and approach == :together {
-    is_first_enough(days, listener, loads.sum(it => min(it.backlog, loads[at].backlog)), arriving)
-  }
+  claim if result is some(days) { is_her_day(days, loads, at, listener, approach) }
 
   if not fits(loads, listener) { return none }
   if loads[at].backlog == 0 and loads[at].arriving == 0 { return 0 }
   match approach {
     :in_turn => {
       so_far = loads[..at + 1]
-      days_to_clear(so_far.sum(it => it.backlog), so_far.sum(it => it.arriving), listener)
+      days_through_seasons(so_far.sum(it => it.backlog), so_far, listener)
     }
     :together => {
       heard = loads.sum(it => min(it.backlog, loads[at].backlog))
-      days_to_clear(heard, loads.sum(it => it.arriving), listener)
+      days_through_seasons(heard, loads, listener)
     }
   }
 }
 
+// The average would promise a day in the midst of a season that outruns her, and the forecast alone
+// would count on a break that may not come. So this is the later of the two.
+fn days_through_seasons(backlog: Int, loads: [Load], listener: Listener) -> Int {
+  require backlog >= 0 and fits(loads, listener)
+  claim result >= 0 and is_first_caught_up(result, listener, backlog, loads)
+
+  evenly = loads.sum(it => if it.forecast is none { it.arriving } else { 0 })
+  prove evenly == loads.sum(even)
+  var days = 0
+  loop {
+    invariant days >= 0
+    invariant every day in 0..days { not outlasts_seasons(day, listener, backlog, loads) }
+
+    in_seasons = loads.sum(it => it.seasonal_within(days))
+    prove in_seasons == loads.sum(it => seasonal(it, days))
+    needed = days_to_clear(backlog + in_seasons, evenly, listener)
+    if needed <= days { break }
+    prove every day in days..needed { not outlasts_seasons(day, listener, backlog, loads) } by {
+      seasons_add_up(loads, days, day)
+    }
+
+    days = needed
+  }
+
+  prove outlasts_seasons(days, listener, backlog, loads)
+  max(days, days_to_clear(backlog, loads.sum(it => it.arriving), listener))
+}
+
 fn days_to_clear(backlog: Int, arriving: Int, listener: Listener) -> Int {
   require backlog >= 0 and spare(listener, arriving) > 0
-  claim result >= 0 and is_first_enough(result, listener, backlog, arriving)
+  claim result >= 0 and is_enough(result, listener, backlog, arriving)
+  claim not is_enough(result - 1, listener, backlog, arriving)
 
   (backlog * 700).ceil_div(spare(listener, arriving))
 }
 
+// A year may hold more than its share of a show's seasons.
+fn minutes_in_a_year(loads: [Load]) -> Int {
+  claim result >= 52 * loads.sum(it => it.arriving)
+  claim result >= loads.sum(it => seasonal(it, 364)) + 52 * loads.sum(even)
+
+  loads.sum(it => max(52 * it.arriving, it.seasonal_within(52 * 7)))
+}
+
 // Returns the weekly time, in whole steps, that would catch her up with them all within a year.
 pub fn minutes_to_finish_in_a_year(loads: [Load], speed: Speed) -> Int {
-  spec needed = loads.sum(it => it.backlog) + 52 * loads.sum(it => it.arriving)
+  spec needed = loads.sum(it => it.backlog) + minutes_in_a_year(loads)
   claim 52 * result * speed > needed * 100 >= 52 * (result - minutes_step) * speed
 
-  audio = loads.sum(it => it.backlog) + 52 * loads.sum(it => it.arriving)
+  audio = loads.sum(it => it.backlog) + minutes_in_a_year(loads)
   (audio * 100 / (52 * speed * minutes_step) + 1) * minutes_step
 }
 
@@ -109,6 +188,10 @@ pub proof fn suggested_time_is_enough(loads: [Load], at: Size, listener: Listene
   require at < loads.size
   require listener.minutes_a_week >= minutes_to_finish_in_a_year(loads, listener.speed)
   claim days_to_catch_up(loads, at, listener, way) is some(days) and days <= 364
+
+  spec so_far = loads[..at + 1]
+  year_is_enough(loads, so_far, so_far.sum(it => it.backlog), listener)
+  year_is_enough(loads, loads, loads.sum(it => min(it.backlog, loads[at].backlog)), listener)
 }
 
 // Returns the minutes that so much audio takes her, rounded up.

@@ -1,3 +1,5 @@
+import ./forecast { Due }
+
 fn all_days(loads: [Load], listener: Listener, approach: Approach) -> List<Int?> {
   List.filled_by(loads.size, at => days_to_catch_up(loads, at, listener, approach))
 }
@@ -70,4 +72,32 @@ test "the time to finish in a year is a whole number of quarter hours" {
   loads = [Load { backlog: 5200, arriving: 60 }]  // That's 160 minutes of audio a week.
   expect minutes_to_finish_in_a_year(loads, 100) == 165
   expect minutes_to_finish_in_a_year(loads, 200) == 90
+}
+
+// Every 100 days, this brings 300 minutes at once.
+fn seasonal(backlog: Size, in_days: Size) -> Load {
+  Load {
+    backlog,
+    arriving: 21,
+    forecast: Forecast { cycle: 100, episodes: [Due { in_days, minutes: 300 }] },
+  }
+}
+
+// She hears ten minutes a day, of which seven are spare on average.
+test "a season puts off her date only if it comes before she has caught up" {
+  listener = Listener { minutes_a_week: 70 }
+  expect all_days([seasonal(140, 14)], listener, :in_turn) == [some(44)]
+  expect all_days([seasonal(140, 15)], listener, :in_turn) == [some(20)]
+}
+
+test "one show's season puts off each show that shares her time with it" {
+  (listener, over) = (Listener { minutes_a_week: 70 }, Load { backlog: 70, arriving: 0 })
+  expect all_days([over, seasonal(140, 1)], listener, :in_turn) == [some(7), some(51)]
+  expect all_days([seasonal(140, 1), over], listener, :in_turn) == [some(44), some(51)]
+  expect all_days([over, seasonal(140, 1)], listener, :together) == [some(44), some(51)]
+}
+
+test "the time to finish in a year allows for a season more than the average" {
+  expect minutes_to_finish_in_a_year([seasonal(400, 90)], 100) == 30  // 400 and 1,092
+  expect minutes_to_finish_in_a_year([seasonal(400, 10)], 100) == 45  // 400 and four seasons
 }

@@ -1,7 +1,7 @@
 // All that the page remembers about its listener.
 import json { Json }
 import ./habits { slowest_wait }
-import ./plan { Approach, Listener, Load, days_to_catch_up, is_first_enough }
+import ./plan { Approach, Listener, Load, days_to_catch_up, is_first_caught_up }
 import ./rhythm { shortest_minutes }
 import ./show { Show, episodes_left }
 import ./tray { Tray }
@@ -40,6 +40,7 @@ pub fn Profile.heard_of(self, show: Show) -> Size {
 
 pub fn Profile.load_of(self, show: Show) -> Load {
   claim result.backlog == backlog(self, show) and result.arriving == show.habits.minutes_a_week
+  claim result.forecast == show.habits.forecast
 
   show.load(@heard_of(show))
 }
@@ -50,7 +51,7 @@ pub fn Profile.days_alone(self, show: Show) -> Int? {
     == (show.habits.minutes_a_week * 100 >= @listener.minutes_a_week * @listener.speed)
   claim if outruns_her(self, show) { result is none }
   claim if result is some(days) {
-    is_first_enough(days, @listener, backlog(self, show), show.habits.minutes_a_week)
+    is_first_caught_up(days, @listener, backlog(self, show), [@load_of(show)])
   }
 
   days_to_catch_up([@load_of(show)], 0, @listener, :in_turn)

@@ -166,7 +166,7 @@ spec fn is_average(pace: Int, episodes: [Release], days: Int) -> Bool {
   (pace - 1) * days < minutes_after(last.day - days, episodes) * 7 <= pace * days
 }
 
-spec fn minutes_after(day: Int, episodes: [Release]) -> Int {
+pub spec fn minutes_after(day: Int, episodes: [Release]) -> Int {
   episodes.filter(it => it.day > day).sum(it => it.minutes)
 }
 
@@ -275,7 +275,7 @@ fn Rhythm.cycle(self, episodes: [Release]) -> Int {
 }
 
 // Returns none if the show has no seasons, since one hiatus is no reason to expect another.
-fn Rhythm.days_between_premieres(self, episodes: [Release]) -> Int? {
+pub fn Rhythm.days_between_premieres(self, episodes: [Release]) -> Int? {
   gap = try @breaks.last()
   earlier = if @breaks.size > 1 { @breaks[@breaks.size - 2].to } else { episodes[0].day }
   (previous, present) = (gap.from - earlier, episodes[episodes.size - 1].day - gap.to)

@@ -47,7 +47,11 @@ pub fn Show.unheard(self, heard: Size) -> [Release] {
 
 pub fn Show.load(self, heard: Size) -> Load {
   claim result.backlog == episodes_left(self, heard).sum(it => it.minutes)
-  claim result.arriving == @habits.minutes_a_week
+  claim result.arriving == @habits.minutes_a_week and result.forecast == @habits.forecast
 
-  Load { backlog: @unheard(heard).sum(it => it.minutes), arriving: @habits.minutes_a_week }
+  Load {
+    backlog: @unheard(heard).sum(it => it.minutes),
+    arriving: @habits.minutes_a_week,
+    forecast: @habits.forecast,
+  }
 }

@@ -1,17 +1,33 @@
 import test_tabs { BrowserTab, css, open_tab, wait }
 import time
 import ../catalog/catalog { shows_on }
+import ../catalog/recipe { Recipe }
 import ../catalog/shows { recipes }
+import ../rules/helpers { run }
 
 with test_tabs
 
 const today = 20_878  // A test's clock starts on 1 March 2027.
 
-// Counts the days until her listening has covered the backlog and all that has come since.
-fn plain_promise(backlog: Int, pace: Int, minutes: Int, speed: Int) -> Text {
+// Returns the minutes that came on each day of the past cycle, if the show is still in seasons.
+fn past_cycle(recipe: Recipe) -> List<Int> {
+  era = recipe.eras[recipe.eras.size - 1]
+  if era.until < today { return [] }
+  :seasons(_, _, weeks) = era.schedule else return []
+  episodes = recipe.history(today).filter(it => it.kind == :episode).map(it => it.release)
+  run(today - weeks * 7 + 1, weeks * 7, apart: 1)
+    .map(day => episodes.filter(it => it.day == day).sum(it => it.minutes))
+}
+
+// Counts the days until her listening has covered the backlog and all that has come since, both at
+// the show's pace and by repeating its past cycle.
+fn plain_promise(backlog: Int, pace: Int, cycle: [Int], minutes: Int, speed: Int) -> Text {
   if pace * 100 >= minutes * speed { return "You'd never gain on it" }
+  var owed = backlog, has_outlasted = false
   for days in 0..=100 * 365 {
-    if days * minutes * speed < (backlog * 7 + days * pace) * 100 { continue }
+    if days > 0 and not cycle.is_empty() { owed += cycle[(days - 1) % cycle.size] }
+    if days * minutes * speed >= owed * 700 { has_outlasted = true }
+    if not has_outlasted or days * minutes * speed < (backlog * 7 + days * pace) * 100 { continue }
     if days == 0 { return "You're caught up" }
     date = time.Date.from_day_number(today + days)
     return "Caught up by {date.day} {time.month_names[date.month - 1][..3]} {date.year}"
@@ -39,7 +55,7 @@ test "every card's promise is the one that her week can keep" {
       == if episodes.is_empty() {
         "Nothing to hear yet"
       } else {
-        plain_promise(backlog, shows[at].habits.minutes_a_week, minutes, speed)
+        plain_promise(backlog, shows[at].habits.minutes_a_week, past_cycle(recipe), minutes, speed)
       }
   }
 }

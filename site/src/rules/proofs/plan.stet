@@ -1,0 +1,24 @@
+part of plan
+
+proof fn seasons_add_up(loads: [Load], sooner: Int, later: Int) {
+  require sooner <= later
+  claim loads.sum(it => seasonal(it, sooner)) <= loads.sum(it => seasonal(it, later))
+
+  prove every load in loads { seasonal(load, sooner) <= seasonal(load, later) } by {
+    if load.forecast is some(forecast) { more_comes_in_longer(forecast, sooner, later) }
+  }
+}
+
+// `first` is the shows at the top of the tray, and `backlog` is some of what she has to hear.
+proof fn year_is_enough(loads: [Load], first: [Load], backlog: Int, listener: Listener) {
+  require first.size <= loads.size and first == loads[..first.size]
+  require 0 <= backlog <= loads.sum(it => it.backlog)
+  require listener.minutes_a_week >= minutes_to_finish_in_a_year(loads, listener.speed)
+  claim every days in 364..=Int.max_value() { is_caught_up(days, listener, backlog, first) }
+
+  prove first.sum(it => it.arriving) <= loads.sum(it => it.arriving)
+  prove first.sum(even) <= loads.sum(even)
+  prove first.sum(it => seasonal(it, 364)) <= loads.sum(it => seasonal(it, 364))
+  prove outlasts_seasons(364, listener, backlog, first)
+  prove is_enough(364, listener, backlog, first.sum(it => it.arriving))
+}
