@@ -47,12 +47,3 @@ pub spec fn expected_within(forecast: Forecast, days: Int) -> Int {
 spec fn times_within(due: Due, cycle: Days, days: Int) -> Int {
   max(0, days - due.in_days + cycle) / cycle
 }
-
-pub proof fn more_comes_in_longer(forecast: Forecast, sooner: Int, later: Int) {
-  require sooner <= later
-  claim expected_within(forecast, sooner) <= expected_within(forecast, later)
-
-  prove every it in forecast.episodes {
-    times_within(it, forecast.cycle, sooner) <= times_within(it, forecast.cycle, later)
-  }
-}

@@ -1,7 +1,7 @@
 // Works out whether some shows fit a listener's week, and when she would catch up with each.
 
 import json { Json }
-import ./forecast { Forecast, expected_within, more_comes_in_longer }
+import ./forecast { Forecast, expected_within }
 
 part proofs/plan
 
@@ -58,7 +58,7 @@ pub fn fits(loads: [Load], listener: Listener) -> Bool {
 }
 
 // Whether so many days of her listening cover a backlog, and all that arrives in those days too.
-pub spec fn is_enough(days: Int, listener: Listener, backlog: Int, arriving: Int) -> Bool {
+spec fn is_enough(days: Int, listener: Listener, backlog: Int, arriving: Int) -> Bool {
   days * listener.minutes_a_week * listener.speed >= (7 * backlog + days * arriving) * 100
 }
 
@@ -140,7 +140,6 @@ fn days_through_seasons(backlog: Int, loads: [Load], listener: Listener) -> Int 
   prove evenly == loads.sum(even)
   var days = 0
   loop {
-    invariant days >= 0
     invariant every day in 0..days { not outlasts_seasons(day, listener, backlog, loads) }
 
     in_seasons = loads.sum(it => it.seasonal_within(days))

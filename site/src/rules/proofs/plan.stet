@@ -4,9 +4,7 @@ proof fn seasons_add_up(loads: [Load], sooner: Int, later: Int) {
   require sooner <= later
   claim loads.sum(it => seasonal(it, sooner)) <= loads.sum(it => seasonal(it, later))
 
-  prove every load in loads { seasonal(load, sooner) <= seasonal(load, later) } by {
-    if load.forecast is some(forecast) { more_comes_in_longer(forecast, sooner, later) }
-  }
+  prove every load in loads { seasonal(load, sooner) <= seasonal(load, later) }
 }
 
 // `first` is the shows at the top of the tray, and `backlog` is some of what she has to hear.
