@@ -19,8 +19,11 @@ The page is written in Stet, whose pages are experimental and have been tried mo
 ## Questions that the brief leaves open
 
 - **What if the tray as a whole doesn't fit?** None of its shows gets a date there, even one that would fit alone. Nor is there a date when episodes arrive exactly as fast as she listens.
-- **How fast does a seasonal show arrive?** At its average from one premiere to the next, breaks included. So it may outrun her mid-season, and its date is an estimate. An overdue show is assumed to come back at its old pace.
-- **And one that changes its schedule?** Its pace follows a faster schedule once that has lasted 12 waits, and seasons stop counting after a year with no break. Until then it's averaged with its slower past, so she may get a date that the new schedule outruns.
+- **How fast does a seasonal show arrive?** At its average from one premiere to the next, breaks included. If it outruns her only mid-season she still gets a date, which is put off until her time also covers a repeat of its latest cycle. The alternative is to give no date. An overdue show is assumed to come back at its old pace, and a late season to start tomorrow.
+- **And one that changes its schedule?** Its pace follows a faster schedule once that's its steady rhythm, which takes 8 to 12 waits. A seasonal show's is followed when its present run stops looking like a season, or after a whole cycle. Until then it's averaged with its slower past, so she may get a date that the new schedule outruns. The alternative is to go by its last few episodes, and then a bonus week would take her date away.
+- **How far can a date be trusted?** It assumes that the show goes on as it has. Lab Accidents skips weeks at random, and at 30 minutes a week a date for it can be half a year early. The alternative is a margin, or a range of dates.
+- **Is a holiday inside a season a break?** Yes, if it lasts three weeks, so it can become the usual break. The wait between seasons is then called overdue, and after a first season abandoned as soon as 120 days, even with a finale. The alternative is to tell breaks apart by the titles before them. No show in the catalog takes holidays.
+- **Is a show dependable after one unannounced hiatus?** Yes, if it's punctual otherwise, since one break has no other to differ from.
 - **What about a show that has no usual break yet?** It gets a year if its latest title says "season finale". Otherwise it's overdue, and is called abandoned after 120 days at the soonest.
 
 ## The rules, and what's proved
@@ -33,7 +36,7 @@ The proofs are about the functions in site/src/rules/, for every input on which 
 - Proved: an unlabeled release of over ten minutes always counts, unless it has the title and length of an episode that was out by then.
 - Proved: a backlog is the minutes of that show's episodes that are out, after the number that she has heard.
 - Only tested: recognizing labels such as "Encore:", and spotting an unlabeled trailer or notice of ten minutes or less.
-- Missed: a rerun under a new title, and an unlabeled notice that comes before a show's first episode. The catalog has neither, and a test checks that each of its releases is read as what it was made to be.
+- Missed: a rerun whose title has changed at all and has no known label, an unlabeled notice of over four minutes, and one that comes before a show's first episode. Such a release counts as a sign of life. In the other direction, an episode called "Eat, Sleep, Repeat" is taken for a rerun. The catalog has none of these, and a test checks that each of its releases is read as what it was made to be.
 
 **A silence no longer than a show's usual break is never called abandonment.**
 - Proved: such a silence isn't called abandoned, or even overdue. The silence runs from the newest episode. The usual break is the median of the breaks that were found. Each of those is a real wait of three weeks or more, none is counted twice, and every wait of 100 days is among them.
@@ -43,11 +46,11 @@ The proofs are about the functions in site/src/rules/, for every input on which 
 - Only tested: which waits of under 100 days stand out as breaks, recognizing a finale's title, and the exact day on which a status gives way to the next.
 
 **No catch-up date is given when new episodes would arrive faster than she listens.**
-- Proved: a show on its own, or a tray, gets a number of days if and only if she hears more in a week than its pace, or the sum of the tray's paces. That number is the first day by which her time covers the backlog that her approach puts first, and the new episodes that come with it. Each row's backlog, pace and days are its own show's.
-- Proved: a show that's releasing, on a break or overdue has a pace that's the weekly average of its latest episodes, rounded up, and any other show is expected to add nothing. With seasons, the average covers as many days as lay between its last two premieres, and without them 40 weeks at most.
+- Proved: a show on its own, or a tray, gets a number of days if and only if she hears more in a week than its pace, or the sum of the tray's paces. That number is the first day by which her time has covered the backlog that her approach puts first and the new episodes that come with it, both at their paces and with each season's episodes counted on the days forecast for them. It's zero for a show with nothing to hear and nothing to come. Each row's backlog, pace and forecast are its own show's.
+- Proved: a show that's releasing, on a break or overdue has a pace that's the weekly average of its latest episodes, rounded up, and any other show is expected to add nothing. With seasons, the average covers as many days as lay between its last two premieres, and the show has a forecast. Without them it covers 40 weeks at most.
 - Proved: that pace is above zero, unless the latest episode has no length. It's also at least the show's shortest episode for each of its longest waits, so a listener who hears no more than that gets no date, alone or in a tray.
 - Proved: "Catch up within a year" lists only shows that have a date within a year. The weekly time that the tray suggests is enough for a year, and the rest do fit without the show that it suggests dropping.
-- Only tested: how far back the average goes for a show without seasons, and so following a change of schedule; and turning days into a date. The pace is an estimate, which a test compares with what the made-up shows go on to release. The days are also compared with an hour-by-hour simulation of her listening.
+- Only tested: how far back the average goes for a show without seasons, and so following a change of schedule; which episodes a forecast expects, and when; and turning days into a date. The pace is an estimate, which a test compares with what the made-up shows go on to release. The days are also compared with an hour-by-hour simulation of her listening, and with what generated seasonal shows go on to release. The tray's chart joins the dates with straight lines, so it doesn't show a season's rise.
 
 **The tray keeps her shows in her order.**
 - Proved: no show is there twice. Adding, removing or moving one keeps all the others in their order, and a moved show lands in front of the one that was named. The rows are those of her shows that the directory still has, in that order.
@@ -61,7 +64,8 @@ Dependability, listening order, searching by words and the order of a sorted lis
 |-|-|
 | Rhythm | The median of the last 12 waits inside seasons. It's irregular if fewer than three in five are close to that. |
 | Break | A wait of 100 days, or one of three weeks that's three times as long as the steady waits around it. The usual break is their median. |
-| Pace | Minutes a week, averaged from one premiere to the next if there was a break in the year up to its latest episode. Otherwise it's averaged over about half a year, or since the last wait that was longer than any of its last 12, if that's later. |
+| Pace | Minutes a week, averaged from one premiere to the next if the runs on either side of its latest break look like seasons: neither is over a year, and the present one is at most four weeks more than twice the one before. Otherwise it's averaged over about half a year, but not back past a wait that was longer than any of its last 12, nor past five late waits in a row if its rhythm is steady. |
+| Forecast | For a show that's paced by seasons, the episodes of its latest cycle, repeated. |
 | Releasing | Silent for at most a week more than its longest recent wait. |
 | On a break | Silent for at most a week more than its usual break. |
 | Overdue | Silent for at most one and a half times its longest silence or allowed break, or 120 days if that's more. After that, it's abandoned. |
