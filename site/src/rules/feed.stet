@@ -108,6 +108,10 @@ fn Feed.add(edit self, release: Release) {
     @episodes == old @episodes + [release]
   }
 
+  // Any other of full length is counted as a repeat, and no episode is ever dropped.
+  claim if not is_labeled(release) and release.minutes > 10 { is_counted(release, @episodes) }
+  claim @episodes == old @episodes or @episodes == old @episodes + [release]
+
   reading = read(release, @episodes)
   @entries.push(Entry { release, reading })
   if reading.kind == :episode { @episodes.push(release) }
