@@ -5,9 +5,10 @@ A directory of 26 made-up podcasts that goes by what each has released, and not 
 - Set your weekly listening time and playback speed. Each card says when you'd catch up with that show on its own.
 - Filter for active, dependable or finished shows, or those that have gone quiet.
 - Add shows to your tray to see whether they fit together and when you'd catch up with each, one at a time or all at once.
+- Open Your plan, from the tray, to see what to play each week and tick it off.
 - Open a show to see the evidence, rewind its history, or mark what you've heard.
 
-Your week, tray and progress are kept in your browser. There's no server.
+Your week, tray, progress and ticks are kept in your browser. There's no server.
 
 The page is written in Stet, whose pages are experimental and have been tried mostly in Chromium.
 
@@ -16,15 +17,28 @@ The page is written in Stet, whose pages are experimental and have been tried mo
     stet prove          # proves the claims
     stet release        # writes the site to site/dist
 
-## Questions that the brief leaves open
+## Your plan
 
-- **What if the tray as a whole doesn't fit?** None of its shows gets a date there, even one that would fit alone. Nor is there a date when episodes arrive exactly as fast as she listens.
-- **How fast does a seasonal show arrive?** At its average from one premiere to the next, breaks included. If it outruns her only mid-season she still gets a date, which is put off until her time also covers a repeat of its latest cycle. The alternative is to give no date. An overdue show is assumed to come back at its old pace, and a late season to start tomorrow.
-- **And one that changes its schedule?** Its pace follows a faster schedule once that's its steady rhythm, which takes 8 to 12 waits. A seasonal show's is followed when its present run stops looking like a season, or after a whole cycle. Until then it's averaged with its slower past, so she may get a date that the new schedule outruns. The alternative is to go by its last few episodes, and then a bonus week would take her date away.
-- **How far can a date be trusted?** It assumes that the show goes on as it has. Lab Accidents skips weeks at random, and at 30 minutes a week a date for it can be half a year early. The alternative is a margin, or a range of dates.
-- **Is a holiday inside a season a break?** Yes, if it lasts three weeks, so it can become the usual break. The wait between seasons is then called overdue, and after a first season abandoned as soon as 120 days, even with a finale. The alternative is to tell breaks apart by the titles before them. No show in the catalog takes holidays.
-- **Is a show dependable after one unannounced hiatus?** Yes, if it's punctual otherwise, since one break has no other to differ from.
-- **What about a show that has no usual break yet?** It gets a year if its latest title says "season finale". Otherwise it's overdue, and is called abandoned after 120 days at the soonest.
+- **Weeks.** The plan has this week and the next seven, Monday to Sunday. Each has her time multiplied by her speed, rounded down to minutes of audio. This week has all of that, whatever the day, and unused time isn't carried over.
+- **What's waiting.** A show's unheard episodes come oldest first, and its expected minutes behind them, as one line a week that can't be ticked. A seasonal show's join in the week that they're forecast for. Any other show adds its pace each week, from next week on.
+- **One at a time.** The top show takes all that it has waiting, then the next, while time lasts.
+- **A bit of each.** Each show first gets its pace, in tray order. The rest goes round a minute at a time, from the top, among those that still have something waiting.
+- **Cuts.** An episode that overruns its show's time is cut, and the show goes on from there in its next week.
+- **Ticking.** A tick also ticks that show's earlier lines, and unticking also unticks its later ones. A finished episode counts in "Already heard", and a part's minutes come off the backlog everywhere.
+- **Ticked lines** stay as they are until Monday, and use up this week's time and their show's share, whatever she changes. So a week's total can be more than its time, and an episode can have a ticked part and then another. Those of removed shows come last, in the directory's order, and those shows count for nothing in what's still waiting.
+- **Moving "Already heard"** forgets that show's part-heard minutes and this week's ticks.
+- The plan gives no dates. It says that she'll fall behind whenever the tray doesn't fit.
+
+## Limits
+
+- **A tray that doesn't fit as a whole gives no dates,** even for a show that would fit alone. Nor is there a date when episodes arrive exactly as fast as she listens.
+- **A seasonal show arrives at its average** from one premiere to the next, breaks included. If it outruns her only mid-season she still gets a date, which is put off until her time also covers a repeat of its latest cycle. An overdue show is assumed to come back at its old pace, and a late season to start tomorrow.
+- **A faster schedule is followed late.** The pace follows once that's the show's steady rhythm, which takes 8 to 12 waits. A seasonal show's is followed when its present run stops looking like a season, or after a whole cycle. Until then it's averaged with its slower past, so she may get a date that the new schedule outruns.
+- **A date has no margin.** It assumes that the show goes on as it has. Lab Accidents skips weeks at random, and at 30 minutes a week a date for it can be half a year early.
+- **A holiday inside a season is a break** if it lasts three weeks, so it can become the usual break. The wait between seasons is then called overdue, and after a first season abandoned as soon as 120 days, even with a finale. No show in the catalog takes holidays.
+- **A show is dependable after one unannounced hiatus** if it's punctual otherwise, since one break has no other to differ from.
+- **A show that has no usual break yet** gets a year if its latest title says "season finale". Otherwise it's overdue, and is called abandoned after 120 days at the soonest.
+- **Some titles are misread.** A rerun whose title has changed at all and has no known label, such as "Salt, revisited", counts as an episode and a sign of life. So does an unlabeled notice of over four minutes, or one that comes before a show's first episode. In the other direction, an episode called "Eat, Sleep, Repeat" is taken for a rerun, and one called "Season 2 preview" for a trailer. The catalog has none of these.
 
 ## The rules, and what's proved
 
@@ -36,7 +50,7 @@ The proofs are about the functions in site/src/rules/, for every input on which 
 - Proved: an unlabeled release of over ten minutes always counts, unless it has the title and length of an episode that was out by then.
 - Proved: a backlog is the minutes of that show's episodes that are out, after the number that she has heard.
 - Only tested: recognizing labels such as "Encore:", and spotting an unlabeled trailer or notice of ten minutes or less.
-- Missed: a rerun whose title has changed at all and has no known label, an unlabeled notice of over four minutes, and one that comes before a show's first episode. Such a release counts as a sign of life. In the other direction, an episode called "Eat, Sleep, Repeat" is taken for a rerun. The catalog has none of these, and a test checks that each of its releases is read as what it was made to be.
+- Only tested: that each of the catalog's releases is read as what it was made to be. Limits, above, has the titles that would be misread.
 
 **A silence no longer than a show's usual break is never called abandonment.**
 - Proved: such a silence isn't called abandoned, or even overdue. The silence runs from the newest episode. The usual break is the median of the breaks that were found. Each of those is a real wait of three weeks or more, none is counted twice, and every wait of 100 days is among them.
