@@ -96,5 +96,36 @@ test "she isn't promised a day in a season that outruns her" {
   tab.type("Already heard", "76")
   tab.click("Add Salt & Empire")
   expect tab.texts(css(".catch-up b, .pick .when"))
-    == ["Caught up by 27 May 2027", "Caught up by 27 May 2027"]
+    == ["Caught up by 27 May 2027 on its own", "Caught up by 27 May 2027"]
+}
+
+test "a card's date is said to be on its own while its show is in the tray" {
+  tab = open_tab("/")
+  bold = css("#card-the-lighthouse-tapes .catch-up b")
+  tab.click("Add Small Wonders")
+  expect tab.texts(bold) == ["Caught up by 3 Apr 2027"]
+  tab.click("Add The Lighthouse Tapes")
+  expect tab.texts(bold) == ["Caught up by 3 Apr 2027 on its own"]
+  expect tab.texts(css(".pick .when"))[1] == "Caught up by 9 Sep 2027"
+}
+
+test "a live show that she has heard is caught up only on its own, if the tray makes it wait" {
+  tab = open_tab("/")
+  bold = css("#card-ferment .catch-up b")
+  tab.store(:local, "profile", `{"tray":{"ids":["ten-cities","ferment"]},"heard":{"ferment":119}}`)
+  expect tab.texts(bold) == ["You're caught up on its own"]
+  tab.click("Remove Ten Cities")
+  expect tab.texts(bold) == ["You're caught up"]
+}
+
+test "the card and the chart count no years where the row says it's over a century" {
+  tab = open_tab("/")
+  tab.type("Listening time", "345")
+  tab.click("Add Second Breakfast")
+  expect tab.texts(css(".pick .when")) == ["Over a century to catch up"]
+  expect tab.texts(css("#card-second-breakfast .catch-up > *"))
+    == ["Over a century to catch up on its own", "Over a century on its own · 561 episodes, 642 h"]
+  expect tab.texts(css(".burndown span")) == ["today", "all heard in over a century"]
+  tab.type("Listening time", "360")
+  expect tab.texts(css(".burndown span")) == ["today", "all heard in 46 years"]
 }

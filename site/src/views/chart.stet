@@ -12,6 +12,8 @@ pub view Burndown() {
 
   if days == 0 { return }
 
+  wait = if words.is_over_a_century(days) { "over a century" } else { words.span(days) }
+
   <figure class="burndown">
     <b>"{words.length(minutes)} to hear"</b>
     <svg viewBox="0 0 100 100" preserveAspectRatio="none" aria-hidden="true">
@@ -23,7 +25,7 @@ pub view Burndown() {
         />
       }
     </svg>
-    <figcaption><span>"today"</span><span>"all heard in {words.span(days)}"</span></figcaption>
+    <figcaption><span>"today"</span><span>"all heard in {wait}"</span></figcaption>
   </figure>
 }
 

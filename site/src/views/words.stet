@@ -72,7 +72,13 @@ pub fn speed(percent: Int) -> Text {
 }
 
 // A date more than a lifetime away would be no use, and may be past the end of the calendar.
+pub fn is_over_a_century(days: Int) -> Bool { days > 100 * 365 }
+
 pub fn caught_up(today: Day, days: Int) -> Text {
   if days == 0 { return "You're caught up" }
-  if days > 100 * 365 { "Over a century to catch up" } else { "Caught up by {date(today + days)}" }
+  if is_over_a_century(days) {
+    "Over a century to catch up"
+  } else {
+    "Caught up by {date(today + days)}"
+  }
 }
