@@ -25,4 +25,4 @@ pub fn remove(id: Str) { @saved.change(it => it.tray.remove(id)) }
 
 pub fn move(id: Str, before: Text?) { @saved.change(it => it.tray.move(id, before)) }
 
-pub fn set_heard(id: Str, count: Size) { @saved.change(it => it.heard[id] = count) }
+pub fn set_heard(id: Str, count: Size) { @saved.change(it => it.set_heard(id, count)) }

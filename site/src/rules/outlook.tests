@@ -99,3 +99,11 @@ test "a seasonal show keeps its promised date" (
   expect (promised is none) == ((40 * show.size * 7).ceil_div(show.cycle()) >= week * 15)
   if promised is some(days) { expect catches_up(show, today, days, left * 40, week * 15) }
 }
+
+test "a part that she has heard comes off the backlog, unless no episode has such a part" {
+  (heard, part, left) = each((2, 39, 321), (2, 40, 360), (10, 15, 25), (11, 15, 0), (99, 15, 0))
+  var profile = choosing(["weekly", "over"], 120)
+  profile.heard["weekly"] = heard
+  profile.part_heard["weekly"] = part
+  expect picks_in(profile, directory()).map(it => it.load.backlog) == [left, 120]
+}

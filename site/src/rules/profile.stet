@@ -1,6 +1,7 @@
 // All that the page remembers about its listener.
 import json { Json }
 import ./habits { slowest_wait }
+import ./lines { Place, is_within }
 import ./plan { Approach, Listener, Load, days_to_catch_up, is_first_caught_up }
 import ./rhythm { shortest_minutes }
 import ./show { Show, episodes_left }
@@ -11,13 +12,16 @@ pub data Profile {
   tray: Tray = Tray(),
   approach: Approach = :in_turn,
   heard: Map<Text, Size> = Map(),  // This is how many episodes she has heard, by the show's id.
+  part_heard: Map<Text, Size> = Map(),  // This is how many minutes of the next one.
 }
 
 pub Profile is Json
 
-// The minutes of the episodes that she hasn't marked as heard.
+// The minutes of the episodes that she hasn't marked as heard, less her part of the first.
 pub spec fn backlog(profile: Profile, show: Show) -> Int {
-  episodes_left(show, profile.heard.get(show.id) else 0).sum(it => it.minutes)
+  left = episodes_left(show, profile.heard.get(show.id) else 0)
+  part = profile.part_heard.get(show.id) else 0
+  left.sum(it => it.minutes) - if left.size > 0 and part < left[0].minutes { part } else { 0 }
 }
 
 // Whether she hears no more than the show's shortest episode in its longest wait. This goes by the
@@ -38,11 +42,29 @@ pub fn Profile.heard_of(self, show: Show) -> Size {
   min(@heard.get(show.id) else 0, show.habits.episodes.size)
 }
 
+// What's saved may be from a later day, or written by hand, so a part that no episode has is
+// ignored.
+pub fn Profile.place_in(self, show: Show) -> Place {
+  claim is_within(result, show.habits.episodes)
+
+  episode = @heard_of(show)
+  minute = @part_heard.get(show.id) else 0
+  is_partway = show.habits.episodes.get(episode) is some(next) and minute < next.minutes
+  Place { episode, minute: if is_partway { minute } else { 0 } }
+}
+
+pub fn Profile.set_heard(edit self, id: Str, count: Size) {
+  claim @heard.get(id) == count and not @part_heard.has(id)
+
+  @heard[id] = count
+  _ = @part_heard.swap_remove(id)
+}
+
 pub fn Profile.load_of(self, show: Show) -> Load {
   claim result.backlog == backlog(self, show) and result.arriving == show.habits.minutes_a_week
   claim result.forecast == show.habits.forecast
 
-  show.load(@heard_of(show))
+  show.load(@place_in(show))
 }
 
 // Returns the days that she'd take to catch up if she listened to nothing else.

@@ -1,6 +1,7 @@
 import ../catalog/topics { Topic }
 import ./feed { Day, Feed, Release }
 import ./habits { Habits, study }
+import ./lines { Place, is_within }
 import ./plan { Load }
 
 // `listed_as` is the schedule that other directories give, which nothing here goes by.
@@ -45,12 +46,13 @@ pub fn Show.unheard(self, heard: Size) -> [Release] {
   @habits.episodes[min(heard, @habits.episodes.size)..]
 }
 
-pub fn Show.load(self, heard: Size) -> Load {
-  claim result.backlog == episodes_left(self, heard).sum(it => it.minutes)
+pub fn Show.load(self, place: Place) -> Load {
+  proved require is_within(place, @habits.episodes)
+  claim result.backlog == episodes_left(self, place.episode).sum(it => it.minutes) - place.minute
   claim result.arriving == @habits.minutes_a_week and result.forecast == @habits.forecast
 
   Load {
-    backlog: @unheard(heard).sum(it => it.minutes),
+    backlog: @unheard(place.episode).sum(it => it.minutes) - place.minute,
     arriving: @habits.minutes_a_week,
     forecast: @habits.forecast,
   }

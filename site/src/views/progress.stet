@@ -6,6 +6,7 @@ import ./words
 
 pub view Progress(show: Show) {
   heard: Int = mine.profile.heard_of(show)
+  minute = mine.profile.place_in(show).minute
   total = show.habits.episodes.size
 
   if total == 0 { return }
@@ -28,6 +29,7 @@ pub view Progress(show: Show) {
       <small id="next-up">
         if show.unheard(heard).first() is some(next) {
           "Next up: {next.title}"
+          if minute > 0 { ", from minute {minute}" }
         } else {
           "You've heard them all."
         }

@@ -137,3 +137,15 @@ test "rewinding one show doesn't rewind the next one that she opens" {
   tab.click(css(".pick a"))
   expect tab.texts(css("h1, .judgment h2")) == ["Ferment", "Releasing"]
 }
+
+test "a part that she has heard counts until she moves the slider" {
+  tab = open_tab("/shows/the-lighthouse-tapes")
+  saved = `{"heard":{"the-lighthouse-tapes":3},"part_heard":{"the-lighthouse-tapes":23}}`
+  tab.store(:local, "profile", saved)
+  expect tab.has_text(css("#next-up"), ", from minute 23")
+  expect tab.has_text(css(".catch-up"), "29 episodes, 16 h 46 min")
+  tab.type("Already heard", "4")
+  tab.type("Already heard", "3")
+  expect not tab.has_text(css("#next-up"), "from minute")
+  expect tab.has_text(css(".catch-up"), "29 episodes, 17 h 9 min")
+}
