@@ -195,3 +195,6 @@ pub proof fn suggested_time_is_enough(loads: [Load], at: Size, listener: Listene
 
 // Returns the minutes that so much audio takes her, rounded up.
 pub fn Listener.time_for(self, audio: Int) -> Int { (audio * 100).ceil_div(@speed) }
+
+// Returns the minutes of audio that she hears in a week, rounded down.
+pub fn Listener.audio_a_week(self) -> Size { @minutes_a_week * @speed / 100 }

@@ -33,7 +33,7 @@ pub view Week() {
     </div>
     <small class="muted" id="audio-a-week">
       "At {words.speed(listener.speed)} speed, that's "
-      "{words.length(minutes * listener.speed / 100)} of audio a week."
+      "{words.length(listener.audio_a_week())} of audio a week."
     </small>
   </section>
 }

@@ -1,0 +1,78 @@
+// Plans what she's to play in each of the coming weeks.
+import time
+import ./feed { Day }
+import ./lines { Line, Place, lines_from }
+import ./outlook { picks_in }
+import ./plan { Approach, Load }
+import ./profile { Profile }
+import ./sharing { Want, share }
+import ./show { Show }
+
+const weeks_planned = 8
+
+// A show as a week finds it. `at` is its position in the directory, and `waiting` is its minutes
+// that are unheard or expected.
+pub data Queue { at: Size, load: Load, place: Place, waiting: Size }
+
+// What a week asks her to play of a show: some lines, and then some minutes that aren't out yet.
+pub data Block { queue: Queue, lines: List<Line>, expected: Size }
+
+pub data Week { key monday: Day, blocks: List<Block> }
+
+pub fn monday_of(day: Day) -> Day { time.Date.from_day_number(day).monday().day_number() }
+
+fn Block.asked(self) -> Int { @lines.sum(it => it.to - it.from) + @expected }
+
+pub fn Block.is_empty(self) -> Bool { @lines.is_empty() and @expected == 0 }
+
+pub fn Week.total(self) -> Int { @blocks.sum(it => it.asked()) }
+
+pub fn Week.still_waiting(self) -> Int { @blocks.sum(it => it.queue.waiting - it.asked()) }
+
+pub fn weeks_for(profile: Profile, shows: [Show], today: Day) -> List<Week> {
+  monday = monday_of(today)
+  var queues = picks_in(profile, shows).map(pick => Queue {
+    at: pick.at,
+    load: pick.load,
+    place: profile.place_in(shows[pick.at]),
+    waiting: pick.load.backlog + joining(pick.load, monday - today),
+  })
+
+  var weeks = List<Week>()
+  for number in 0..weeks_planned {
+    blocks = plan_week(queues, shows, profile.listener.audio_a_week(), profile.approach)
+    queues = blocks.map(it => it.carry_over(monday + 7 * (number + 1) - today))
+    weeks.push(Week { monday: monday + 7 * number, blocks })
+  }
+
+  weeks
+}
+
+// Returns the minutes that are expected of a show in the week that starts in so many days.
+fn joining(load: Load, in_days: Int) -> Int {
+  if load.forecast is some(forecast) {
+    return forecast.minutes_within(in_days + 6) - forecast.minutes_within(in_days - 1)
+  }
+
+  if in_days > 0 { load.arriving } else { 0 }
+}
+
+fn Block.carry_over(self, in_days: Int) -> Queue {
+  Queue {
+    at: @queue.at,
+    load: @queue.load,
+    place: @queue.place.after(@lines),
+    waiting: @queue.waiting - @asked() + joining(@queue.load, in_days),
+  }
+}
+
+fn plan_week(queues: [Queue], shows: [Show], audio: Size, approach: Approach) -> List<Block> {
+  wants = queues.map(it => Want { pace: it.load.arriving, ticked: 0, waiting: it.waiting })
+  shares = share(wants, audio, approach)
+  List.filled_by(queues.size, i => fill(queues[i], shows[queues[i].at], shares[i]))
+}
+
+fn fill(queue: Queue, show: Show, minutes: Size) -> Block {
+  lines = lines_from(queue.place, show.habits.episodes, minutes)
+  Block { queue, expected: minutes - lines.sum(it => it.to - it.from), lines }
+}

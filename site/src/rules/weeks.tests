@@ -1,0 +1,80 @@
+import ../catalog/catalog { shows_on }
+import ./plan { Listener }
+
+const march_1 = 20_878  // This is a Monday in 2027.
+
+const lighthouse = "the-lighthouse-tapes"
+
+fn choosing(ids: [Str], minutes_a_week: Int, speed: Int = 100) -> Profile {
+  var profile = Profile { listener: Listener { minutes_a_week, speed } }
+  for id in ids { profile.tray.add(id) }
+
+  profile
+}
+
+fn plan(profile: Profile, today: Day = march_1) -> List<Week> {
+  weeks_for(profile, shows_on(today), today)
+}
+
+// Gives each line as its episode's number, and the minutes that she's to play.
+fn told(week: Week) -> List<Text> {
+  week.blocks.map(block => {
+    var said = block.lines.map(it => "#{it.episode + 1} {it.from}-{it.to}")
+    if block.expected > 0 { said.push("{block.expected} expected") }
+    said.join(", ")
+  })
+}
+
+test "the weeks run from Monday, and this one has all of her time whatever the day" {
+  weeks = plan(choosing([lighthouse], 120), today: march_1 + each(0, 3, 6))
+  expect weeks.map(it => it.monday - march_1) == [0, 7, 14, 21, 28, 35, 42, 49]
+  expect told(weeks[0]) == ["#1 0-27, #2 0-29, #3 0-41, #4 0-23"]
+  expect told(weeks[1]) == ["#4 23-42, #5 0-36, #6 0-42, #7 0-23"]
+  expect weeks[0].total() == 120 and weeks[0].still_waiting() == 1006
+}
+
+test "her speed multiplies her time, which is rounded down each week" {
+  expect told(plan(choosing([lighthouse], 120, speed: 150))[0])
+    == ["#1 0-27, #2 0-29, #3 0-41, #4 0-42, #5 0-36, #6 0-5"]
+  expect plan(choosing([lighthouse], 15, speed: 125)).all(it => it.total() == 18)
+}
+
+test "a season's episodes join in the weeks that they're forecast for" {
+  var profile = choosing(["salt-and-empire", lighthouse], 120)
+  profile.heard["salt-and-empire"] = 76
+  weeks = plan(profile)
+  expect told(weeks[0]) == ["#77 0-59, 37 expected", "#1 0-24"]
+  expect told(weeks[1]) == ["41 expected", "#1 24-27, #2 0-29, #3 0-41, #4 0-6"]
+  expect weeks.map(it => it.blocks[0].expected) == [37, 41, 38, 52, 51, 39, 52, 0]
+
+  // By Sunday, Tuesday's episode is out, and isn't expected as well.
+  sunday = plan(profile, today: march_1 + 6)
+  expect sunday[0].blocks[0].lines.map(it => it.episode) == [76, 77]
+  expect sunday.map(it => it.blocks[0].expected)[..3] == [0, 41, 38]
+}
+
+test "a bit of each gives a show its pace and half of the rest, if it can use that" {
+  var profile = Profile { ..choosing(["small-wonders", lighthouse], 120), approach: :together }
+  expect told(plan(profile)[0]) == ["#1 0-17, #2 0-23, #3 0-26, #4 0-6", "#1 0-27, #2 0-21"]
+  profile.heard["small-wonders"] = 216
+  expect told(plan(profile)[0]) == ["#217 0-24", "#1 0-27, #2 0-29, #3 0-40"]
+}
+
+test "a long episode is spread over several weeks" {
+  expect plan(choosing(["dice-and-daggers"], 60))[..3].flat_map(told)
+    == ["#1 0-60", "#1 60-120", "#1 120-169, #2 0-11"]
+}
+
+test "a show adds its pace from next week on, and this week's unused time is lost" {
+  var profile = choosing(["second-breakfast"], 240)
+  profile.heard["second-breakfast"] = 561
+  weeks = plan(profile)
+  expect weeks.flat_map(told) == [""] + List<Text>.filled(7, "240 expected")
+  expect weeks.map(it => it.still_waiting()) == [0, 104, 208, 312, 416, 520, 624, 728]
+}
+
+test "reruns give her nothing to play" {
+  var profile = choosing(["the-night-kitchen"], 240)
+  profile.heard["the-night-kitchen"] = 174
+  expect plan(profile).flat_map(told) == List<Text>.filled(8, "")
+}
