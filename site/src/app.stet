@@ -3,6 +3,7 @@ import calls { CallError }
 import ./views/browse
 import ./views/layout { Layout }
 import ./views/show_page
+import ./views/your_plan
 
 view NotFound(error: CallError) at else in Layout {
   <title>"Nothing here"</title>

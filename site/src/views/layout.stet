@@ -48,7 +48,8 @@ view Dock() {
       <div class="sheet">
         <button class="small done" on.click={@is_open = false}>"Done"</button>
         <Week/>
-        <TrayPanel/>
+        // If she's already on the plan, its link doesn't start the dock over.
+        <TrayPanel on.open_plan={@is_open = false}/>
       </div>
     </dialog.Sheet>
   }

@@ -27,7 +27,7 @@ action empty_tray() {
   }
 }
 
-pub view TrayPanel() {
+pub view TrayPanel(on.open_plan) {
   <section class="tray" tabindex="-1">
     <header>
       <h2>"Your tray"</h2>
@@ -35,6 +35,10 @@ pub view TrayPanel() {
         <button class="ghost small" on.click={empty_tray()}>"Empty it"</button>
       }
     </header>
+    <a class="button" href="/plan" on.click={on.open_plan()}>
+      <Icon name={icons.list_checks}/>
+      "Your plan"
+    </a>
     if mine.picks.is_empty() {
       <div class="empty">
         <Icon name={icons.headphones}/>

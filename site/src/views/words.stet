@@ -2,6 +2,7 @@
 import time
 import ../rules/feed { Day }
 import ../rules/habits { Habits }
+import ../rules/lines { Line }
 
 pub fn date(day: Day) -> Text {
   on = time.Date.from_day_number(day)
@@ -32,6 +33,19 @@ pub fn length(minutes: Int) -> Text {
   if minutes < 60 { return "{minutes} min" }
   if minutes % 60 == 0 or minutes >= 24 * 60 { return "{(minutes + 30) / 60} h" }
   "{minutes / 60} h {minutes % 60} min"
+}
+
+// A plan's figures have to add up, so they're never rounded.
+pub fn minutes(count: Int) -> Text { "{count.with_commas()} min" }
+
+// Says which minutes to play of an episode that's cut.
+pub fn part(line: Line) -> Text {
+  if line.from == 0 { return "Play the first {line.to} of {line.length} min" }
+  if line.to < line.length {
+    return "Play minutes {line.from} to {line.to} of {line.length}"
+  }
+
+  "Play the last {line.minutes()} of {line.length} min, from minute {line.from}"
 }
 
 pub fn episodes(count: Int) -> Text { count.with_noun("episode", "episodes") }

@@ -1,0 +1,93 @@
+// The screen that says what to play in each of the coming weeks.
+import ../directory
+import ../mine
+import ../rules/lines { Line }
+import ../rules/plan { fits }
+import ../rules/weeks { Block, Week, weeks_for }
+import ./cover { Cover, hue }
+import ./layout { Layout }
+import ./words
+
+pub view YourPlan() at "/plan" in Layout {
+  live weeks = weeks_for(mine.profile, directory.shows, directory.today)
+
+  listener = mine.profile.listener
+
+  <title>"Your plan · Podcasts by Their Habits"</title>
+  <div class="plan">
+    <a class="back" href="/">"← All the shows"</a>
+    <hgroup>
+      <h1>"Your plan"</h1>
+      <p>"You have time for {words.minutes(listener.audio_a_week())} of audio a week."</p>
+    </hgroup>
+    if mine.picks.is_empty() {
+      <div class="empty">
+        <p>"Your tray is empty. Add a show or two, and this will say what to play each week."</p>
+        <a href="/">"Choose some shows"</a>
+      </div>
+      return
+    }
+    if not fits(mine.picks.map(it => it.load), listener) {
+      <p class="alert warning" role="status">
+        "You'll fall behind. Your tray's new episodes come at least as fast as you listen."
+      </p>
+    }
+    for number, week in @weeks { <OneWeek week={week} number={number}/> }
+  </div>
+}
+
+view OneWeek(week: Week, number: Int) {
+  <section class="panel" id="week-{number + 1}">
+    <header>
+      <h2>
+        match number {
+          0 => "This week"
+          1 => "Next week"
+          else => "In {number} weeks"
+        }
+      </h2>
+      <span class="muted">
+        "Mon {words.date(week.monday)} to Sun {words.date(week.monday + 6)}"
+      </span>
+    </header>
+    if week.blocks.all(it => it.is_empty()) {
+      <p class="free muted">"Nothing in your tray is waiting, so there's room for another show."</p>
+    }
+    for block in week.blocks key block.queue.at {
+      if not block.is_empty() { <ShowLines block={block}/> }
+    }
+    <footer>
+      <b>"{words.minutes(week.total())} in all"</b>
+      <span class="muted">"{words.minutes(week.still_waiting())} still waiting"</span>
+    </footer>
+  </section>
+}
+
+view ShowLines(block: Block) {
+  show = directory.shows[block.queue.at]
+
+  <div class="tinted" style.--hue={hue(show)}>
+    <h3><Cover show={show}/><a href="/shows/{show.id}">{show.name}</a></h3>
+    <ul>
+      for i, line in block.lines key i {
+        <li><div class="line"><Listing line={line}/></div></li>
+      }
+      if block.expected > 0 {
+        <li>
+          <div class="line expected">
+            <span class="what">"Expected, but not out yet"</span>
+            <span class="minutes">{words.minutes(block.expected)}</span>
+          </div>
+        </li>
+      }
+    </ul>
+  </div>
+}
+
+view Listing(line: Line) {
+  <span class="what">
+    <span class="title">{line.title}</span>
+    if line.minutes() < line.length { <small>{words.part(line)}</small> }
+  </span>
+  <span class="minutes">{words.minutes(line.minutes())}</span>
+}
