@@ -1,4 +1,5 @@
 // Cuts a show's episodes into the lines that she's to play.
+import json { Json }
 import ./feed { Release }
 
 // Where she is in a show: she has heard so many episodes, and so many minutes of the next.
@@ -7,6 +8,8 @@ pub data Place { episode: Size, minute: Size }
 // An episode or a part of one. `episode` is its position in the show, and the rest are minutes.
 pub data Line { episode: Size, title: Text, length: Size, from: Size, to: Size }
   where from <= to <= length
+
+pub Line is Json
 
 pub fn Line.minutes(self) -> Size { @to - @from }
 

@@ -1,11 +1,16 @@
 // All that the page remembers about its listener.
 import json { Json }
+import ./feed { Day }
 import ./habits { slowest_wait }
-import ./lines { Place, is_within }
+import ./lines { Line, Place, is_within }
 import ./plan { Approach, Listener, Load, days_to_catch_up, is_first_caught_up }
 import ./rhythm { shortest_minutes }
 import ./show { Show, episodes_left }
 import ./tray { Tray }
+
+// The lines that she ticked in one week, by the show's id. They already count in what she has heard.
+pub data Ticks { monday: Day = 0, lines: Map<Text, List<Line>> = Map() }
+pub Ticks is Json
 
 pub data Profile {
   listener: Listener = Listener {},
@@ -13,6 +18,7 @@ pub data Profile {
   approach: Approach = :in_turn,
   heard: Map<Text, Size> = Map(),  // This is how many episodes she has heard, by the show's id.
   part_heard: Map<Text, Size> = Map(),  // This is how many minutes of the next one.
+  ticks: Ticks = Ticks {},
 }
 
 pub Profile is Json
@@ -54,10 +60,36 @@ pub fn Profile.place_in(self, show: Show) -> Place {
 }
 
 pub fn Profile.set_heard(edit self, id: Str, count: Size) {
-  claim @heard.get(id) == count and not @part_heard.has(id)
+  claim @heard.get(id) == count and not @part_heard.has(id) and not @ticks.lines.has(id)
 
   @heard[id] = count
   _ = @part_heard.swap_remove(id)
+  _ = @ticks.lines.swap_remove(id)
+}
+
+pub fn Profile.ticked(self, id: Str, monday: Day) -> [Line] {
+  if @ticks.monday == monday and @ticks.lines.get(id) is some(lines) { lines } else { [] }
+}
+
+// Does nothing unless the lines start where she is, since another tab may have moved her.
+pub fn Profile.tick(edit self, show: Show, monday: Day, lines: [Line]) {
+  place = @place_in(show)
+  if lines.first()?.start() != place { return }
+  if @ticks.monday != monday { @ticks = Ticks { monday } }
+  @ticks.lines.get_or_insert(show.id, []).extend(lines)
+  @go_to(show.id, place.after(lines))
+}
+
+// Unticks this line, and the show's later ones.
+pub fn Profile.untick(edit self, id: Str, monday: Day, line: Line) {
+  at = @ticked(id, monday).find(line) else return
+  @ticks.lines[id].truncate(at)
+  @go_to(id, line.start())
+}
+
+fn Profile.go_to(edit self, id: Str, place: Place) {
+  @heard[id] = place.episode
+  @part_heard[id] = place.minute
 }
 
 pub fn Profile.load_of(self, show: Show) -> Load {

@@ -11,8 +11,8 @@ import ./show { Show }
 const weeks_planned = 8
 
 // A show as a week finds it. `at` is its position in the directory, and `waiting` is its minutes
-// that are unheard or expected.
-pub data Queue { at: Size, load: Load, place: Place, waiting: Size }
+// that are unheard or expected, which don't include those that she has ticked.
+pub data Queue { at: Size, load: Load, place: Place, waiting: Size, ticked: List<Line> = [] }
 
 // What a week asks her to play of a show: some lines, and then some minutes that aren't out yet.
 pub data Block { queue: Queue, lines: List<Line>, expected: Size }
@@ -23,21 +23,19 @@ pub fn monday_of(day: Day) -> Day { time.Date.from_day_number(day).monday().day_
 
 fn Block.asked(self) -> Int { @lines.sum(it => it.to - it.from) + @expected }
 
-pub fn Block.is_empty(self) -> Bool { @lines.is_empty() and @expected == 0 }
+fn Queue.used(self) -> Int { @ticked.sum(it => it.to - it.from) }
 
-pub fn Week.total(self) -> Int { @blocks.sum(it => it.asked()) }
+pub fn Block.is_empty(self) -> Bool {
+  @queue.ticked.is_empty() and @lines.is_empty() and @expected == 0
+}
+
+pub fn Week.total(self) -> Int { @blocks.sum(it => it.queue.used() + it.asked()) }
 
 pub fn Week.still_waiting(self) -> Int { @blocks.sum(it => it.queue.waiting - it.asked()) }
 
 pub fn weeks_for(profile: Profile, shows: [Show], today: Day) -> List<Week> {
   monday = monday_of(today)
-  var queues = picks_in(profile, shows).map(pick => Queue {
-    at: pick.at,
-    load: pick.load,
-    place: profile.place_in(shows[pick.at]),
-    waiting: pick.load.backlog + joining(pick.load, monday - today),
-  })
-
+  var queues = first_queues(profile, shows, today)
   var weeks = List<Week>()
   for number in 0..weeks_planned {
     blocks = plan_week(queues, shows, profile.listener.audio_a_week(), profile.approach)
@@ -46,6 +44,26 @@ pub fn weeks_for(profile: Profile, shows: [Show], today: Day) -> List<Week> {
   }
 
   weeks
+}
+
+// A show that has left the tray keeps its ticked lines, and has nothing waiting or to come.
+fn first_queues(profile: Profile, shows: [Show], today: Day) -> List<Queue> {
+  nothing = Load { backlog: 0, arriving: 0 }
+  chosen = picks_in(profile, shows).map(it => queue_of(profile, shows, it.at, it.load, today))
+  others = List.filled_by(shows.size, at => queue_of(profile, shows, at, nothing, today))
+  chosen
+    + others.filter(it => not it.ticked.is_empty() and not profile.tray.ids.has(shows[it.at].id))
+}
+
+fn queue_of(profile: Profile, shows: [Show], at: Size, load: Load, today: Day) -> Queue {
+  monday = monday_of(today)
+  Queue {
+    at,
+    load,
+    place: profile.place_in(shows[at]),
+    waiting: load.backlog + joining(load, monday - today),
+    ticked: profile.ticked(shows[at].id, monday),
+  }
 }
 
 // Returns the minutes that are expected of a show in the week that starts in so many days.
@@ -67,8 +85,8 @@ fn Block.carry_over(self, in_days: Int) -> Queue {
 }
 
 fn plan_week(queues: [Queue], shows: [Show], audio: Size, approach: Approach) -> List<Block> {
-  wants = queues.map(it => Want { pace: it.load.arriving, ticked: 0, waiting: it.waiting })
-  shares = share(wants, audio, approach)
+  wants = queues.map(it => Want { pace: it.load.arriving, ticked: it.used(), waiting: it.waiting })
+  shares = share(wants, max(0, audio - wants.sum(it => it.ticked)), approach)
   List.filled_by(queues.size, i => fill(queues[i], shows[queues[i].at], shares[i]))
 }
 

@@ -19,7 +19,8 @@ fn plan(profile: Profile, today: Day = march_1) -> List<Week> {
 // Gives each line as its episode's number, and the minutes that she's to play.
 fn told(week: Week) -> List<Text> {
   week.blocks.map(block => {
-    var said = block.lines.map(it => "#{it.episode + 1} {it.from}-{it.to}")
+    var said = block.queue.ticked.map(it => "✓{it.episode + 1} {it.from}-{it.to}")
+    said += block.lines.map(it => "#{it.episode + 1} {it.from}-{it.to}")
     if block.expected > 0 { said.push("{block.expected} expected") }
     said.join(", ")
   })
@@ -77,4 +78,70 @@ test "reruns give her nothing to play" {
   var profile = choosing(["the-night-kitchen"], 240)
   profile.heard["the-night-kitchen"] = 174
   expect plan(profile).flat_map(told) == List<Text>.filled(8, "")
+}
+
+// Ticks the first so many of a row's lines that are still to play.
+fn tick(edit profile: Profile, row: Size, count: Size) {
+  block = plan(profile)[0].blocks[row]
+  profile.tick(shows_on(march_1)[block.queue.at], march_1, block.lines[..count])
+}
+
+fn backlog_of(profile: Profile) -> Int {
+  shows_on(march_1).filter(it => it.id == lighthouse).sum(it => profile.load_of(it).backlog)
+}
+
+test "ticks last until Monday, when the plan starts from what she has heard" {
+  var profile = choosing([lighthouse], 120)
+  later = plan(profile)[1..].flat_map(told)
+  tick(edit profile, 0, 4)
+  expect told(plan(profile, today: march_1 + 6)[0]) == ["✓1 0-27, ✓2 0-29, ✓3 0-41, ✓4 0-23"]
+  expect plan(profile)[1..].flat_map(told) == later and backlog_of(profile) == 1006
+  expect plan(profile, today: march_1 + 7)[..7].flat_map(told) == later
+
+  profile.untick(lighthouse, march_1, plan(profile)[0].blocks[0].queue.ticked[1])
+  expect told(plan(profile)[0]) == ["✓1 0-27, #2 0-29, #3 0-41, #4 0-23"]
+  expect backlog_of(profile) == 1099
+  expect told(plan(profile, today: march_1 + 7)[0]) == ["#2 0-29, #3 0-41, #4 0-42, #5 0-8"]
+}
+
+test "a removed show's ticks come last, and use up the week until its slider is moved" {
+  var profile = choosing([lighthouse], 120)
+  tick(edit profile, 0, 4)
+  profile.tray.remove(lighthouse)
+  profile.tray.add("ferment")
+  profile.listener.minutes_a_week = 180
+  ticked = "✓1 0-27, ✓2 0-29, ✓3 0-41, ✓4 0-23"
+  expect told(plan(profile)[0]) == ["#1 0-33, #2 0-27", ticked]
+  profile.listener.minutes_a_week = 60
+  expect plan(profile)[..2].flat_map(told) == ["", ticked, "#1 0-33, #2 0-27", ""]
+  profile.set_heard(lighthouse, 0)
+  expect told(plan(profile)[0]) == ["#1 0-33, #2 0-27"] and backlog_of(profile) == 1126
+}
+
+test "more time goes on from a ticked part, and leaves that line as it is" {
+  var profile = choosing(["dice-and-daggers"], 60)
+  tick(edit profile, 0, 1)
+  profile.listener.minutes_a_week = 90
+  expect told(plan(profile)[0]) == ["✓1 0-60, #1 60-90"]
+  tick(edit profile, 0, 1)
+  expect told(plan(profile)[0]) == ["✓1 0-60, ✓1 60-90"]
+}
+
+test "ticks count toward a show's share after she changes her approach" {
+  var profile = choosing(["small-wonders", lighthouse], 120)
+  tick(edit profile, 0, 4)
+  profile.approach = :together
+  expect told(plan(profile)[0]) == ["✓1 0-17, ✓2 0-23, ✓3 0-26, ✓4 0-20", "#1 0-27, #2 0-7"]
+}
+
+test "a tick or an untick from a plan that's out of date does nothing" {
+  var profile = choosing([lighthouse], 120)
+  block = plan(profile)[0].blocks[0]
+  show = shows_on(march_1)[block.queue.at]
+  tick(edit profile, 0, 1)
+  before = copy profile
+  profile.tick(show, march_1, block.lines)
+  profile.untick(lighthouse, march_1, block.lines[1])
+  profile.untick(lighthouse, march_1 + 7, block.lines[0])
+  expect profile == before
 }
