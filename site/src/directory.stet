@@ -7,12 +7,16 @@ import ./rules/feed { Day }
 pub var today = local_day()
 pub live shows = shows_on(@today)
 
-// A tab that's left open overnight gets the new day's episodes.
+// A tab that's left open overnight gets the new day's episodes, and on Monday the new week.
 task follow_the_date {
   loop {
-    await sleep(15m)
-    if local_day() != @today { @today = local_day() }
+    await sleep(1m)
+    check_the_date()
   }
+}
+
+pub fn check_the_date() {
+  if local_day() != @today { @today = local_day() }
 }
 
 fn local_day() -> Day {

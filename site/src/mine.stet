@@ -1,9 +1,13 @@
 // The listener's profile, which is saved in her browser and shared by its tabs.
 import storage
 import ./directory
+import ./rules/feed { Day }
+import ./rules/lines { Line }
 import ./rules/outlook { picks_in }
 import ./rules/plan { Approach, Speed, WeeklyMinutes }
 import ./rules/profile { Profile }
+import ./rules/show { Show }
+import ./rules/weeks { monday_of }
 
 live saved = storage.slot("profile", Profile {})
 
@@ -26,3 +30,19 @@ pub fn remove(id: Str) { @saved.change(it => it.tray.remove(id)) }
 pub fn move(id: Str, before: Text?) { @saved.change(it => it.tray.move(id, before)) }
 
 pub fn set_heard(id: Str, count: Size) { @saved.change(it => it.set_heard(id, count)) }
+
+pub fn tick(show: Show, lines: [Line]) {
+  monday = this_monday()
+  @saved.change(it => it.tick(show, monday, lines))
+}
+
+pub fn untick(id: Str, line: Line) {
+  monday = this_monday()
+  @saved.change(it => it.untick(id, monday, line))
+}
+
+// A tab that still shows last week mustn't replace the ticks that another has made in this one.
+fn this_monday() -> Day {
+  directory.check_the_date()
+  monday_of(directory.today)
+}

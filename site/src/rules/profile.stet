@@ -8,7 +8,8 @@ import ./rhythm { shortest_minutes }
 import ./show { Show, episodes_left }
 import ./tray { Tray }
 
-// The lines that she ticked in one week, by the show's id. They already count in what she has heard.
+// The lines that she ticked in one week, by the show's id. They already count in what she has
+// heard.
 pub data Ticks { monday: Day = 0, lines: Map<Text, List<Line>> = Map() }
 pub Ticks is Json
 

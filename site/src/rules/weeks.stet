@@ -29,6 +29,8 @@ pub fn Block.is_empty(self) -> Bool {
   @queue.ticked.is_empty() and @lines.is_empty() and @expected == 0
 }
 
+pub fn Week.is_empty(self) -> Bool { @blocks.all(it => it.is_empty()) }
+
 pub fn Week.total(self) -> Int { @blocks.sum(it => it.queue.used() + it.asked()) }
 
 pub fn Week.still_waiting(self) -> Int { @blocks.sum(it => it.queue.waiting - it.asked()) }

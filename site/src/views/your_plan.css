@@ -20,3 +20,10 @@ li { margin: 0 }
 .what small { font-size: 0.82rem; color: var(--show) }
 .minutes { flex: none; font-variant-numeric: tabular-nums; color: var(--muted-foreground) }
 .expected .what { font-style: italic; color: var(--muted-foreground) }
+
+label.line { padding-inline-start: 0; cursor: pointer }
+.line input { flex: none; width: 1.25rem; height: 1.25rem; margin: 0.05rem 0.25rem 0 }
+.ticked :is(.title, small, .minutes) { text-decoration: line-through; color: var(--muted-foreground) }
+@media (pointer: coarse) {
+  label.line { padding-block: 0.6rem }
+}

@@ -18,13 +18,17 @@ pub view YourPlan() at "/plan" in Layout {
     <a class="back" href="/">"← All the shows"</a>
     <hgroup>
       <h1>"Your plan"</h1>
-      <p>"You have time for {words.minutes(listener.audio_a_week())} of audio a week."</p>
+      <p>
+        "You have time for {words.minutes(listener.audio_a_week())} of audio a week. "
+        "Tick off what you've played."
+      </p>
     </hgroup>
     if mine.picks.is_empty() {
       <div class="empty">
         <p>"Your tray is empty. Add a show or two, and this will say what to play each week."</p>
         <a href="/">"Choose some shows"</a>
       </div>
+      if not @weeks[0].is_empty() { <OneWeek week={@weeks[0]} number={0}/> }
       return
     }
     if not fits(mine.picks.map(it => it.load), listener) {
@@ -50,11 +54,11 @@ view OneWeek(week: Week, number: Int) {
         "Mon {words.date(week.monday)} to Sun {words.date(week.monday + 6)}"
       </span>
     </header>
-    if week.blocks.all(it => it.is_empty()) {
-      <p class="free muted">"Nothing in your tray is waiting, so there's room for another show."</p>
+    if week.is_empty() {
+      <p class="free muted">"Nothing in your tray is waiting, so this is a week off."</p>
     }
     for block in week.blocks key block.queue.at {
-      if not block.is_empty() { <ShowLines block={block}/> }
+      if not block.is_empty() { <ShowLines block={block} can_tick={number == 0}/> }
     }
     <footer>
       <b>"{words.minutes(week.total())} in all"</b>
@@ -63,14 +67,35 @@ view OneWeek(week: Week, number: Int) {
   </section>
 }
 
-view ShowLines(block: Block) {
+view ShowLines(block: Block, can_tick: Bool) {
   show = directory.shows[block.queue.at]
+  ticked = block.queue.ticked.size
 
   <div class="tinted" style.--hue={hue(show)}>
     <h3><Cover show={show}/><a href="/shows/{show.id}">{show.name}</a></h3>
     <ul>
-      for i, line in block.lines key i {
-        <li><div class="line"><Listing line={line}/></div></li>
+      // One loop draws both kinds of line, so a box keeps the focus when it's ticked.
+      for i, line in block.queue.ticked + block.lines key i {
+        <li>
+          if can_tick {
+            <label class="line" class.ticked={i < ticked}>
+              <input
+                type="checkbox"
+                checked={i < ticked}
+                on.change={
+                  if i < ticked {
+                    mine.untick(show.id, line)
+                  } else {
+                    mine.tick(show, block.lines[..i - ticked + 1])
+                  }
+                }
+              />
+              <Listing line={line}/>
+            </label>
+          } else {
+            <div class="line"><Listing line={line}/></div>
+          }
+        </li>
       }
       if block.expected > 0 {
         <li>

@@ -1,4 +1,4 @@
-import test_tabs { BrowserTab, css, open_tab }
+import test_tabs { BrowserTab, css, open_tab, wait }
 
 with test_tabs
 
@@ -34,7 +34,7 @@ test "the tray links to eight weeks of titles and minutes" {
   expect outline(tab, 2) == "{lighthouse}, 19 min, 36 min, 42 min, 23 min"
   expect texts(tab, 2, "small")[0] == "Play the last 19 of 42 min, from minute 23"
   tab.click("1.5×")
-  expect tab.is_visible("You have time for 180 min of audio a week.")
+  expect tab.has_text(css(".plan hgroup"), "You have time for 180 min of audio a week.")
   expect outline(tab, 1) == "{lighthouse}, 27 min, 29 min, 41 min, 42 min, 36 min, 5 min"
 }
 
@@ -70,8 +70,7 @@ test "an empty week says so" {
   tab.visit("/shows/second-breakfast")
   tab.type("Already heard", "561")
   tab.click("Your plan")
-  expect texts(tab, 1, "p")
-    == ["Nothing in your tray is waiting, so there's room for another show."]
+  expect texts(tab, 1, "p") == ["Nothing in your tray is waiting, so this is a week off."]
   expect totals(tab, 1) == ["0 min in all", "0 min still waiting"]
   expect tab.count(css(".free")) == 1 and outline(tab, 2) == "Second Breakfast, 240 min"
   expect totals(tab, 8) == ["240 min in all", "728 min still waiting"]
@@ -94,4 +93,132 @@ test "on a phone, the sheet's link shows the plan, even if it's already open" {
   tab.click(css("dialog a", text: "Your plan"))
   expect tab.address() == "/plan" and tab.count(css("dialog")) == 0
   expect not tab.overflows_horizontally(css("html"))
+}
+
+fn box(number: Int) -> Text { css("#week-1 li:nth-child({number}) input") }
+
+fn crossed_out(tab: BrowserTab) -> List<Text> {
+  expect tab.count(css(".plan input:checked")) == tab.count(css(".ticked"))
+  tab.texts(css(".ticked .minutes"))
+}
+
+const four: List<Text> = ["27 min", "29 min", "41 min", "23 min"]
+
+test "ticking a part ticks the lines before it, and counts everywhere" {
+  tab = planning([lighthouse], 120)
+  other = open_tab("/")
+  before = tab.texts(css(".plan section"))
+  expect tab.texts(css(".pick .when")) == ["Caught up by 6 May 2027"]
+  tab.click(box(4))
+  expect tab.is_focused(box(4))
+  tab.reload()
+  expect crossed_out(tab) == four and tab.texts(css(".plan section")) == before
+  expect tab.texts(css(".pick .when, .pick small"))
+    == ["Caught up by 29 Apr 2027", "16 h 46 min to hear"]
+  expect other.texts(css("#card-the-lighthouse-tapes .catch-up > *"))
+    == ["Caught up by 29 Apr 2027 on its own", "8 weeks on its own · 29 episodes, 16 h 46 min"]
+  other.visit("/shows/the-lighthouse-tapes")
+  expect other.is_visible("3 of 32 episodes")
+
+  other.click("Your plan")
+  other.click(box(2))
+  expect crossed_out(tab) == ["27 min"] and tab.texts(css(".plan section")) == before
+  expect tab.texts(css(".pick small")) == ["18 h 19 min to hear"]
+}
+
+test "only this week's episodes and parts can be ticked" {
+  tab = open_tab("/plan")
+  saved = `{"tray":{"ids":["salt-and-empire","ferment"]},"heard":{"salt-and-empire":76}}`
+  tab.store(:local, "profile", saved)
+  expect tab.count(css("#week-1 .expected")) == 1 and tab.count(css("#week-2 .title")) > 0
+  expect tab.count(css(".plan input")) == tab.count(css("#week-1 .title"))
+}
+
+test "a tab that's left open starts the new week on Monday" {
+  tab = planning([lighthouse], 120)
+  tab.click(box(4))
+  wait(24h * 6)
+  expect crossed_out(tab) == four
+  wait(24h)
+  expect texts(tab, 1, "header > *") == ["This week", "Mon 8 Mar 2027 to Sun 14 Mar 2027"]
+  expect outline(tab, 1) == "{lighthouse}, 19 min, 36 min, 42 min, 23 min"
+  expect crossed_out(tab).is_empty()
+  tab.click(box(1))
+  expect crossed_out(tab) == ["19 min"]
+}
+
+test "a removed show's ticks stay until its slider is moved" {
+  tab = planning([lighthouse], 120)
+  tab.click(box(4))
+  tab.click("Remove {lighthouse}")
+  expect tab.has_text(css(".plan .empty"), "Your tray is empty.") and crossed_out(tab) == four
+
+  other = open_tab("/")
+  other.click("Add Ferment")
+  tab.type("Listening time", "180")
+  expect outline(tab, 1) == "Ferment, 33 min, 27 min, {lighthouse}, {four.join(", ")}"
+  tab.type("Listening time", "60")
+  expect texts(tab, 1, "h3") == [lighthouse] and crossed_out(tab) == four
+  expect outline(tab, 2) == "Ferment, 33 min, 27 min"
+
+  other.visit("/shows/the-lighthouse-tapes")
+  other.type("Already heard", "0")
+  expect other.has_text(css(".catch-up"), "32 episodes, 18 h 46 min")
+  expect outline(tab, 1) == "Ferment, 33 min, 27 min" and crossed_out(tab).is_empty()
+}
+
+test "a ticked part of a first episode shortens the backlog, and gives no date" {
+  tab = planning(["Dice & Daggers"], 60)
+  tab.click(box(1))
+  expect totals(tab, 1) == ["60 min in all", "17,104 min still waiting"]
+  expect tab.texts(css(".pick .when, .pick small"))
+    == ["No date", "285 h to hear, +2 h 38 min a week"]
+  tab.visit("/shows/dice-and-daggers")
+  expect tab.is_visible("0 of 108 episodes")
+}
+
+// At 15 minutes a week, a year clears 782. With nine chapters heard she has 799 to go.
+test "a ticked part can bring a show within a year" {
+  tab = planning([lighthouse], 15)
+  tab.visit("/shows/the-lighthouse-tapes")
+  tab.type("Already heard", "9")
+  other = open_tab("/?soon=true")
+  expect other.count(css("#card-the-lighthouse-tapes")) == 0
+  tab.click("Your plan")
+  tab.type("Listening time", "30")
+  tab.click(box(1))
+  tab.type("Listening time", "15")
+  expect other.count(css("#card-the-lighthouse-tapes")) == 1
+}
+
+test "a tab that hasn't noticed Monday yet keeps another's ticks" {
+  tab = planning([lighthouse], 120)
+  wait(24h * 6 + 15h - 10s)  // The clock starts at 9:00, so this is just before Sunday's midnight.
+  tab.reload()
+  wait(20s)
+  other = open_tab("/plan")
+  other.click(box(1))
+  expect texts(tab, 1, "header span") == ["Mon 1 Mar 2027 to Sun 7 Mar 2027"]
+  tab.click(box(1))
+  expect crossed_out(other) == ["27 min", "29 min"] and crossed_out(tab) == crossed_out(other)
+}
+
+test "a profile that was saved before there were ticks opens whole" {
+  tab = open_tab("/plan")
+  tab.store(
+    :local,
+    "profile",
+    """
+      \{"listener":\{"minutes_a_week":60,"speed":200},"approach":"together",
+      "tray":\{"ids":["small-wonders","the-lighthouse-tapes"]},"heard":\{"small-wonders":216}}
+      """,
+  )
+  tab.reload()
+  expect outline(tab, 1) == "Small Wonders, 24 min, {lighthouse}, 27 min, 29 min, 40 min"
+  expect tab.attribute("A bit of each", "aria-pressed") == "true"
+}
+
+test "the plan survives random use" {
+  set_time_limit(120s)
+  planning(["Salt & Empire", "A Poem Before Work"], 120).run_random_steps(30)
 }
