@@ -1,0 +1,216 @@
+// A slow model of the plan, written from its rules. It counts a show's minutes from the start of
+// its first episode, and hands them out one by one.
+import ./feed { Feed, Release }
+import ./helpers { run }
+import ./lines { Line }
+import ./plan { Approach }
+import ./profile { Profile }
+import ./show { Listing, Show }
+import ./weeks { Block, Week, monday_of, weeks_for }
+
+const first_day = 207  // This is a Monday.
+
+fn show_on(today: Int, id: Str, days: [Int], minutes: Int) -> Show {
+  episodes = List.filled_by(days.size, i => {
+    Release { day: days[i], minutes: minutes + i * 5 % 7, title: "{id} {i}" }
+  })
+
+  extras = [
+    Release { day: 150, minutes: 2, title: "Trailer" },
+    Release { day: 205, minutes: 30, title: "Encore: Salt" },
+  ]
+  listing = Listing { id, name: id, blurb: "", topic: :food, listed_as: "Weekly" }
+  Show(listing, Feed.of(extras + episodes), today)
+}
+
+fn directory(today: Int) -> List<Show> {
+  [
+    show_on(today, "short", run(180, 40), 6),
+    show_on(today, "long", run(170, 20, apart: 14), 70),
+    show_on(today, "seasonal", run(0, 4, apart: 100).flat_map(day => run(day + 3, 3)), 15),
+    show_on(today, "dead", run(0, 5), 20),
+  ]
+}
+
+data Stretch { at: Int, from: Int, to: Int }
+
+data Model { today: Int = first_day, heard: List<Int> = [0, 0, 0, 0], ticks: List<Stretch> = [] }
+
+fn minutes_in(show: Show, episodes: Int) -> Int {
+  show.habits.episodes[..episodes].sum(it => it.minutes)
+}
+
+fn minutes_out(show: Show) -> Int { minutes_in(show, show.habits.episodes.size) }
+
+fn expected_by(show: Show, today: Int, week: Int) -> Int {
+  forecast = show.habits.forecast else return week * show.habits.minutes_a_week
+  days = 6 - (today - first_day) % 7 + 7 * week
+  forecast.episodes.sum(
+    due => due.minutes * run(due.in_days, 9, apart: forecast.cycle).count(it => it <= days)
+  )
+}
+
+fn name_stretch(show: Show, from: Int, to: Int, mark: Str) -> List<Text> {
+  var names = List<Text>()
+  for i, episode in show.habits.episodes {
+    start = minutes_in(show, i)
+    (first, last) = (max(from - start, 0), min(to - start, episode.minutes))
+    if first < last { names.push("{mark}{episode.title} {first}-{last}") }
+  }
+
+  expected = to - max(from, minutes_out(show))
+  if expected > 0 { names.push("{show.id} expects {expected}") }
+  names
+}
+
+// Only her time, speed, approach and tray are read from the profile.
+fn Model.plan(self, profile: Profile, shows: [Show]) -> List<List<Text>> {
+  tray = profile.tray.ids.filter_map(id => shows.find_where(it => it.id == id))
+  var reached = copy @heard, weeks = List<List<Text>>()
+  for week in 0..8 {
+    ticks = @ticks.filter(_ => week == 0)
+    ends = shows.map(show => minutes_out(show) + expected_by(show, @today, week))
+    starts = copy reached
+    var had = List.filled_by(4, at => ticks.filter(it => it.at == at).sum(it => it.to - it.from))
+    while had.sum() < profile.listener.minutes_a_week * profile.listener.speed / 100 {
+      waiting = tray.filter(at => reached[at] < ends[at])
+      beyond_pace = List.filled_by(4, at => had[at] - shows[at].habits.minutes_a_week)
+      next = match profile.approach {
+        :in_turn => waiting.first()
+        :together => waiting.min_by(at => max(beyond_pace[at], -1))
+      }
+
+      at = next else break
+      had[at] += 1
+      reached[at] += 1
+    }
+
+    var names = List<Text>()
+    for at in tray + run(0, 4, apart: 1).filter(it => not tray.has(it)) {
+      for tick in ticks.filter(it => it.at == at) {
+        names += name_stretch(shows[at], tick.from, tick.to, "✓")
+      }
+
+      names += name_stretch(shows[at], starts[at], reached[at], "")
+    }
+
+    names.push("{had.sum()} in all, {tray.sum(at => ends[at] - reached[at])} waiting")
+    weeks.push(names)
+  }
+
+  weeks
+}
+
+fn name_week(week: Week, shows: [Show], mark: Str) -> List<Text> {
+  var names = List<Text>()
+  for block in week.blocks {
+    names += block.queue.ticked.map(it => "{mark}{it.title} {it.from}-{it.to}")
+    names += block.lines.map(it => "{it.title} {it.from}-{it.to}")
+    if block.expected > 0 {
+      names.push("{shows[block.queue.at].id} expects {block.expected}")
+    }
+  }
+
+  names + ["{week.total()} in all, {week.still_waiting()} waiting"]
+}
+
+type Few = Int where 0 <= it <= 3
+type Several = Int where 0 <= it <= 8
+
+type Step =
+  | choose(Few)
+  | put_first(Few)
+  | set_week(Several, Few)
+  | switch_approach
+  | click(row: Few, line: Few)
+  | slide(Few, Several)
+  | pass(Several)
+
+// Ticks or unticks a line, as its box does.
+fn click(edit profile: Profile, edit model: Model, shows: [Show], block: Block, number: Int) {
+  (at, ticked, monday) = (block.queue.at, block.queue.ticked, monday_of(model.today))
+  if number < ticked.size {
+    profile.untick(shows[at].id, monday, ticked[number])
+    from = minutes_in(shows[at], ticked[number].episode) + ticked[number].from
+    model.ticks.retain(it => it.at != at or it.from < from)
+    model.heard[at] = from
+    return
+  }
+
+  before = copy profile
+  weeks = weeks_for(before, shows, model.today)
+  lines = block.lines[..number - ticked.size + 1]
+  profile.tick(shows[at], monday, lines)
+  for line in lines {
+    model.ticks.push(Stretch { at, from: model.heard[at], to: model.heard[at] + line.minutes() })
+    model.heard[at] += line.minutes()
+  }
+
+  // That moved no line, and taking it back leaves all as it was.
+  expect weeks_for(profile, shows, model.today).map(it => name_week(it, shows, ""))
+    == weeks.map(it => name_week(it, shows, ""))
+  var undone = copy profile
+  undone.untick(shows[at].id, monday, lines[0])
+  expect weeks_for(undone, shows, model.today) == weeks
+  expect shows.all(show => undone.place_in(show) == before.place_in(show))
+}
+
+fn follow(steps: [Step]) {
+  var model = Model {}, shows = directory(first_day), profile = Profile {}
+  profile.listener.minutes_a_week = 90
+  for show in shows[..3] { profile.tray.add(show.id) }
+
+  for step in steps {
+    match step {
+      :choose(at) if profile.tray.ids.has(shows[at].id) => profile.tray.remove(shows[at].id)
+      :choose(at) => profile.tray.add(shows[at].id)
+      :put_first(at) => profile.tray.move(shows[at].id, copy profile.tray.ids.first())
+      :set_week(time, speed) => {
+        profile.listener.minutes_a_week = 15 + 15 * time
+        profile.listener.speed = 75 + 25 * speed
+      }
+      :switch_approach => profile.approach = Approach.all[1 - Int(profile.approach)]
+      :click(row, line) => {
+        blocks = weeks_for(profile, shows, model.today)[0].blocks
+        rows = blocks.filter(it => it.queue.ticked.size + it.lines.size > 0)
+        if rows.is_empty() { continue }
+        block = rows[row % rows.size]
+        click(
+          edit profile,
+          edit model,
+          shows,
+          block,
+          line % (block.queue.ticked.size + block.lines.size),
+        )
+      }
+      :slide(at, left) => {
+        count = max(0, shows[at].habits.episodes.size - left)
+        profile.set_heard(shows[at].id, count)
+        model.heard[at] = minutes_in(shows[at], count)
+        model.ticks.retain(it => it.at != at)
+      }
+      :pass(days) => {
+        if (model.today - first_day) % 7 + days >= 7 { model.ticks.clear() }
+        model.today += days
+        shows = directory(model.today)
+      }
+    }
+
+    expect weeks_for(profile, shows, model.today).map(it => name_week(it, shows, "✓"))
+      == model.plan(profile, shows)
+    for at, show in shows {
+      expect profile.load_of(show).backlog == minutes_out(show) - model.heard[at]
+    }
+  }
+}
+
+test "the model's shows have a pace, seasons or nothing to come" {
+  habits = directory(first_day).map(it => it.habits)
+  expect habits.map(it => it.forecast is not none) == [false, false, true, false]
+  expect habits.map(it => it.minutes_a_week > 0) == [true, true, true, false]
+}
+
+test "the plan agrees with a slow model, whatever she does" (steps: List<Step>) {
+  set_time_limit(120s)
+  follow(steps)
+}
