@@ -1,4 +1,8 @@
+import json
 import test_tabs { BrowserTab, css, open_tab, wait }
+import ../catalog/catalog { shows_on }
+import ../rules/plan { Approach, Listener }
+import ../rules/profile { Profile }
 
 with test_tabs
 
@@ -216,6 +220,23 @@ test "a profile that was saved before there were ticks opens whole" {
   tab.reload()
   expect outline(tab, 1) == "Small Wonders, 24 min, {lighthouse}, 27 min, 29 min, 40 min"
   expect tab.attribute("A bit of each", "aria-pressed") == "true"
+}
+
+// A Poem Before Work has the most lines, with 521 episodes of about four minutes.
+test "the fullest week can be ticked, with every show in the tray" {
+  var profile = Profile { listener: Listener { minutes_a_week: 1200, speed: 200 } }
+  profile.approach = each(Approach.all)
+  profile.tray.add("a-poem-before-work")
+  for show in shows_on(20_878) { profile.tray.add(show.id) }
+
+  tab = open_tab("/plan")
+  tab.store(:local, "profile", json.encode(profile))
+  before = tab.texts(css(".plan section"))
+  poems = tab.count(css("#week-1 > div:first-of-type input"))
+  tab.click(css("#week-1 > div:first-of-type li:last-child input"))
+  tab.reload()
+  expect tab.count(css(".ticked")) == poems and tab.texts(css(".plan section")) == before
+  expect tab.texts(css(".plan footer b")) == List<Text>.filled(8, "2,400 min in all")
 }
 
 test "the plan survives random use" {
