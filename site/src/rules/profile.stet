@@ -72,8 +72,29 @@ pub fn Profile.ticked(self, id: Str, monday: Day) -> [Line] {
   if @ticks.monday == monday and @ticks.lines.get(id) is some(lines) { lines } else { [] }
 }
 
+// Whether her week, her tray and all that she has heard or ticked of other shows are the same.
+spec fn differ_only_in(id: Str, a: Profile, b: Profile, monday: Day) -> Bool {
+  (a.listener, a.tray, a.approach) == (b.listener, b.tray, b.approach) and every other: Text {
+    other == id
+      or (a.heard.get(other) == b.heard.get(other)
+        and a.part_heard.get(other) == b.part_heard.get(other)
+        and a.ticked(other, monday) == b.ticked(other, monday))
+  }
+}
+
 // Does nothing unless the lines start where she is, since another tab may have moved her.
 pub fn Profile.tick(edit self, show: Show, monday: Day, lines: [Line]) {
+  spec from = (old self).place_in(show)
+  claim differ_only_in(show.id, self, old self, monday)
+  claim if lines.size > 0 and lines[0].start() == from {
+    end = from.after(lines)
+    @ticked(show.id, monday) == (old self).ticked(show.id, monday) + lines
+      and @heard.get(show.id) == end.episode
+      and @part_heard.get(show.id) == end.minute
+  } else {
+    identical(self, old self)
+  }
+
   place = @place_in(show)
   if lines.first()?.start() != place { return }
   if @ticks.monday != monday { @ticks = Ticks { monday } }
@@ -83,9 +104,33 @@ pub fn Profile.tick(edit self, show: Show, monday: Day, lines: [Line]) {
 
 // Unticks this line, and the show's later ones.
 pub fn Profile.untick(edit self, id: Str, monday: Day, line: Line) {
+  spec before = (old self).ticked(id, monday)
+  claim differ_only_in(id, self, old self, monday)
+  claim if before.find(line) is some(at) {
+    @ticked(id, monday) == before[..at]
+      and @heard.get(id) == line.episode
+      and @part_heard.get(id) == line.from
+  } else {
+    identical(self, old self)
+  }
+
   at = @ticked(id, monday).find(line) else return
   @ticks.lines[id].truncate(at)
   @go_to(id, line.start())
+}
+
+// Ticking some lines, and then unticking the first of them, leaves her where she was. This is here
+// for its claim, since a claim can't itself call what edits a profile.
+pub fn taken_back(profile: Profile, show: Show, monday: Day, lines: [Line]) -> Profile {
+  require not lines.is_empty() and not profile.ticked(show.id, monday).has(lines[0])
+  claim differ_only_in(show.id, result, profile, monday)
+  claim result.place_in(show) == profile.place_in(show)
+  claim result.ticked(show.id, monday) == profile.ticked(show.id, monday)
+
+  var changed = profile
+  changed.tick(show, monday, lines)
+  changed.untick(show.id, monday, lines[0])
+  changed
 }
 
 fn Profile.go_to(edit self, id: Str, place: Place) {

@@ -1,10 +1,11 @@
 // Plans what she's to play in each of the coming weeks.
 import time
 import ./feed { Day }
-import ./lines { Line, Place, lines_from }
+import ./forecast { expected_within }
+import ./lines { Line, Place, go_on_from, is_within, lines_from, minutes_left }
 import ./outlook { picks_in }
 import ./plan { Approach, Load }
-import ./profile { Profile }
+import ./profile { Profile, backlog }
 import ./sharing { Want, share }
 import ./show { Show }
 
@@ -35,11 +36,124 @@ pub fn Week.total(self) -> Int { @blocks.sum(it => it.queue.used() + it.asked())
 
 pub fn Week.still_waiting(self) -> Int { @blocks.sum(it => it.queue.waiting - it.asked()) }
 
+spec fn played(lines: [Line]) -> Int { lines.sum(it => it.to - it.from) }
+
+spec fn planned(block: Block) -> Int { played(block.lines) + block.expected }
+
+spec fn is_placed(queue: Queue, shows: [Show]) -> Bool {
+  queue.at < shows.size and is_within(queue.place, shows[queue.at].habits.episodes)
+}
+
+// Whether the lines go on from the show's place, and any expected minutes come after all that's
+// out.
+spec fn goes_on(block: Block, show: Show) -> Bool {
+  end = block.queue.place.after(block.lines)
+  go_on_from(block.queue.place, block.lines, show.habits.episodes)
+    and is_within(end, show.habits.episodes)
+    and (block.expected == 0 or minutes_left(end, show.habits.episodes) == 0)
+}
+
+// Whether the blocks ask for all that her ticks have left of this time, or else all that's waiting.
+spec fn fills(blocks: [Block], audio: Int) -> Bool {
+  left = max(0, audio - blocks.sum(it => played(it.queue.ticked)))
+  blocks.sum(planned) == min(left, blocks.sum(it => it.queue.waiting))
+    and every block in blocks { planned(block) <= block.queue.waiting }
+}
+
+spec fn expected_in_week(load: Load, in_days: Int) -> Int {
+  match load.forecast {
+    some(it) => expected_within(it, in_days + 6) - expected_within(it, in_days - 1)
+    none => if in_days > 0 { load.arriving } else { 0 }
+  }
+}
+
+// Whether the show starts a week where this block of the week before left it.
+spec fn follows(queue: Queue, before: Block, in_days: Int) -> Bool {
+  queue.at == before.queue.at
+    and queue.load == before.queue.load
+    and queue.place == before.queue.place.after(before.lines)
+    and queue.waiting
+      == before.queue.waiting - planned(before) + expected_in_week(queue.load, in_days)
+    and queue.ticked.is_empty()
+}
+
+// Whether this week finds the show where she is, with its ticks and all that it has waiting.
+spec fn starts(queue: Queue, profile: Profile, show: Show, today: Day) -> Bool {
+  queue.place == profile.place_in(show)
+    and queue.ticked == profile.ticked(show.id, monday_of(today))
+    and if profile.tray.ids.has(show.id) {
+      queue.waiting
+          == backlog(profile, show) + expected_in_week(queue.load, monday_of(today) - today)
+        and queue.load.arriving == show.habits.minutes_a_week
+        and queue.load.forecast == show.habits.forecast
+    } else {
+      queue.waiting == 0 and queue.load.arriving == 0 and queue.load.forecast is none
+    }
+}
+
 pub fn weeks_for(profile: Profile, shows: [Show], today: Day) -> List<Week> {
+  spec audio = profile.listener.minutes_a_week * profile.listener.speed / 100
+  claim result.size == 8 and every n, week in result { week.monday == monday_of(today) + 7 * n }
+
+  // No week asks for more than her ticks have left, or leaves any unused while something waits.
+  claim every week in result { fills(week.blocks, audio) }
+
+  // Each show goes on exactly from where she is, within a week and from each week to the next.
+  claim every week in result {
+    every block in week.blocks {
+      block.queue.at < shows.size and goes_on(block, shows[block.queue.at])
+    }
+  }
+
+  claim every block in result[0].blocks {
+    starts(block.queue, profile, shows[block.queue.at], today)
+  }
+
+  claim every n in 1..result.size {
+    result[n].blocks.size == result[n - 1].blocks.size and every i, block in result[n].blocks {
+      follows(block.queue, result[n - 1].blocks[i], result[n].monday - today)
+    }
+  }
+
+  // No show is left out that's in her tray or has ticks.
+  claim every show in shows {
+    if profile.tray.ids.has(show.id) or not profile.ticked(show.id, monday_of(today)).is_empty() {
+      any block in result[0].blocks { shows[block.queue.at].id == show.id }
+    }
+  }
+
   monday = monday_of(today)
   var queues = first_queues(profile, shows, today)
   var weeks = List<Week>()
+  spec first = queues
   for number in 0..weeks_planned {
+    invariant weeks.size == number and every n, week in weeks { week.monday == monday + 7 * n }
+    invariant every queue in queues { is_placed(queue, shows) }
+    invariant every week in weeks { fills(week.blocks, audio) }
+    invariant every week in weeks {
+      every block in week.blocks {
+        block.queue.at < shows.size and goes_on(block, shows[block.queue.at])
+      }
+    }
+
+    invariant if number == 0 {
+      queues == first
+    } else {
+      weeks[0].blocks.map(it => it.queue) == first
+    }
+
+    invariant if number > 0 {
+      queues.size == weeks[number - 1].blocks.size and every i, queue in queues {
+        follows(queue, weeks[number - 1].blocks[i], monday + 7 * number - today)
+      }
+    }
+
+    invariant every n in 1..weeks.size {
+      weeks[n].blocks.size == weeks[n - 1].blocks.size and every i, block in weeks[n].blocks {
+        follows(block.queue, weeks[n - 1].blocks[i], weeks[n].monday - today)
+      }
+    }
+
     blocks = plan_week(queues, shows, profile.listener.audio_a_week(), profile.approach)
     queues = blocks.map(it => it.carry_over(monday + 7 * (number + 1) - today))
     weeks.push(Week { monday: monday + 7 * number, blocks })
@@ -50,6 +164,16 @@ pub fn weeks_for(profile: Profile, shows: [Show], today: Day) -> List<Week> {
 
 // A show that has left the tray keeps its ticked lines, and has nothing waiting or to come.
 fn first_queues(profile: Profile, shows: [Show], today: Day) -> List<Queue> {
+  claim every queue in result {
+    is_placed(queue, shows) and starts(queue, profile, shows[queue.at], today)
+  }
+
+  claim every show in shows {
+    if profile.tray.ids.has(show.id) or not profile.ticked(show.id, monday_of(today)).is_empty() {
+      any queue in result { shows[queue.at].id == show.id }
+    }
+  }
+
   nothing = Load { backlog: 0, arriving: 0 }
   chosen = picks_in(profile, shows).map(it => queue_of(profile, shows, it.at, it.load, today))
   others = List.filled_by(shows.size, at => queue_of(profile, shows, at, nothing, today))
@@ -70,6 +194,8 @@ fn queue_of(profile: Profile, shows: [Show], at: Size, load: Load, today: Day) -
 
 // Returns the minutes that are expected of a show in the week that starts in so many days.
 fn joining(load: Load, in_days: Int) -> Int {
+  claim result == expected_in_week(load, in_days)
+
   if load.forecast is some(forecast) {
     return forecast.minutes_within(in_days + 6) - forecast.minutes_within(in_days - 1)
   }
@@ -78,6 +204,8 @@ fn joining(load: Load, in_days: Int) -> Int {
 }
 
 fn Block.carry_over(self, in_days: Int) -> Queue {
+  claim follows(result, self, in_days)
+
   Queue {
     at: @queue.at,
     load: @queue.load,
@@ -87,12 +215,47 @@ fn Block.carry_over(self, in_days: Int) -> Queue {
 }
 
 fn plan_week(queues: [Queue], shows: [Show], audio: Size, approach: Approach) -> List<Block> {
+  proved require every queue in queues { is_placed(queue, shows) }
+  claim result.map(it => it.queue) == queues and fills(result, audio)
+  claim every block in result { goes_on(block, shows[block.queue.at]) }
+
   wants = queues.map(it => Want { pace: it.load.arriving, ticked: it.used(), waiting: it.waiting })
   shares = share(wants, max(0, audio - wants.sum(it => it.ticked)), approach)
-  List.filled_by(queues.size, i => fill(queues[i], shows[queues[i].at], shares[i]))
+  blocks = List.filled_by(queues.size, i => fill(queues[i], shows[queues[i].at], shares[i]))
+  prove blocks.map(planned) == shares
+  prove blocks.map(it => played(it.queue.ticked)) == wants.map(it => it.ticked)
+  prove blocks.map(it => it.queue.waiting) == wants.map(it => it.waiting)
+  prove blocks.sum(planned) == shares.sum()
+  prove blocks.sum(it => played(it.queue.ticked)) == wants.sum(it => it.ticked)
+  prove blocks.sum(it => it.queue.waiting) == wants.sum(it => it.waiting)
+  blocks
 }
 
 fn fill(queue: Queue, show: Show, minutes: Size) -> Block {
+  proved require is_within(queue.place, show.habits.episodes)
+  claim result.queue == queue and planned(result) == minutes and goes_on(result, show)
+
   lines = lines_from(queue.place, show.habits.episodes, minutes)
   Block { queue, expected: minutes - lines.sum(it => it.to - it.from), lines }
+}
+
+// A line is always of a release that was read as a new episode, and is out.
+pub proof fn lines_are_episodes(block: Block, show: Show) {
+  require goes_on(block, show)
+  claim every line in block.lines {
+    any entry in show.feed.entries {
+      entry.reading.kind == :episode
+        and entry.release.day <= show.day
+        and entry.release.title == line.title
+        and entry.release.minutes == line.length
+    }
+  }
+
+  prove every release in show.feed.episodes {
+    any entry in show.feed.entries { entry.release == release and entry.reading.kind == :episode }
+  }
+
+  prove every release in show.habits.episodes {
+    show.feed.episodes.has(release) and release.day <= show.day
+  }
 }
