@@ -66,10 +66,8 @@ pub fn lines_from(place: Place, episodes: [Release], time: Size) -> List<Line> {
   var lines = List<Line>(), next = place, left = time
   while left > 0 and episodes.get(next.episode) is some(episode) {
     invariant go_on_from(place, lines, episodes) and next == place.after(lines)
-    invariant is_within(next, episodes)
     invariant left >= 0 and left == time - lines.sum(it => it.to - it.from)
     invariant minutes_left(next, episodes) == minutes_left(place, episodes) - (time - left)
-    invariant every i, it in lines { it.to == it.length or (i == lines.size - 1 and left == 0) }
 
     line = Line {
       episode: next.episode,

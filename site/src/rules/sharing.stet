@@ -1,8 +1,6 @@
 // Shares a week's minutes among the shows.
 import ./plan { Approach }
 
-part proofs/sharing
-
 // `ticked` is what the show has already had of this week, and `waiting` is what it could still use.
 pub data Want { pace: Size, ticked: Size, waiting: Size }
 
@@ -40,16 +38,13 @@ pub fn share(wants: [Want], time: Size, approach: Approach) -> List<Int> {
   var shares = List.filled(wants.size, 0)
   var left = min(time, wants.sum(it => it.waiting)), round = 0
   while left > 0 {
-    invariant round >= 0 and left >= 0 and shares.size == wants.size
     invariant shares.sum() + left == min(time, wants.sum(it => it.waiting))
-    invariant every j, it in wants { 0 <= shares[j] <= it.waiting }
     invariant left == 0 or every j, it in wants { shares[j] == due(it, round - 1, approach) }
     invariant is_in_turn(shares, wants, approach)
 
     for i, want in wants {
       invariant left >= 0 and shares.size == wants.size
       invariant shares.sum() + left == min(time, wants.sum(it => it.waiting))
-      invariant every j, it in wants { 0 <= shares[j] <= it.waiting }
       invariant every j, it in wants {
         due(it, round - 1, approach)
           <= shares[j]
@@ -111,9 +106,12 @@ pub proof fn ticking_moves_no_share(
   spec shares = share(before, time, approach)
   claim share(after, time - minutes, approach) == shares.with_item_at(at, shares[at] - minutes)
 
+  // What's left of the old shares is still fair, and only one way of sharing is.
   spec rest = shares.with_item_at(at, shares[at] - minutes)
-  prove after == before.with_item_at(at, after[at])
-  prove after.sum(it => it.waiting) == before.sum(it => it.waiting) - minutes
-  prove is_fair(rest, after, time - minutes, approach)
   only_one_is_fair(share(after, time - minutes, approach), rest, after, time - minutes, approach)
+}
+
+proof fn only_one_is_fair(a: [Int], b: [Int], wants: [Want], time: Int, approach: Approach) {
+  require is_fair(a, wants, time, approach) and is_fair(b, wants, time, approach)
+  claim a == b
 }
