@@ -27,7 +27,9 @@ The page is written in Stet, whose pages are experimental and have been tried mo
 - **Ticking.** A tick also ticks that show's earlier lines, and unticking also unticks its later ones. A finished episode counts in "Already heard", and a part's minutes come off the backlog everywhere.
 - **Ticked lines** stay as they are until Monday, and use up this week's time and their show's share, whatever she changes. So a week's total can be more than its time, and an episode can have a ticked part and then another. Those of removed shows come last, in the directory's order, and those shows count for nothing in what's still waiting.
 - **Moving "Already heard"** forgets that show's part-heard minutes and this week's ticks.
-- The plan gives no dates. It says that she'll fall behind whenever the tray doesn't fit.
+- The plan gives no catch-up dates. It says that she'll fall behind whenever the tray doesn't fit.
+
+While a show is in the tray, the bold date on its card and its page says "on its own". So does "You're caught up", if the tray's row says otherwise. A wait of over a century is never given in years.
 
 ## Limits
 
@@ -42,13 +44,13 @@ The page is written in Stet, whose pages are experimental and have been tried mo
 
 ## The rules, and what's proved
 
-The proofs are about the functions in site/src/rules/, for every input on which they return. They don't rule out a panic, such as an overflow from absurd lengths. They stop at the views, so all that's drawn or put into words is only tested. A saved week and tray are checked as they're read, and a profile that fails is replaced by a new one.
+The proofs are about the functions in site/src/rules/, for every input on which they return. They don't rule out a panic, such as an overflow from absurd lengths. They stop at the views, so all that's drawn or put into words is only tested. A saved week, tray and ticks are checked as they're read, and a profile that fails is replaced by a new one.
 
 **Trailers and reruns never count as new episodes or as signs of life.**
 - Proved: a feed lists each release once, in order of date. Nothing that's labeled or read as a trailer or a rerun is among its episodes, and nor is a second release with the same title and length, to within a minute.
 - Proved: two feeds that differ only in labeled trailers and reruns have the same episodes. Two feeds with the same episodes get the same status, rhythm and pace, whatever else is in them.
 - Proved: an unlabeled release of over ten minutes always counts, unless it has the title and length of an episode that was out by then.
-- Proved: a backlog is the minutes of that show's episodes that are out, after the number that she has heard.
+- Proved: a backlog is the minutes of that show's episodes that are out, after the number that she has heard, less any part that she has ticked of the next.
 - Only tested: recognizing labels such as "Encore:", and spotting an unlabeled trailer or notice of ten minutes or less.
 - Only tested: that each of the catalog's releases is read as what it was made to be. Limits, above, has the titles that would be misread.
 
@@ -69,6 +71,20 @@ The proofs are about the functions in site/src/rules/, for every input on which 
 **The tray keeps her shows in her order.**
 - Proved: no show is there twice. Adding, removing or moving one keeps all the others in their order, and a moved show lands in front of the one that was named. The rows are those of her shows that the directory still has, in that order.
 - Only tested: dragging by mouse, finger and keyboard, saving, and changes from two tabs at once.
+
+**The plan never asks for more than her week has left, and leaves none of it unused while something is waiting.**
+- Proved: each of the eight weeks asks for exactly what her ticks have left of its minutes, or for all that's waiting if that's less. What a show has waiting starts as its backlog, falls by what's planned, and rises by its forecast or its pace. No show in her tray is left out, nor one with ticks.
+- Proved: given each show's pace, ticked minutes and waiting minutes, the time is shared as her approach says, to the minute.
+- Only tested: handing those figures to the sharing, listing each show once and in order, the two totals under a week, and finding the week's Monday.
+
+**Each show's lines go on exactly from where she is.**
+- Proved: the first starts at her place in the show, and each other where the one before it ends, also from one week to the next. Expected minutes come only after all that's out.
+- Proved: each line that she's asked to play has the title and length of a release that's out and was read as a new episode.
+
+**Ticking moves or changes no line, and can be taken back.**
+- Proved: a tick adds just those lines to the show's ticked ones and moves her to their end. Unticking drops a line and the later ones, and moves her to its start. Neither touches another show's progress or this week's ticks for it, and one after the other leaves her place and her ticks as they were.
+- Proved: ticking some of a show's share takes that much off it, and changes no other show's.
+- Only tested: that every line of every week therefore stays the same, which lines a box ticks, Mondays, saving and two tabs. A slow model, which hands out minutes one by one, is compared with the plan over random ticks, changes and days.
 
 Dependability, listening order, searching by words and the order of a sorted list are only tested.
 
@@ -91,4 +107,4 @@ Dependability, listening order, searching by words and the order of a sorted lis
 
 In site/src/, rules/ infers and plans, catalog/ makes up the shows, and views/ draws. The longer lemmas are in rules/proofs/. directory.stet and mine.stet hold the state.
 
-The page uses Stet's look, icons, data_table, sortable, dialog, toasts and tooltips. It leaves out tabs, since the filters are toggles on one list; combobox, since the search filters in place; range_slider, since each slider has one thumb; panes, since the side panel has one good width; and zoomable, since a year fits on a row.
+The page uses Stet's look, icons, data_table, sortable, dialog, toasts and tooltips. The plan is a checklist under headings, with nothing to sort or filter, so it isn't a data_table. The page leaves out tabs, since the filters are toggles on one list; combobox, since the search filters in place; range_slider, since each slider has one thumb; panes, since the side panel has one good width; and zoomable, since a year fits on a row.
