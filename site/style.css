@@ -9,7 +9,7 @@
   --break: light-dark(#3a70b812, #8ab8f514);
 }
 
-body { background: light-dark(#f8f4ed, #171412) }
+body { min-height: 100dvh; background: light-dark(#f8f4ed, #171412) }
 
 .tinted { --show: light-dark(oklch(0.52 0.13 var(--hue)), oklch(0.75 0.12 var(--hue))) }
 
