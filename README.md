@@ -3,12 +3,13 @@
 A directory of 26 made-up podcasts that goes by what each has released, and not by how it's listed. From dates, lengths and titles alone, it infers a show's rhythm, seasons, reruns and listening order, and whether a silence is a break or the end. The shows run on the real calendar, so the live ones gain episodes as days pass.
 
 - Set your weekly listening time and playback speed. Each card says when you'd catch up with that show on its own.
+- Say how long a silence makes you give up on a show, or leave that to the page.
 - Filter for active, dependable or finished shows, or those that have gone quiet.
 - Add shows to your tray to see whether they fit together and when you'd catch up with each, one at a time or all at once.
 - Open Your plan, from the tray, to see what to play each week and tick it off.
 - Open a show to see the evidence, rewind its history, or mark what you've heard.
 
-Your week, tray, progress and ticks are kept in your browser. There's no server.
+Your week, when you give up, your tray, progress and ticks are kept in your browser. There's no server.
 
 The page is written in Stet, whose pages are experimental and have been tried mostly in Chromium.
 
@@ -16,6 +17,18 @@ The page is written in Stet, whose pages are experimental and have been tried mo
     stet test           # runs the tests
     stet prove          # proves the claims
     stet release        # writes the site to site/dist
+
+## Open question
+
+**Should her months cut a show's usual break short?** The ticket for "Give up after" says that any longer silence is abandonment. SPEC.md says that a usual break never is, and for now that rule wins. So at 4 months, Tide Tables is still on a break after five, since it usually rests for 189 days.
+
+## Giving up on a show
+
+- **"Give up after"** is Automatic, or 4, 6, 9 or 12 months of 30 days. A profile starts on Automatic, and so does one that was saved before there was a choice. "How a show is judged", below, gives Automatic's limit.
+- **With a number of months,** a show is abandoned once it has been silent for longer than that, whether Automatic's limit is sooner or later. One that Automatic would have given up on is overdue until then.
+- **A usual break is still never abandonment.** As on Automatic, nor is any silence as short as one that the show has come back from, which covers a misjudged break, and a first break that's seen by Rewind. Her months do cut short the week's grace after a usual break, and the year after a first season's finale, so a show can go straight from a break to abandoned.
+- **The whole page follows her choice,** with Rewind and the colored history. An overdue show is expected back at its old pace, and an abandoned one adds nothing. A finished show, and one with no episodes, stay as they are.
+- **Changing it** never changes her tray, what she has heard or what she has ticked.
 
 ## Your plan
 
@@ -29,7 +42,7 @@ The page is written in Stet, whose pages are experimental and have been tried mo
 - **Moving "Already heard"** forgets that show's part-heard minutes and this week's ticks.
 - The plan gives no catch-up dates. It says that she'll fall behind whenever the tray doesn't fit.
 
-While a show is in the tray, the bold date on its card and its page says "on its own". So does "You're caught up", if the tray's row says otherwise. A wait of over a century is never given in years.
+While a show is in the tray, the bold date on its card and its page says "on its own", and the small line under it doesn't. "You're caught up" says it too, if the tray's row says otherwise. A wait of over a century is never given in years.
 
 ## Limits
 
@@ -39,7 +52,7 @@ While a show is in the tray, the bold date on its card and its page says "on its
 - **A date has no margin.** It assumes that the show goes on as it has. Lab Accidents skips weeks at random, and at 30 minutes a week a date for it can be half a year early.
 - **A holiday inside a season is a break** if it lasts three weeks, so it can become the usual break. The wait between seasons is then called overdue, and after a first season abandoned as soon as 120 days, even with a finale. No show in the catalog takes holidays.
 - **A show is dependable after one unannounced hiatus** if it's punctual otherwise, since one break has no other to differ from.
-- **A show that has no usual break yet** gets a year if its latest title says "season finale". Otherwise it's overdue, and is called abandoned after 120 days at the soonest.
+- **A show that has no usual break yet** gets a year on Automatic if its latest title says "season finale". Otherwise it's overdue, and is called abandoned after 120 days at the soonest.
 - **Some titles are misread.** A rerun whose title has changed at all and has no known label, such as "Salt, revisited", counts as an episode and a sign of life. So does an unlabeled notice of over four minutes, or one that comes before a show's first episode. In the other direction, an episode called "Eat, Sleep, Repeat" is taken for a rerun, and one called "Season 2 preview" for a trailer. The catalog has none of these.
 
 ## The rules, and what's proved
@@ -98,7 +111,8 @@ Dependability, listening order, searching by words and the order of a sorted lis
 | Forecast | For a show that's paced by seasons, the episodes of its latest cycle, repeated. |
 | Releasing | Silent for at most a week more than its longest recent wait. |
 | On a break | Silent for at most a week more than its usual break. |
-| Overdue | Silent for at most one and a half times its longest silence or allowed break, or 120 days if that's more. After that, it's abandoned. |
+| Overdue | On Automatic, silent for at most one and a half times its longest silence or allowed break, or 120 days if that's more. After that, it's abandoned. |
+| Abandoned | With a number of months, silent for longer than those, and than any silence that it has come back from. That also ends a break. |
 | Finished | Its latest episode is titled as a series finale. |
 | Dependable | Releasing or on a break, with five in six recent waits on time, at least eight waits to go by, and breaks of similar length. |
 | In order | Most titles are numbered parts or chapters. If the numbers start over, each story stands alone. |
