@@ -15,17 +15,17 @@ pub view CatchUp(show: Show) {
       <b>"Nothing to hear yet"</b>
       <small>"Trailers don't count"</small>
     } else if profile.days_alone(show) is some(days) {
+      // The tray's date allows for her other shows, so it can differ.
+      may_differ = mine.picks.any(pick => pick.id == show.id and (days > 0 or pick.days != 0))
       <b>
         {words.caught_up(directory.today, days)}
-        // The tray's date allows for her other shows, so it can differ.
-        if mine.picks.any(pick => pick.id == show.id and (days > 0 or pick.days != 0)) {
-          " on its own"
-        }
+        if may_differ { " on its own" }
       </b>
       <small>
         if days > 0 {
-          wait = if words.is_over_a_century(days) { "Over a century" } else { words.span(days) }
-          "{wait} on its own · {words.episodes(left)}, {words.length(load.backlog)}"
+          if words.is_over_a_century(days) { "Over a century" } else { {words.span(days)} }
+          if not may_differ { " on its own" }
+          " · {words.episodes(left)}, {words.length(load.backlog)}"
         } else {
           "No episodes left to hear"
         }

@@ -109,6 +109,17 @@ test "a card's date is said to be on its own while its show is in the tray" {
   expect tab.texts(css(".pick .when"))[1] == "Caught up by 9 Sep 2027"
 }
 
+test "a card and its page say on its own just once" {
+  tab = open_tab(each("/?q=lighthouse", "/shows/the-lighthouse-tapes"))
+  tab.type("Listening time", "120")
+  tab.click("Add The Lighthouse Tapes")
+  expect tab.texts(css(".catch-up > *"))
+    == ["Caught up by 6 May 2027 on its own", "9 weeks · 32 episodes, 18 h 46 min"]
+  tab.click("Remove The Lighthouse Tapes")
+  expect tab.texts(css(".catch-up > *"))
+    == ["Caught up by 6 May 2027", "9 weeks on its own · 32 episodes, 18 h 46 min"]
+}
+
 test "a live show that she has heard is caught up only on its own, if the tray makes it wait" {
   tab = open_tab("/")
   bold = css("#card-ferment .catch-up b")
@@ -124,7 +135,7 @@ test "the card and the chart count no years where the row says it's over a centu
   tab.click("Add Second Breakfast")
   expect tab.texts(css(".pick .when")) == ["Over a century to catch up"]
   expect tab.texts(css("#card-second-breakfast .catch-up > *"))
-    == ["Over a century to catch up on its own", "Over a century on its own · 561 episodes, 642 h"]
+    == ["Over a century to catch up on its own", "Over a century · 561 episodes, 642 h"]
   expect tab.texts(css(".burndown span")) == ["today", "all heard in over a century"]
   tab.type("Listening time", "360")
   expect tab.texts(css(".burndown span")) == ["today", "all heard in 46 years"]

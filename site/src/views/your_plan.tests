@@ -120,7 +120,7 @@ test "ticking a part ticks the lines before it, and counts everywhere" {
   expect tab.texts(css(".pick .when, .pick small"))
     == ["Caught up by 29 Apr 2027", "16 h 46 min to hear"]
   expect other.texts(css("#card-the-lighthouse-tapes .catch-up > *"))
-    == ["Caught up by 29 Apr 2027 on its own", "8 weeks on its own · 29 episodes, 16 h 46 min"]
+    == ["Caught up by 29 Apr 2027 on its own", "8 weeks · 29 episodes, 16 h 46 min"]
   other.visit("/shows/the-lighthouse-tapes")
   expect other.is_visible("3 of 32 episodes")
 
