@@ -4,7 +4,7 @@ import ./forecast { Forecast }
 import ./order { Parts, parts_of }
 import ./rhythm { Rhythm, has_seasons, is_wait, longest_gap, rhythm_of, shortest_minutes }
 import ./samples { is_middle }
-import ./status { Patience, Status, patience_for, status_after }
+import ./status { GiveUp, Patience, Status, patience_for, status_after }
 import ./titles
 
 pub data Habits {
@@ -28,7 +28,7 @@ pub spec fn slowest_wait(habits: Habits) -> Int {
 }
 
 // Returns how the show stood on this day, going by the episodes that were out by then.
-pub fn study(feed: Feed, day: Day) -> Habits {
+pub fn study(feed: Feed, day: Day, give_up: GiveUp = :automatic) -> Habits {
   claim result.episodes == feed.episodes.filter(it => it.day <= day)
   claim if result.episodes.last() is some(last) { result.silence == day - last.day }
   claim (result.status == :unstarted) == result.episodes.is_empty()
@@ -41,7 +41,8 @@ pub fn study(feed: Feed, day: Day) -> Habits {
   // Only the silence changes from one episode to the next.
   claim if result.episodes.last() is some(last) {
     ending = titles.ending(last.title)
-    result.patience == patience_for(result.rhythm, ending, longest_gap(feed.episodes))
+    longest = longest_gap(feed.episodes)
+    result.patience == patience_for(result.rhythm, ending, longest).as_chosen(give_up, longest)
       and result.status == status_after(result.silence, result.patience, ending)
   }
 
@@ -116,7 +117,8 @@ pub fn study(feed: Feed, day: Day) -> Habits {
 
   ending = episodes.last().map(last => titles.ending(last.title)) else :open
   silence = episodes.last().map(last => day - last.day) else 0
-  patience = patience_for(rhythm, ending, longest_gap(feed.episodes))
+  longest = longest_gap(feed.episodes)
+  patience = patience_for(rhythm, ending, longest).as_chosen(give_up, longest)
   status = if episodes.is_empty() { :unstarted } else { status_after(silence, patience, ending) }
   cycle = if status.may_release { rhythm.days_between_premieres(episodes) } else { none }
   Habits {
@@ -132,9 +134,9 @@ pub fn study(feed: Feed, day: Day) -> Habits {
 }
 
 // Two feeds with the same episodes have the same habits, whatever trailers and reruns they have.
-pub proof fn only_episodes_count(a: Feed, b: Feed, day: Day) {
+pub proof fn only_episodes_count(a: Feed, b: Feed, day: Day, give_up: GiveUp) {
   require identical(a.episodes, b.episodes)
-  claim study(a, day) == study(b, day)
+  claim study(a, day, give_up) == study(b, day, give_up)
 }
 
 pub fn Habits.is_active(self) -> Bool { @status is :releasing | :on_break }

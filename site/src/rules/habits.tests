@@ -3,7 +3,9 @@ import ./helpers { Seasons, episodes_on, run }
 // These are three weekly seasons, 140 days apart. The last episode is on day 469.
 fn seasonal() -> List<Release> { episodes_on(run(0, 10) + run(203, 10) + run(406, 10)) }
 
-fn status_on(releases: [Release], day: Day) -> Status { study(Feed.of(releases), day).status }
+fn status_on(releases: [Release], day: Day, give_up: GiveUp = :automatic) -> Status {
+  study(Feed.of(releases), day, give_up).status
+}
 
 fn titled(titles: [Str]) -> Habits {
   var releases = List<Release>()
@@ -68,6 +70,67 @@ test "a first season's finale earns a year's break" {
 test "a feed of only trailers hasn't started, and nor has one whose episodes are still to come" {
   expect status_on([Release { day: 0, minutes: 2, title: "Trailer" }], 1) == :unstarted
   expect status_on(episodes_on([10]), 9) == :unstarted
+}
+
+test "her months take the place of the page's limit, whether that's sooner or later" {
+  (give_up, days) = each(
+    (GiveUp.four_months, 120),
+    (GiveUp.six_months, 180),
+    (GiveUp.nine_months, 270),
+    (GiveUp.twelve_months, 360),
+  )
+
+  // The first has never rested. Automatic would give the second 190 days, for its break of 120.
+  for starts in [run(0, 68), run(0, 10) + run(183, 10) + run(366, 10)] {
+    (feed, last) = (Feed.of(episodes_on(starts)), starts[starts.size - 1])
+    before = study(feed, last + days, give_up)
+    expect before.status.may_release and before.minutes_a_week == study(feed, last).minutes_a_week
+    after = study(feed, last + days + 1, give_up)
+    expect after.status == :abandoned and after.minutes_a_week == 0 and after.forecast is none
+  }
+}
+
+test "a show that Automatic would have given up on is overdue until her months are over" {
+  expect status_on(seasonal(), 469 + 14, :nine_months) == :releasing
+  expect status_on(seasonal(), 469 + each(15, 147), :nine_months) == :on_break
+  expect status_on(seasonal(), 469 + each(148, 221, 270), :nine_months) == :overdue
+}
+
+test "her months don't cut a usual break short, but do the week's grace after it" {
+  expect status_on(seasonal(), 469 + each(121, 140), :four_months) == :on_break
+  expect status_on(seasonal(), 469 + 141, :four_months) == :abandoned
+}
+
+test "no choice calls a show abandoned in a break like its others" (
+  show: Seasons,
+  give_up: GiveUp,
+) {
+  feed = Feed.of(show.releases())
+  for season in 1..=show.count {
+    finale = season * show.cycle() - show.rest
+    expect study(feed, finale + show.rest - 1, give_up).status != :abandoned
+  }
+}
+
+// Its holidays of 28 days outnumber its rests of 200, so they're taken for its usual break.
+test "her months don't cut short a break that was misjudged" {
+  holidays = episodes_on(run(0, 3, apart: 298).flat_map(day => run(day, 6) + run(day + 63, 6)))
+  expect study(Feed.of(holidays), 694).rhythm.usual_break == 28
+  expect status_on(holidays, 694 + 200, :four_months) == :overdue
+  expect status_on(holidays, 694 + 201, :four_months) == :abandoned
+}
+
+test "her months cut short the year after a first season's finale" {
+  first = episodes_on(run(0, 9)) + [Release { day: 63, minutes: 40, title: "Salt (season finale)" }]
+  expect status_on(first, 63 + 180, :six_months) == :on_break
+  expect status_on(first, 63 + 181, :six_months) == :abandoned
+}
+
+test "no choice changes a show that's finished, or has no episodes" {
+  give_up = each(GiveUp.all)
+  finale = Release { day: 476, minutes: 40, title: "Salt (series finale)" }
+  expect status_on(seasonal() + [finale], 5000, give_up) == :finished
+  expect status_on([Release { day: 0, minutes: 2, title: "Trailer" }], 5000, give_up) == :unstarted
 }
 
 type Extra = trailer | notice | encore | repeat

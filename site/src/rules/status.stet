@@ -1,4 +1,4 @@
-// Judges what a show's silence means, by the standard of its own history.
+// Judges what a show's silence means, by the standard of its own history or by the listener's.
 import ./rhythm { Rhythm }
 import ./titles { Ending }
 
@@ -11,11 +11,21 @@ pub table Status | label: Str        | may_release: Bool {
   finished       | "Finished"        | false
 }
 
+// How long a silence makes her give up on a show. On Automatic, its history decides.
+pub table GiveUp | label: Str  | months: Int? {
+  automatic      | "Automatic" | none
+  four_months    | "4 months"  | 4
+  six_months     | "6 months"  | 6
+  nine_months    | "9 months"  | 9
+  twelve_months  | "12 months" | 12
+}
+
 // The most days of silence for which a show is still releasing, on a break, or merely overdue.
 pub data Patience { releasing: Int, on_break: Int, overdue: Int }
 
 const days_of_grace = 7
 const least_patience = 120
+const days_in_a_month = 30
 
 // A first season that ends with a finale has no earlier break to go by, so it's given a year.
 const first_break = 365
@@ -26,6 +36,14 @@ pub fn patience_for(rhythm: Rhythm, ending: Ending, longest_gap: Int) -> Patienc
   expected_break = rhythm.usual_break else (if ending == :season { first_break } else { 0 })
   on_break = max(releasing, expected_break + days_of_grace)
   Patience { releasing, on_break, overdue: max(least_patience, max(on_break, longest_gap) * 3 / 2) }
+}
+
+// Puts her limit in place of the page's own. A usual break is never abandonment, whatever she has
+// chosen, so her limit too waits out the longest silence that the show has come back from.
+pub fn Patience.as_chosen(self, give_up: GiveUp, longest_gap: Int) -> Patience {
+  months = give_up.months else return self
+  overdue = max(months * days_in_a_month, longest_gap)
+  Patience { releasing: @releasing, on_break: min(@on_break, overdue), overdue }
 }
 
 pub fn status_after(silence: Int, patience: Patience, ending: Ending) -> Status {

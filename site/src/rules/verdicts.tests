@@ -9,7 +9,11 @@ table Wait | days: Int {
   a_season | 130
 }
 
-test "the spells agree with a study of every day" (waits: [Wait; 6], has_finale: Bool) {
+test "the spells agree with a study of every day" (
+  waits: [Wait; 6],
+  has_finale: Bool,
+  give_up: GiveUp,
+) {
   var days: List<Int> = [0]
   for wait in waits { days.push(days[days.size - 1] + wait.days) }
   var releases = episodes_on(days)
@@ -20,9 +24,9 @@ test "the spells agree with a study of every day" (waits: [Wait; 6], has_finale:
   (feed, today) = (Feed.of(releases), days[6] + 220)
 
   var next = 0
-  for spell in spells(feed, today) {
+  for spell in spells(feed, today, give_up) {
     expect spell.from == next
-    for day in spell.from..=spell.to { expect study(feed, day).status == spell.status }
+    for day in spell.from..=spell.to { expect study(feed, day, give_up).status == spell.status }
     next = spell.to + 1
   }
 

@@ -14,21 +14,21 @@ proof fn aired_by(feed: Feed, at: Int, day: Day) {
   aired_come_first(feed.episodes, day)
 }
 
-proof fn short_wait_is_releasing(feed: Feed, at: Int, day: Day) {
+proof fn short_wait_is_releasing(feed: Feed, at: Int, day: Day, give_up: GiveUp) {
   require is_latest(feed, at, day) and day - feed.episodes[at].day < never_quiet
   require titles.ending(feed.episodes[at].title) != :series
-  claim is_verdict(:releasing, feed, day)
+  claim is_verdict(:releasing, feed, day, give_up)
 
   aired_by(feed, at, day)
 }
 
-proof fn one_study_will_do(feed: Feed, at: Int, day: Day) {
+proof fn one_study_will_do(feed: Feed, at: Int, day: Day, give_up: GiveUp) {
   require is_latest(feed, at, day)
 
   spec episode = feed.episodes[at]
-  claim if study(feed, episode.day) returns habits {
+  claim if study(feed, episode.day, give_up) returns habits {
     status = status_after(day - episode.day, habits.patience, titles.ending(episode.title))
-    is_verdict(status, feed, day)
+    is_verdict(status, feed, day, give_up)
   }
 
   aired_by(feed, at, day)
