@@ -2,10 +2,11 @@
 import locale
 import time
 import ./catalog/catalog { shows_on }
+import ./mine
 import ./rules/feed { Day }
 
 pub var today = local_day()
-pub live shows = shows_on(@today)
+pub live shows = shows_on(@today, mine.give_up)
 
 // A tab that's left open overnight gets the new day's episodes, and on Monday the new week.
 task follow_the_date {

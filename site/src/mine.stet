@@ -7,6 +7,7 @@ import ./rules/outlook { picks_in }
 import ./rules/plan { Approach, Speed, WeeklyMinutes }
 import ./rules/profile { Profile }
 import ./rules/show { Show }
+import ./rules/status { GiveUp }
 import ./rules/weeks { monday_of }
 
 live saved = storage.slot("profile", Profile {})
@@ -14,12 +15,17 @@ live saved = storage.slot("profile", Profile {})
 pub live profile = @saved.value
 pub live picks = picks_in(@profile, directory.shows)
 
+// The shows are studied again when this changes, and not whenever the rest of her profile does.
+pub live give_up = @profile.give_up
+
 pub fn set_minutes(minutes: Int) {
   chosen = WeeklyMinutes.of(minutes) else return
   @saved.change(it => it.listener.minutes_a_week = chosen)
 }
 
 pub fn set_speed(speed: Speed) { @saved.change(it => it.listener.speed = speed) }
+
+pub fn set_give_up(choice: GiveUp) { @saved.change(it => it.set_give_up(choice)) }
 
 pub fn set_approach(approach: Approach) { @saved.change(it => it.approach = approach) }
 

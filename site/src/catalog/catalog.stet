@@ -1,10 +1,11 @@
 import ../rules/feed { Day, Feed }
 import ../rules/show { Listing, Show }
+import ../rules/status { GiveUp }
 import ./shows { recipes }
 
 // Returns every show, with what it had released by this day and what can be inferred from that.
-pub fn shows_on(today: Day) -> List<Show> {
-  claim every show in result { show.day == today }
+pub fn shows_on(today: Day, give_up: GiveUp = :automatic) -> List<Show> {
+  claim every show in result { show.day == today and show.give_up == give_up }
 
   recipes().map(recipe => {
     listing = Listing {
@@ -15,7 +16,7 @@ pub fn shows_on(today: Day) -> List<Show> {
       listed_as: recipe.listed_as,
     }
 
-    Show(listing, Feed.of(recipe.history(today).map(it => it.release)), today)
+    Show(listing, Feed.of(recipe.history(today).map(it => it.release)), today, give_up)
   })
 }
 

@@ -6,6 +6,7 @@ import ./lines { Line, Place, is_within }
 import ./plan { Approach, Listener, Load, days_to_catch_up, is_first_caught_up }
 import ./rhythm { shortest_minutes }
 import ./show { Show, episodes_left }
+import ./status { GiveUp }
 import ./tray { Tray }
 
 // The lines that she ticked in one week, by the show's id. They already count in what she has
@@ -20,6 +21,7 @@ pub data Profile {
   heard: Map<Text, Size> = Map(),  // This is how many episodes she has heard, by the show's id.
   part_heard: Map<Text, Size> = Map(),  // This is how many minutes of the next one.
   ticks: Ticks = Ticks {},
+  give_up: GiveUp = :automatic,
 }
 
 pub Profile is Json
@@ -68,18 +70,25 @@ pub fn Profile.set_heard(edit self, id: Str, count: Size) {
   _ = @ticks.lines.swap_remove(id)
 }
 
+pub fn Profile.set_give_up(edit self, give_up: GiveUp) {
+  claim identical(self, Profile { ..old self, give_up })
+
+  @give_up = give_up
+}
+
 pub fn Profile.ticked(self, id: Str, monday: Day) -> [Line] {
   if @ticks.monday == monday and @ticks.lines.get(id) is some(lines) { lines } else { [] }
 }
 
-// Whether her week, her tray and all that she has heard or ticked of other shows are the same.
+// Whether her choices, her tray and all that she has heard or ticked of other shows are the same.
 spec fn differ_only_in(id: Str, a: Profile, b: Profile, monday: Day) -> Bool {
-  (a.listener, a.tray, a.approach) == (b.listener, b.tray, b.approach) and every other: Text {
-    other == id
-      or (a.heard.get(other) == b.heard.get(other)
-        and a.part_heard.get(other) == b.part_heard.get(other)
-        and a.ticked(other, monday) == b.ticked(other, monday))
-  }
+  (a.listener, a.tray, a.approach, a.give_up) == (b.listener, b.tray, b.approach, b.give_up)
+    and every other: Text {
+      other == id
+        or (a.heard.get(other) == b.heard.get(other)
+          and a.part_heard.get(other) == b.part_heard.get(other)
+          and a.ticked(other, monday) == b.ticked(other, monday))
+    }
 }
 
 // Does nothing unless the lines start where she is, since another tab may have moved her.

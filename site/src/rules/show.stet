@@ -3,6 +3,7 @@ import ./feed { Day, Feed, Release }
 import ./habits { Habits, study }
 import ./lines { Place, is_within }
 import ./plan { Load }
+import ./status { GiveUp }
 
 // `listed_as` is the schedule that other directories give, which nothing here goes by.
 pub data Listing { id: Text, name: Text, blurb: Text, topic: Topic, listed_as: Text }
@@ -15,14 +16,20 @@ pub type Show {
   pub readonly listed_as: Text,
   pub readonly feed: Feed,
   pub readonly day: Day,
+  pub readonly give_up: GiveUp,
   pub readonly habits: Habits,
 }
-  // A show's habits are those of its own feed, as it stood on that day.
-  claim study(@feed, @day) returns _ and @habits == study(@feed, @day)
+  // A show's habits are those of its own feed, as it stood on that day and by that choice.
+  claim study(@feed, @day, @give_up) returns _ and @habits == study(@feed, @day, @give_up)
 
-pub fn Show.new(take listing: Listing, take feed: Feed, day: Day) -> Show {
+pub fn Show.new(
+  take listing: Listing,
+  take feed: Feed,
+  day: Day,
+  give_up: GiveUp = :automatic,
+) -> Show {
   Listing { id, name, blurb, topic, listed_as } = take listing
-  Show { id, name, blurb, topic, listed_as, day, habits: study(feed, day), feed }
+  Show { id, name, blurb, topic, listed_as, day, give_up, habits: study(feed, day, give_up), feed }
 }
 
 // The episodes that are out and that come after the first `heard`, going by the feed itself.

@@ -1,4 +1,5 @@
 // Judges what a show's silence means, by the standard of its own history or by the listener's.
+import json { Json }
 import ./rhythm { Rhythm }
 import ./titles { Ending }
 
@@ -19,6 +20,8 @@ pub table GiveUp | label: Str  | months: Int? {
   nine_months    | "9 months"  | 9
   twelve_months  | "12 months" | 12
 }
+
+pub GiveUp is Json
 
 // The most days of silence for which a show is still releasing, on a break, or merely overdue.
 pub data Patience { releasing: Int, on_break: Int, overdue: Int }

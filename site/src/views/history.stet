@@ -3,13 +3,14 @@ import time
 import ../directory
 import ../rules/feed { Feed }
 import ../rules/habits { Habits }
+import ../rules/status { GiveUp }
 import ../rules/verdicts { Spell, spells }
 import ./marks { Period }
 import ./strip { Legend, Strip }
 import ./words
 
-pub view History(feed: Feed, habits: Habits, edit days_back: Int) {
-  live verdicts = spells(feed, directory.today)
+pub view History(feed: Feed, give_up: GiveUp, habits: Habits, edit days_back: Int) {
+  live verdicts = spells(feed, directory.today, give_up)
 
   first = feed.entries.first()?.release.day else return
   day = directory.today - @days_back

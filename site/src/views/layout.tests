@@ -14,6 +14,16 @@ test "on a phone, the week and the tray open from the bottom of the screen" {
   expect tab.texts(css(".dock b, .dock small")) == ["1 show, which fits", "4 h a week at 2×"]
 }
 
+test "on a phone, she can say when to give up" {
+  tab = open_tab("/shows/owl-hours")
+  tab.resize(340, 700)
+  tab.click(css(".dock"))
+  tab.type("Give up after", "6 months")
+  expect not tab.overflows_horizontally(css("dialog"))
+  tab.click("Done")
+  expect tab.texts(css(".judgment h2")) == ["Abandoned"]
+}
+
 test "the dock judges the shows together, and not one by one" {
   tab = open_tab("/")
   tab.resize(390, 800)

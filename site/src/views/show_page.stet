@@ -24,7 +24,7 @@ pub view ShowPage(id: Text) at "/shows/{id}" in Layout {
 view Dossier(show: Show) {
   var days_back = 0
   live day = directory.today - @days_back
-  live habits = study(show.feed, @day)
+  live habits = study(show.feed, @day, show.give_up)
 
   <title>"{show.name} · Podcasts by Their Habits"</title>
   <div class="dossier tinted" style.--hue={hue(show)}>
@@ -39,7 +39,7 @@ view Dossier(show: Show) {
       <TrayButton show={show}/>
     </header>
     <Verdict entries={show.feed.entries} habits={@habits} day={@day}/>
-    <History feed={show.feed} habits={@habits} days_back={edit @days_back}/>
+    <History feed={show.feed} give_up={show.give_up} habits={@habits} days_back={edit @days_back}/>
     <dl class="findings">
       for finding in reasons.findings(show.feed.entries, @habits, @day) {
         <div class="panel">

@@ -4,3 +4,5 @@ h2 { margin: 0; font: 700 1.3rem var(--font-heading) }
 input { width: 100% }
 .segmented { display: flex; width: 100% }
 .segmented button { flex: 1; padding-inline: 0 }
+.give-up { display: flex; align-items: center; justify-content: space-between; font-weight: 400 }
+.give-up select { width: auto }

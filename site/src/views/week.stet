@@ -1,6 +1,7 @@
-// Where the listener says how much she listens, and how fast.
+// Where the listener says how much she listens, how fast, and when she gives up on a show.
 import ../mine
 import ../rules/plan { Speed, minutes_step, most_minutes }
+import ../rules/status { GiveUp }
 import ./words
 
 const speeds: List<Speed> = [75, 100, 125, 150, 175, 200]
@@ -34,6 +35,19 @@ pub view Week() {
     <small class="muted" id="audio-a-week">
       "At {words.speed(listener.speed)} speed, that's "
       "{words.length(listener.audio_a_week())} of audio a week."
+    </small>
+    <label class="give-up">
+      "Give up after"
+      <select value={mine.give_up} on.change={mine.set_give_up(value)}>
+        for choice in GiveUp.all { <option value={choice.name}>{choice.label}</option> }
+      </select>
+    </label>
+    <small class="muted">
+      if mine.give_up == :automatic {
+        "Each show's own history decides when it's abandoned."
+      } else {
+        "A show's usual break is never cut short."
+      }
     </small>
   </section>
 }

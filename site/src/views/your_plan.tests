@@ -81,6 +81,18 @@ test "an empty week says so" {
   expect tab.has_text(css(".plan .alert"), "You'll fall behind.")
 }
 
+test "the plan expects minutes of an overdue show, and none once she gives up on it" {
+  tab = planning(["Owl Hours"], 120)
+  tab.visit("/shows/owl-hours")
+  tab.type("Already heard", "162")
+  tab.click("Your plan")
+  tab.type("Give up after", "12 months")
+  expect outline(tab, 1) == "" and tab.count(css(".free")) == 1
+  expect tab.texts(css(".expected .minutes")) == List<Text>.filled(7, "24 min")
+  tab.type("Give up after", "6 months")
+  expect tab.count(css(".free")) == 8 and tab.count(css(".plan li")) == 0
+}
+
 test "an empty tray says so" {
   tab = planning([], 120)
   expect tab.has_text(css(".plan .empty"), "Your tray is empty.")
