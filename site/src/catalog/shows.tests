@@ -1,6 +1,6 @@
 import ../rules/feed { Feed }
 import ../rules/habits { study }
-import ../rules/status { Status }
+import ../rules/status { GiveUp, Status }
 import ../rules/verdicts { spells }
 import ./catalog { shows_on }
 
@@ -47,8 +47,9 @@ test "a seasonal show is never doubted once it has had one break" {
 }
 
 test "no silence that a show came back from is marked as abandoned" {
+  give_up = each(GiveUp.all)
   for recipe in recipes() {
-    found = spells(feed_on(recipe, "2027-01-08"), day("2027-01-08"))
+    found = spells(feed_on(recipe, "2027-01-08"), day("2027-01-08"), give_up)
     for at, spell in found { expect spell.status != :abandoned or at == found.size - 1 }
   }
 }

@@ -9,6 +9,7 @@ pub data Finding { key title: Text, answer: Text, evidence: Text }
 pub fn for_status(habits: Habits) -> Text {
   last = habits.episodes.last() else return "It has never released a real episode."
   silent = "Nothing new for {span(habits.silence)}"
+  deadline = "We'd call it abandoned after {date(last.day + habits.patience.overdue)}."
   usual = habits.rhythm.usual_break
   match habits.status {
     :unstarted | :releasing =>
@@ -17,8 +18,11 @@ pub fn for_status(habits: Habits) -> Text {
     :on_break if usual is some(days) and habits.silence >= days =>
       "{silent}, and its usual break is {span(days)}. It's due back any day."
     :on_break if usual is some(days) => "{silent}, and its usual break is {span(days)}. Expect it back around {date(last.day + days)}."
+    // Her months can end before the year does.
+    :on_break if habits.patience.on_break == habits.patience.overdue =>
+      "{silent}, but its first season ended with a finale. {deadline}"
     :on_break => "{silent}, but its first season ended with a finale, so we give it a year."
-    :overdue => "{silent}, which is longer than usual. We'd call it abandoned after {date(last.day + habits.patience.overdue)}."
+    :overdue => "{silent}, which is longer than usual. {deadline}"
     :abandoned => "{silent}, with no series finale. The longest silence it ever came back from was {span(longest_gap(habits.episodes))}."
   }
 }

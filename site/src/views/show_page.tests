@@ -149,3 +149,73 @@ test "a part that she has heard counts until she moves the slider" {
   expect not tab.has_text(css("#next-up"), "from minute")
   expect tab.has_text(css(".catch-up"), "29 episodes, 17 h 9 min")
 }
+
+fn giving_up(id: Str, after: Str) -> BrowserTab {
+  tab = open_tab("/shows/{id}")
+  tab.type("Give up after", after)
+  tab
+}
+
+fn last_spell(tab: BrowserTab) -> Text {
+  tab.attribute(css("#year-2027 .ribbon span:last-of-type"), "data-tip") else ""
+}
+
+test "the sentence, the scale and the line go by her months, to the day" {
+  tab = giving_up("liner-notes", "9 months")
+  expect verdict(tab)[1].ends_with("We'd call it abandoned after 3 Aug 2027.")
+  tab.visit("/shows/owl-hours")
+  expect verdict(tab)[1].ends_with("We'd call it abandoned after 27 Mar 2027.")
+  expect tab.texts(css(".gauge small"))
+    == ["to 2 weeks", "to 7 months", "to 9 months", "after that"]
+  tab.close()  // An open tab checks the date each minute, which makes a long wait slow.
+  wait(24h * 26)
+
+  later = open_tab("/shows/owl-hours")
+  expect verdict(later)[0] == "Overdue"
+  expect last_spell(later) == "Overdue: 10 Feb 2027 to 27 Mar 2027"
+  wait(24h)
+  expect verdict(later)[0] == "Abandoned"
+  expect last_spell(later) == "Abandoned: 28 Mar 2027 to 28 Mar 2027"
+}
+
+test "rewinding goes by her months, and follows a change at once" {
+  tab = giving_up("the-night-kitchen", "12 months")
+  expect verdict(tab)[0] == "Abandoned"
+  expect last_spell(tab) == "Abandoned: 9 Mar 2026 to 1 Mar 2027"
+  tab.type("Rewind", "-357")
+  expect verdict(tab)[0] == "Abandoned on 9 Mar 2026"
+  tab.type("Rewind", "-358")
+  expect verdict(tab)[0] == "Overdue on 8 Mar 2026"
+  tab.type("Give up after", "Automatic")
+  expect verdict(tab)[0] == "Abandoned on 8 Mar 2026"
+  expect last_spell(tab) == "Abandoned: 12 Jul 2025 to 1 Mar 2027"
+}
+
+test "a show stays finished, or with no episodes, whatever she chooses" {
+  tab = giving_up("the-lighthouse-tapes", each("4 months", "12 months"))
+  expect verdict(tab)[0] == "Finished"
+  tab.visit("/shows/moon-harvest")
+  expect verdict(tab)[0] == "No episodes yet"
+}
+
+// Its one break lasted 217 days, and it has been silent for as long by 2 February.
+test "at 6 months, a show with a longer usual break is given up on just after that" {
+  tab = giving_up("owl-hours", "6 months")
+  expect tab.texts(css(".gauge :is(b, small)"))
+    == ["Releasing", "to 2 weeks", "On a break", "to 7 months", "Abandoned", "after that"]
+  expect last_spell(tab) == "Abandoned: 3 Feb 2027 to 1 Mar 2027"
+  tab.type("Rewind", "-27")
+  expect verdict(tab)[0] == "On a break on 2 Feb 2027"
+  tab.type("Rewind", "-911")  // That's the end of the break itself.
+  expect verdict(tab)[0] == "Overdue on 1 Sep 2024"
+}
+
+// Its first season ended on 20 April 2021.
+test "a first season isn't said to get a year that her months cut short" {
+  tab = open_tab("/shows/salt-and-empire")
+  tab.type("Rewind", "-2099")
+  start = "Nothing new for 6 weeks, but its first season ended with a finale"
+  expect verdict(tab)[..2] == ["On a break on 1 Jun 2021", "{start}, so we give it a year."]
+  tab.type("Give up after", "12 months")
+  expect verdict(tab)[1] == "{start}. We'd call it abandoned after 15 Apr 2022."
+}
