@@ -6,11 +6,12 @@ import ./lines { Line }
 import ./plan { Approach }
 import ./profile { Profile }
 import ./show { Listing, Show }
+import ./status { GiveUp }
 import ./weeks { Block, Week, monday_of, weeks_for }
 
 const first_day = 207  // This is a Monday.
 
-fn show_on(today: Int, id: Str, days: [Int], minutes: Int) -> Show {
+fn show_on(today: Int, give_up: GiveUp, id: Str, days: [Int], minutes: Int) -> Show {
   episodes = List.filled_by(days.size, i => {
     Release { day: days[i], minutes: minutes + i * 5 % 7, title: "{id} {i}" }
   })
@@ -20,15 +21,15 @@ fn show_on(today: Int, id: Str, days: [Int], minutes: Int) -> Show {
     Release { day: 205, minutes: 30, title: "Encore: Salt" },
   ]
   listing = Listing { id, name: id, blurb: "", topic: :food, listed_as: "Weekly" }
-  Show(listing, Feed.of(extras + episodes), today)
+  Show(listing, Feed.of(extras + episodes), today, give_up)
 }
 
-fn directory(today: Int) -> List<Show> {
+fn directory(today: Int, give_up: GiveUp = :automatic) -> List<Show> {
   [
-    show_on(today, "short", run(180, 40), 6),
-    show_on(today, "long", run(170, 20, apart: 14), 70),
-    show_on(today, "seasonal", run(0, 4, apart: 100).flat_map(day => run(day + 3, 3)), 15),
-    show_on(today, "dead", run(0, 5), 20),
+    show_on(today, give_up, "short", run(180, 40), 6),
+    show_on(today, give_up, "long", run(170, 20, apart: 14), 70),
+    show_on(today, give_up, "seasonal", run(0, 4, apart: 100).flat_map(day => run(day + 3, 3)), 15),
+    show_on(today, give_up, "dead", run(0, 5), 20),
   ]
 }
 
@@ -41,6 +42,18 @@ fn minutes_in(show: Show, episodes: Int) -> Int {
 }
 
 fn minutes_out(show: Show) -> Int { minutes_in(show, show.habits.episodes.size) }
+
+// The dead show's five weekly episodes made 115 minutes, and the last was on day 28.
+fn dead_pace(today: Int, give_up: GiveUp) -> Int {
+  days = match give_up {
+    :automatic | :four_months => 120
+    :six_months => 180
+    :nine_months => 270
+    :twelve_months => 360
+  }
+
+  if today - 28 > days { 0 } else { 23 }
+}
 
 fn expected_by(show: Show, today: Int, week: Int) -> Int {
   forecast = show.habits.forecast else return week * show.habits.minutes_a_week
@@ -122,6 +135,7 @@ type Step =
   | put_first(Few)
   | set_week(Several, Few)
   | switch_approach
+  | give_up_after(GiveUp)
   | click(row: Few, line: Few)
   | slide(Few, Several)
   | pass(Several)
@@ -170,6 +184,10 @@ fn follow(steps: [Step]) {
         profile.listener.speed = 75 + 25 * speed
       }
       :switch_approach => profile.approach = Approach.all[1 - Int(profile.approach)]
+      :give_up_after(choice) => {
+        profile.set_give_up(choice)
+        shows = directory(model.today, choice)
+      }
       :click(row, line) => {
         blocks = weeks_for(profile, shows, model.today)[0].blocks
         rows = blocks.filter(it => it.queue.ticked.size + it.lines.size > 0)
@@ -192,12 +210,13 @@ fn follow(steps: [Step]) {
       :pass(days) => {
         if (model.today - first_day) % 7 + days >= 7 { model.ticks.clear() }
         model.today += days
-        shows = directory(model.today)
+        shows = directory(model.today, profile.give_up)
       }
     }
 
     expect weeks_for(profile, shows, model.today).map(it => name_week(it, shows, "✓"))
       == model.plan(profile, shows)
+    expect shows[3].habits.minutes_a_week == dead_pace(model.today, profile.give_up)
     for at, show in shows {
       expect profile.load_of(show).backlog == minutes_out(show) - model.heard[at]
     }
