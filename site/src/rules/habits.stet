@@ -27,6 +27,17 @@ pub spec fn slowest_wait(habits: Habits) -> Int {
   }
 }
 
+// This is kept apart from `GiveUp.months`, so that one slip can't change both.
+spec fn days_chosen(give_up: GiveUp) -> Int? {
+  match give_up {
+    :automatic => none
+    :four_months => 120
+    :six_months => 180
+    :nine_months => 270
+    :twelve_months => 360
+  }
+}
+
 // Returns how the show stood on this day, going by the episodes that were out by then.
 pub fn study(feed: Feed, day: Day, give_up: GiveUp = :automatic) -> Habits {
   claim result.episodes == feed.episodes.filter(it => it.day <= day)
@@ -44,6 +55,24 @@ pub fn study(feed: Feed, day: Day, give_up: GiveUp = :automatic) -> Habits {
     longest = longest_gap(feed.episodes)
     result.patience == patience_for(result.rhythm, ending, longest).as_chosen(give_up, longest)
       and result.status == status_after(result.silence, result.patience, ending)
+  }
+
+  // On Automatic, the limits are the page's own.
+  claim if give_up == :automatic and result.episodes.last() is some(last) {
+    result.patience
+      == patience_for(result.rhythm, titles.ending(last.title), longest_gap(feed.episodes))
+  }
+
+  // No show is called abandoned before her months have passed.
+  claim if days_chosen(give_up) is some(days) and result.status == :abandoned {
+    every episode in result.episodes { day - episode.day > days }
+  }
+
+  // Once they have, only a finale or as long a silence that it came back from saves it.
+  claim if days_chosen(give_up) is some(days) and result.silence > days {
+    result.status is :abandoned | :finished or any i in 1..feed.episodes.size {
+      feed.episodes[i].day - feed.episodes[i - 1].day >= result.silence
+    }
   }
 
   // A show is finished when its latest title says so, and at no other time.
@@ -137,6 +166,20 @@ pub fn study(feed: Feed, day: Day, give_up: GiveUp = :automatic) -> Habits {
 pub proof fn only_episodes_count(a: Feed, b: Feed, day: Day, give_up: GiveUp) {
   require identical(a.episodes, b.episodes)
   claim study(a, day, give_up) == study(b, day, give_up)
+}
+
+// Her choice only decides whether a show is abandoned. If it isn't, it stands as it does on
+// Automatic, or is overdue where Automatic would have given up.
+pub proof fn choice_only_moves_the_limit(feed: Feed, day: Day, give_up: GiveUp) {
+  claim if study(feed, day, give_up) returns hers {
+    if study(feed, day, :automatic) returns automatic {
+      if hers.status == :abandoned {
+        automatic.status is :on_break | :overdue | :abandoned
+      } else {
+        hers.status == if automatic.status == :abandoned { :overdue } else { automatic.status }
+      }
+    }
+  }
 }
 
 pub fn Habits.is_active(self) -> Bool { @status is :releasing | :on_break }

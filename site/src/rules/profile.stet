@@ -76,6 +76,12 @@ pub fn Profile.set_give_up(edit self, give_up: GiveUp) {
   @give_up = give_up
 }
 
+// Her place in a show and her backlog are the same, by whichever choice the show was judged.
+pub proof fn choice_keeps_her_place(profile: Profile, a: Show, b: Show) {
+  require a.id == b.id and a.day == b.day and identical(a.feed, b.feed)
+  claim profile.place_in(a) == profile.place_in(b) and backlog(profile, a) == backlog(profile, b)
+}
+
 pub fn Profile.ticked(self, id: Str, monday: Day) -> [Line] {
   if @ticks.monday == monday and @ticks.lines.get(id) is some(lines) { lines } else { [] }
 }
