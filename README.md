@@ -57,7 +57,7 @@ While a show is in the tray, the bold date on its card and its page says "on its
 
 ## The rules, and what's proved
 
-The proofs are about the functions in site/src/rules/, for every input on which they return. They don't rule out a panic, such as an overflow from absurd lengths. They stop at the views, so all that's drawn or put into words is only tested. A saved week, tray and ticks are checked as they're read, and a profile that fails is replaced by a new one.
+The proofs are about the functions in site/src/rules/, for every input on which they return. They don't rule out a panic, such as an overflow from absurd lengths. They stop at the views, so all that's drawn or put into words is only tested. A saved week, choice of months, tray and ticks are checked as they're read, and a profile that fails is replaced by a new one.
 
 **Trailers and reruns never count as new episodes or as signs of life.**
 - Proved: a feed lists each release once, in order of date. Nothing that's labeled or read as a trailer or a rerun is among its episodes, and nor is a second release with the same title and length, to within a minute.
@@ -68,11 +68,24 @@ The proofs are about the functions in site/src/rules/, for every input on which 
 - Only tested: that each of the catalog's releases is read as what it was made to be. Limits, above, has the titles that would be misread.
 
 **A silence no longer than a show's usual break is never called abandonment.**
-- Proved: such a silence isn't called abandoned, or even overdue. The silence runs from the newest episode. The usual break is the median of the breaks that were found. Each of those is a real wait of three weeks or more, none is counted twice, and every wait of 100 days is among them.
+- Proved: such a silence isn't called abandoned, or even overdue, whatever she has chosen. The silence runs from the newest episode. The usual break is the median of the breaks that were found. Each of those is a real wait of three weeks or more, none is counted twice, and every wait of 100 days is among them.
 - Proved: in case the breaks were misjudged, an abandoned show has also been silent for over 120 days, and for longer than any silence that it has come back from. Nor is a dead show kept alive: it's abandoned or finished once its silence is over 558 days, and over one and a half times the sum of its longest wait and a week.
 - Proved: a show's colored history covers each day from its first episode until today, once, with the status that rewinding to that day gives.
 - Proved: with no other filter on, Active lists just the shows that are releasing or on a break, Finished the finished ones, and Gone quiet the overdue and abandoned ones. Other filters only narrow those lists, and Dependable lists only active shows.
-- Only tested: which waits of under 100 days stand out as breaks, recognizing a finale's title, and the exact day on which a status gives way to the next.
+- Only tested: which waits of under 100 days stand out as breaks, recognizing a finale's title, and the exact day on which a status gives way to the next, other than at the end of her months.
+
+**With a number of months, no show is called abandoned before they have passed.**
+- Proved: an abandoned show's newest episode is more than 120, 180, 270 or 360 days old, as she chose. Past that, a show is abandoned unless it's finished, or has come back from a silence as long.
+- Proved: her choice never abandons a show that Automatic calls releasing, finished or without episodes. A show that it doesn't abandon has Automatic's status, or is overdue where Automatic would have given up.
+- Only tested: that the page hands her choice to the cards, the tray, the plan, Rewind and the colored history.
+
+**On Automatic, every status, date and plan is as it was before there was a choice.**
+- Proved: Automatic leaves the page's own limits as they are.
+- Only tested: the statuses, dates and plans themselves, and that an older profile opens whole, on Automatic.
+
+**Changing her choice never changes her tray, what she has heard or what she has ticked.**
+- Proved: it changes nothing else in her profile, and her place in a show and her backlog are the same under any choice.
+- Only tested: saving it, and sharing it between tabs.
 
 **No catch-up date is given when new episodes would arrive faster than she listens.**
 - Proved: a show on its own, or a tray, gets a number of days if and only if she hears more in a week than its pace, or the sum of the tray's paces. That number is the first day by which her time has covered the backlog that her approach puts first and the new episodes that come with it, both at their paces and with each season's episodes counted on the days forecast for them. It's zero for a show with nothing to hear and nothing to come. Each row's backlog, pace and forecast are its own show's.
@@ -121,4 +134,4 @@ Dependability, listening order, searching by words and the order of a sorted lis
 
 In site/src/, rules/ infers and plans, catalog/ makes up the shows, and views/ draws. The longer lemmas are in rules/proofs/. directory.stet and mine.stet hold the state.
 
-The page uses Stet's look, icons, data_table, sortable, dialog, toasts and tooltips. The plan is a checklist under headings, with nothing to sort or filter, so it isn't a data_table. The page leaves out tabs, since the filters are toggles on one list; combobox, since the search filters in place; range_slider, since each slider has one thumb; panes, since the side panel has one good width; and zoomable, since a year fits on a row.
+The page uses Stet's look, icons, data_table, sortable, dialog, toasts and tooltips. The plan is a checklist under headings, with nothing to sort or filter, so it isn't a data_table. The page leaves out tabs, since the filters are toggles on one list; combobox, since the search filters in place; menus, since a plain select holds the five choices of when to give up; range_slider, since each slider has one thumb; panes, since the side panel has one good width; and zoomable, since a year fits on a row.
