@@ -47,9 +47,9 @@ While a show is in the tray, the bold date on its card and its page says "on its
 ## Limits
 
 - **A tray that doesn't fit as a whole gives no dates,** even for a show that would fit alone. Nor is there a date when episodes arrive exactly as fast as she listens.
-- **A seasonal show arrives at its average** from one premiere to the next, breaks included. If it outruns her only mid-season she still gets a date, which is put off until her time also covers a repeat of its latest cycle. An overdue show is assumed to come back at its old pace, and a late season to start tomorrow.
+- **A seasonal show arrives at its average** from one premiere to the next, breaks included. If it outruns her only mid-season she still gets a date, by which she will have caught up at least once if it repeats its latest cycle. A later season may have put her behind again by that day. An overdue show is assumed to come back at its old pace, and a late season to start tomorrow.
 - **A faster schedule is followed late.** The pace follows once that's the show's steady rhythm, which takes 8 to 12 waits. A seasonal show's is followed when its present run stops looking like a season, or after a whole cycle. Until then it's averaged with its slower past, so she may get a date that the new schedule outruns.
-- **A date has no margin.** It assumes that the show goes on as it has. Lab Accidents skips weeks at random, and at 30 minutes a week a date for it can be half a year early.
+- **A date has no margin.** It assumes that the show goes on as it has. If her time is close to the pace of an irregular show, such as Lab Accidents, the date can be years early, or never come.
 - **A holiday inside a season is a break** if it lasts three weeks, so it can become the usual break. The wait between seasons is then called overdue, and after a first season abandoned as soon as 120 days, even with a finale. No show in the catalog takes holidays.
 - **A show is dependable after one unannounced hiatus** if it's punctual otherwise, since one break has no other to differ from.
 - **A show that has no usual break yet** gets a year on Automatic if its latest title says "season finale". Otherwise it's overdue, and is called abandoned after 120 days at the soonest.
@@ -57,7 +57,7 @@ While a show is in the tray, the bold date on its card and its page says "on its
 
 ## The rules, and what's proved
 
-The proofs are about the functions in site/src/rules/, for every input on which they return. They don't rule out a panic, such as an overflow from absurd lengths. They stop at the views, so all that's drawn or put into words is only tested. A saved week, choice of months, tray and ticks are checked as they're read, and a profile that fails is replaced by a new one.
+The proofs are about the functions in site/src/rules/, for every input on which they return. They don't rule out a panic, such as an overflow from absurd lengths. They stop at the views, so all that's drawn or put into words is only tested. A saved week, choice of months, tray and ticks are checked as they're read, and if any of them fails, the whole profile is replaced by a new one.
 
 **Trailers and reruns never count as new episodes or as signs of life.**
 - Proved: a feed lists each release once, in order of date. Nothing that's labeled or read as a trailer or a rerun is among its episodes, and nor is a second release with the same title and length, to within a minute.
@@ -69,7 +69,8 @@ The proofs are about the functions in site/src/rules/, for every input on which 
 
 **A silence no longer than a show's usual break is never called abandonment.**
 - Proved: such a silence isn't called abandoned, or even overdue, whatever she has chosen. The silence runs from the newest episode. The usual break is the median of the breaks that were found. Each of those is a real wait of three weeks or more, none is counted twice, and every wait of 100 days is among them.
-- Proved: in case the breaks were misjudged, an abandoned show has also been silent for over 120 days, and for longer than any silence that it has come back from. Nor is a dead show kept alive: it's abandoned or finished once its silence is over 558 days, and over one and a half times the sum of its longest wait and a week.
+- Proved: in case the breaks were misjudged, an abandoned show has also been silent for over 120 days, and for longer than any silence that it has come back from.
+- Proved: a dead show isn't kept alive. It's abandoned or finished once its silence has passed both 558 days and 1.5 × (its longest wait + 7 days).
 - Proved: a show's colored history covers each day from its first episode until today, once, with the status that rewinding to that day gives.
 - Proved: with no other filter on, Active lists just the shows that are releasing or on a break, Finished the finished ones, and Gone quiet the overdue and abandoned ones. Other filters only narrow those lists, and Dependable lists only active shows.
 - Only tested: which waits of under 100 days stand out as breaks, recognizing a finale's title, and the exact day on which a status gives way to the next, other than at the end of her months.
@@ -80,19 +81,26 @@ The proofs are about the functions in site/src/rules/, for every input on which 
 - Only tested: that the page hands her choice to the cards, the tray, the plan, Rewind and the colored history.
 
 **On Automatic, every status, date and plan is as it was before there was a choice.**
-- Proved: Automatic leaves the page's own limits as they are.
-- Only tested: the statuses, dates and plans themselves, and that an older profile opens whole, on Automatic.
+- Proved: on Automatic, a silence is judged by the page's own limits.
+- Only tested: that those limits, and the statuses, dates and plans, are what they used to be, and that an older profile opens whole, on Automatic.
 
 **Changing her choice never changes her tray, what she has heard or what she has ticked.**
 - Proved: it changes nothing else in her profile, and her place in a show and her backlog are the same under any choice.
 - Only tested: saving it, and sharing it between tabs.
 
 **No catch-up date is given when new episodes would arrive faster than she listens.**
-- Proved: a show on its own, or a tray, gets a number of days if and only if she hears more in a week than its pace, or the sum of the tray's paces. That number is the first day by which her time has covered the backlog that her approach puts first and the new episodes that come with it, both at their paces and with each season's episodes counted on the days forecast for them. It's zero for a show with nothing to hear and nothing to come. Each row's backlog, pace and forecast are its own show's.
-- Proved: a show that's releasing, on a break or overdue has a pace that's the weekly average of its latest episodes, rounded up, and any other show is expected to add nothing. With seasons, the average covers as many days as lay between its last two premieres, and the show has a forecast. Without them it covers 40 weeks at most.
-- Proved: that pace is above zero, unless the latest episode has no length. It's also at least the show's shortest episode for each of its longest waits, so a listener who hears no more than that gets no date, alone or in a tray.
-- Proved: "Catch up within a year" lists only shows that have a date within a year. The weekly time that the tray suggests is enough for a year, and the rest do fit without the show that it suggests dropping.
-- Only tested: how far back the average goes for a show without seasons, and so following a change of schedule; which episodes a forecast expects, and when; and turning days into a date. The pace is an estimate, which a test compares with what the made-up shows go on to release. The days are also compared with an hour-by-hour simulation of her listening, and with what generated seasonal shows go on to release. The tray's chart joins the dates with straight lines, so it doesn't show a season's rise.
+
+The proofs go by a show's pace, which is an estimate of the minutes that it adds in a week. A show that turns out faster than its pace can still get a date.
+- Proved: a show on its own gets a date just when she hears more in a week than its pace. A tray's shows get dates just when she hears more than their paces together.
+- Proved: the date is the later of two days. One is when her time first covers the backlog and the new episodes, if they come evenly at their paces. The other is when it first does so if seasons come as forecast. A later season may have put her behind again by the date. A show with nothing to hear and nothing to come is caught up at once.
+- Proved: with "One at a time", a row's date counts its own show and those above it. With "A bit of each", it counts every show's new episodes, and each show's backlog up to the size of its own. Each row's backlog, pace and forecast are its own show's.
+- Proved: a show that's releasing, on a break or overdue has a pace that's the weekly average of its latest episodes, rounded up. Any other show is expected to add nothing. With seasons, the average covers as many days as lay between its last two premieres, and the show has a forecast. Without them it covers 40 weeks at most.
+- Proved: that pace is above zero, unless the latest episode has no length. It's also no less than if the show put out only its shortest episode, each time after its longest wait. For a show without seasons that's its longest recent wait, and finding it is only tested.
+- Proved: "Catch up within a year" lists only shows whose date, on their own, is within a year. The weekly time that the tray suggests brings all its dates within a year, and the rest do fit without the show that it suggests dropping.
+- Only tested: how far back the average goes for a show without seasons, and so following a change of schedule; which episodes a forecast expects, and when; and turning a number of days into a calendar date. Tests compare the paces with what the made-up shows go on to release, and the dates with an hour-by-hour simulation and with generated seasonal shows.
+- Neither proved nor tested: that following Your plan meets the tray's dates. With "A bit of each" it can miss them by months, as REVIEWS.md shows.
+
+The tray's chart joins the dates with straight lines, so it doesn't show a season's rise.
 
 **The tray keeps her shows in her order.**
 - Proved: no show is there twice. Adding, removing or moving one keeps all the others in their order, and a moved show lands in front of the one that was named. The rows are those of her shows that the directory still has, in that order.
@@ -109,7 +117,7 @@ The proofs are about the functions in site/src/rules/, for every input on which 
 
 **Ticking moves or changes no line, and can be taken back.**
 - Proved: a tick adds just those lines to the show's ticked ones and moves her to their end. Unticking drops a line and the later ones, and moves her to its start. Neither touches another show's progress or this week's ticks for it, and one after the other leaves her place and her ticks as they were.
-- Proved: ticking some of a show's share takes that much off it, and changes no other show's.
+- Proved: when minutes of a show's share are counted as ticked, the sharing gives it that much less, and gives every other show the same as before.
 - Only tested: that every line of every week therefore stays the same, which lines a box ticks, Mondays, saving and two tabs. A slow model, which hands out minutes one by one, is compared with the plan over random ticks, changes and days.
 
 Dependability, listening order, searching by words and the order of a sorted list are only tested.
