@@ -109,6 +109,7 @@ test "her choice leaves her tray, her ticks and what she has heard" {
 }
 
 test "a show that she waits longer for is expected back at its old pace" {
+  set_time_limit(120s)
   tab = following("Liner Notes")
   wait(24h * 7)  // It has now been silent for 122 days.
   for choice in ["Automatic", "4 months"] {

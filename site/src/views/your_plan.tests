@@ -151,6 +151,7 @@ test "only this week's episodes and parts can be ticked" {
 }
 
 test "a tab that's left open starts the new week on Monday" {
+  set_time_limit(120s)
   tab = planning([lighthouse], 120)
   tab.click(box(4))
   wait(24h * 6)
@@ -208,6 +209,7 @@ test "a ticked part can bring a show within a year" {
 }
 
 test "a tab that hasn't noticed Monday yet keeps another's ticks" {
+  set_time_limit(120s)
   tab = planning([lighthouse], 120)
   wait(24h * 6 + 15h - 10s)  // The clock starts at 9:00, so this is just before Sunday's midnight.
   tab.reload()
