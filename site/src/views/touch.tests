@@ -48,3 +48,49 @@ test "a swipe up from the track of Listening time leaves her week" {
   swipe(tab, "Listening time", 220.0, 0.0, -80.0)
   expect tab.texts(css("dialog .reading b")) == ["4 h a week"]
 }
+
+// All that's saved, and where each slider stands.
+fn settings(tab: BrowserTab) -> List<Text?> {
+  sliders = ["Rewind", "Already heard", "Listening time"].filter(it => tab.is_visible(it))
+  [tab.stored(:local, "profile")] + sliders.map(it => some(tab.value(it)))
+}
+
+// A row's handle is left out, since a swipe from there drags the row and doesn't scroll.
+test "a swipe that scrolls changes nothing, whichever control it starts on" {
+  set_time_limit(120s)
+  (address, part) = each(("/shows/ferment", "main"), ("/plan", "#week-1"), ("/", "dialog"))
+  tab = phone()
+  tab.visit("/shows/ferment")
+  tab.click("Add Ferment")
+  tab.visit(address)
+  if part == "dialog" { open_sheet(tab) }
+  frame = css(if part == "dialog" { part } else { "body" })
+  controls = css("{part} :is(input, select, button, a, li):not([aria-label^=Move], table *)")
+  before = settings(tab)
+  for number in 0..tab.count(controls) {
+    tab.scroll_by(frame, 0.0, tab.bounding_boxes(controls)[number].y - 400.0)
+    (box, origin) = (tab.bounding_boxes(controls)[number], tab.bounding_box(frame))
+    (x, y) = (box.x - origin.x + box.width / 2.0, box.y - origin.y + box.height / 2.0)
+    tab.finger_down(frame, x, y)
+    tab.finger_move(frame, x, y - 60.0)
+    tab.finger_up()
+    expect settings(tab) == before
+  }
+}
+
+// With 561 episodes, even a touch beside the middle of the thumb is a different number.
+test "a swipe that scrolls moves no slider, wherever it lands and however it leans" {
+  set_time_limit(120s)
+  slider = each("Rewind", "Already heard", "Listening time")
+  tab = phone()
+  tab.visit("/shows/second-breakfast")
+  if slider == "Listening time" { open_sheet(tab) }
+  before = settings(tab)
+  for from in [3.0, 13.0, 70.0, 150.0] {
+    for (across, down) in [(0.0, 80.0), (50.0, -80.0), (-20.0, -80.0), (80.0, 80.0)] {
+      tab.focus(slider)
+      swipe(tab, slider, from, across, down)
+      expect settings(tab) == before
+    }
+  }
+}
