@@ -11,16 +11,14 @@ A directory of 26 made-up podcasts that goes by what each has released, and not 
 
 Your week, when you give up, your tray, progress and ticks are kept in your browser. There's no server.
 
+On a touch screen, a slider is set by dragging it sideways. A swipe that scrolls leaves it as it was, and so does a tap.
+
 The page is written in Stet, whose pages are experimental and have been tried mostly in Chromium.
 
     stet run --watch    # serves it at http://127.0.0.1:8080
     stet test           # runs the tests
     stet prove          # proves the claims
     stet release        # writes the site to site/dist
-
-## Open question
-
-**Should her months cut a show's usual break short?** The ticket for "Give up after" says that any longer silence is abandonment. SPEC.md says that a usual break never is, and for now that rule wins. So at 4 months, Tide Tables is still on a break after five, since it usually rests for 189 days.
 
 ## Giving up on a show
 
@@ -120,6 +118,9 @@ The tray's chart joins the dates with straight lines, so it doesn't show a seaso
 - Proved: when minutes of a show's share are counted as ticked, the sharing gives it that much less, and gives every other show the same as before.
 - Only tested: that every line of every week therefore stays the same, which lines a box ticks, Mondays, saving and two tabs. A slow model, which hands out minutes one by one, is compared with the plan over random ticks, changes and days.
 
+**Scrolling never changes anything that's saved.**
+- Only tested, with Chromium's emulated touch and no real phone: swipes from each control of a show's page, this week's plan and the phone's sheet, and from along each slider.
+
 Dependability, listening order, searching by words and the order of a sorted list are only tested.
 
 ## How a show is judged
@@ -140,6 +141,6 @@ Dependability, listening order, searching by words and the order of a sorted lis
 
 ## The code
 
-In site/src/, rules/ infers and plans, catalog/ makes up the shows, and views/ draws. The longer lemmas are in rules/proofs/. directory.stet and mine.stet hold the state.
+In site/src/, rules/ infers and plans, catalog/ makes up the shows, and views/ draws. The longer lemmas are in rules/proofs/. directory.stet and mine.stet hold the state. Every slider is a `Slider`, from views/slider.stet, since a bare one jumps under a scrolling finger.
 
 The page uses Stet's look, icons, data_table, sortable, dialog, toasts and tooltips. The plan is a checklist under headings, with nothing to sort or filter, so it isn't a data_table. The page leaves out tabs, since the filters are toggles on one list; combobox, since the search filters in place; menus, since a plain select holds the five choices of when to give up; range_slider, since each slider has one thumb; panes, since the side panel has one good width; and zoomable, since a year fits on a row.

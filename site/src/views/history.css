@@ -1,7 +1,6 @@
 .history { display: grid; gap: 0.8rem }
 header { display: flex; flex-wrap: wrap; align-items: center; justify-content: space-between; gap: 0.4rem 1rem }
 .rewind { display: flex; align-items: center; gap: 0.75rem }
-.rewind input { flex: 1; min-width: 0 }
 .years { --bar: clamp(1px, 0.25vw, 3px); display: grid; grid-template-columns: auto minmax(0, 1fr); align-items: center; gap: 0.45rem 0.75rem }
 .months { display: grid; grid-column: 2; grid-template-columns: repeat(12, 1fr); font-size: clamp(0.55rem, 1.5vw, 0.72rem); color: var(--muted-foreground) }
 .year { font-size: 0.8rem; font-variant-numeric: tabular-nums; color: var(--muted-foreground) }

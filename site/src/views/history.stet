@@ -6,6 +6,7 @@ import ../rules/habits { Habits }
 import ../rules/status { GiveUp }
 import ../rules/verdicts { Spell, spells }
 import ./marks { Period }
+import ./slider { Slider }
 import ./strip { Legend, Strip }
 import ./words
 
@@ -19,14 +20,13 @@ pub view History(feed: Feed, give_up: GiveUp, habits: Habits, edit days_back: In
     <header><h2>"Release history"</h2><Legend/></header>
     <div class="rewind">
       <label for="rewind">"Rewind"</label>
-      <input
-        type="range"
+      <Slider
         id="rewind"
         aria-valuetext={words.date(day)}
         min={first - directory.today}
         max="0"
-        value={-@days_back}
-        on.input={@days_back = -value}
+        at={-@days_back}
+        on.slide={@days_back = -value}
       />
       <button class="small" disabled={@days_back == 0} on.click={@days_back = 0}>"Today"</button>
     </div>

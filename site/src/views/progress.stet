@@ -2,6 +2,7 @@
 import ../mine
 import ../rules/show { Show }
 import ./catch_up { CatchUp }
+import ./slider { Slider }
 import ./words
 
 pub view Progress(show: Show) {
@@ -18,13 +19,12 @@ pub view Progress(show: Show) {
     </div>
     <label>
       <span>"Already heard " <b>"{heard} of {words.episodes(total)}"</b></span>
-      <input
-        type="range"
+      <Slider
         aria-label="Already heard"
         min="0"
         max={total}
-        value={heard}
-        on.input={mine.set_heard(show.id, value)}
+        at={heard}
+        on.slide={mine.set_heard(show.id, value)}
       />
       <small id="next-up">
         if show.unheard(heard).first() is some(next) {

@@ -67,7 +67,7 @@ test "a swipe that scrolls changes nothing, whichever control it starts on" {
   frame = css(if part == "dialog" { part } else { "body" })
   controls = css("{part} :is(input, select, button, a, li):not([aria-label^=Move], table *)")
   before = settings(tab)
-  for number in 0..tab.count(controls) {
+  for number in 0..tab.bounding_boxes(controls).size {
     tab.scroll_by(frame, 0.0, tab.bounding_boxes(controls)[number].y - 400.0)
     (box, origin) = (tab.bounding_boxes(controls)[number], tab.bounding_box(frame))
     (x, y) = (box.x - origin.x + box.width / 2.0, box.y - origin.y + box.height / 2.0)
@@ -93,4 +93,51 @@ test "a swipe that scrolls moves no slider, wherever it lands and however it lea
       expect settings(tab) == before
     }
   }
+}
+
+fn heard(tab: BrowserTab) -> List<Text> { tab.texts(css(".progress label b")) }
+
+test "a finger that drags a thumb sideways sets it as it goes, even if it then strays or turns back" {
+  tab = phone()
+  tab.finger_down("Already heard", 62.0, 12.0)
+  tab.finger_move("Already heard", 220.0, 12.0)
+  expect heard(tab) == ["23 of 32 episodes"]
+  tab.finger_move("Already heard", 72.0, -100.0)
+  tab.finger_up()
+  tab.reload()
+  expect heard(tab) == ["7 of 32 episodes"]
+
+  open_sheet(tab)
+  swipe(tab, "Listening time", 70.0, 150.0, 10.0)
+  expect tab.texts(css("dialog .reading b")) == ["13 h 15 min a week"]
+}
+
+test "a wobble before a swipe, a tap and an interrupted touch set nothing" {
+  tab = phone()
+  before = settings(tab)
+  tab.finger_down("Already heard", 220.0, 12.0)
+  tab.finger_move("Already heard", 230.0, 12.0)
+  tab.finger_move("Already heard", 230.0, -200.0)
+  tab.finger_up()
+  expect settings(tab) == before
+  tab.tap("Already heard")
+  expect settings(tab) == before
+  tab.finger_down("Already heard", 220.0, 12.0)
+  tab.cancel_touch()
+  expect settings(tab) == before
+  tab.press_in("Already heard", "right")
+  expect heard(tab) == ["7 of 32 episodes"]
+}
+
+test "the keys and the mouse still set a slider after a swipe" {
+  tab = phone()
+  swipe(tab, "Already heard", 220.0, 0.0, -200.0)
+  tab.press_in("Already heard", "left")
+  expect heard(tab) == ["5 of 32 episodes"]
+  tab.point_at("Already heard", 220.0, 12.0)
+  tab.pointer_down()
+  expect heard(tab) == ["23 of 32 episodes"]
+  tab.point_at("Already heard", 72.0, -200.0)
+  expect heard(tab) == ["7 of 32 episodes"]
+  tab.pointer_up()
 }

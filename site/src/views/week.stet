@@ -2,6 +2,7 @@
 import ../mine
 import ../rules/plan { Speed, minutes_step, most_minutes }
 import ../rules/status { GiveUp }
+import ./slider { Slider }
 import ./words
 
 const speeds: List<Speed> = [75, 100, 125, 150, 175, 200]
@@ -14,15 +15,14 @@ pub view Week() {
     <h2>"Your week"</h2>
     <label>
       <span class="reading">"Listening time" <b>"{words.length(minutes)} a week"</b></span>
-      <input
-        type="range"
+      <Slider
         aria-label="Listening time"
         aria-valuetext="{words.length(minutes)} a week"
         min={minutes_step}
         max={most_minutes}
         step={minutes_step}
-        value={minutes}
-        on.input={mine.set_minutes(value)}
+        at={minutes}
+        on.slide={mine.set_minutes(value)}
       />
     </label>
     <div class="segmented" role="group" aria-label="Playback speed">
