@@ -257,3 +257,51 @@ test "the plan survives random use" {
   set_time_limit(120s)
   planning(["Salt & Empire", "A Poem Before Work"], 120).run_random_steps(30)
 }
+
+// Each show is given by its id, with the number of episodes that she has heard.
+fn a_bit_of_each(minutes_a_week: Int, shows: [(Str, Int)]) -> BrowserTab {
+  var profile = Profile { listener: Listener { minutes_a_week }, approach: :together }
+  for (id, heard) in shows {
+    profile.tray.add(id)
+    profile.heard[id] = heard
+  }
+
+  tab = open_tab("/plan")
+  tab.store(:local, "profile", json.encode(profile))
+  tab
+}
+
+// The minutes that each show gets in a week.
+fn shares(tab: BrowserTab, week: Int) -> List<Int> {
+  List.filled_by(tab.count(css("#week-{week} > div")), i => {
+    lines = texts(tab, week, "> div:nth-of-type({i + 1}) .minutes")
+    lines.sum(it => it.cut(' ').0.to_int() else panic("a line starts with its minutes"))
+  })
+}
+
+test "a bit of each keeps up with a season, whether its episode is out or still to come" {
+  tray = [("salt-and-empire", 76), ("dice-and-daggers", 0), ("deep-field", 0)]
+  tab = a_bit_of_each(240, tray)
+  expect shares(tab, 1) == [52, 173, 15] and shares(tab, 2) == [55, 171, 14]
+  expect tab.texts(css(".pick .when"))[0] == "Caught up by 4 Apr 2027"
+  tab.close()
+  wait(48h)
+  expect shares(open_tab("/plan"), 1) == [54, 172, 14]
+}
+
+test "a bit of each sets no time aside for a show that's between seasons" {
+  tab = a_bit_of_each(195, [("dice-and-daggers", 0), ("tide-tables", 125)])
+  for week in 1..=4 { expect shares(tab, week) == [176, 19] }
+  expect shares(tab, 5) == [165, 30]
+  expect tab.texts(css(".pick .when"))[1] == "Caught up by 28 Jun 2027"
+}
+
+test "an odd minute goes to the show that's nearest its end, whatever she ticks" {
+  tray = [("dice-and-daggers", 0), ("ferment", 0), ("the-lighthouse-tapes", 31)]
+  tab = a_bit_of_each(180, tray)
+  for row in 0..=3 {
+    if row > 0 { tab.click(css("#week-1 > div:nth-of-type({row}) input")) }
+    expect tab.count(css(".ticked")) == row
+    for week in 1..=8 { expect shares(tab, week) == [158, 21, 1] }
+  }
+}
