@@ -9,7 +9,7 @@ import ./profile { Profile, backlog }
 import ./sharing { Want, share }
 import ./show { Show }
 
-const weeks_planned = 8
+type Count = Int where it >= 1
 
 // A show as a week finds it. `at` is its position in the directory, and `waiting` is its minutes
 // that are unheard or expected, which don't include those that she has ticked.
@@ -91,9 +91,9 @@ spec fn starts(queue: Queue, profile: Profile, show: Show, today: Day) -> Bool {
     }
 }
 
-pub fn weeks_for(profile: Profile, shows: [Show], today: Day) -> List<Week> {
+pub fn weeks_for(profile: Profile, shows: [Show], today: Day, count: Count = 8) -> List<Week> {
   spec audio = profile.listener.minutes_a_week * profile.listener.speed / 100
-  claim result.size == 8 and every n, week in result { week.monday == monday_of(today) + 7 * n }
+  claim result.size == count and every n, week in result { week.monday == monday_of(today) + 7 * n }
 
   // No week asks for more than her ticks have left, or leaves any unused while something waits.
   claim every week in result { fills(week.blocks, audio) }
@@ -126,7 +126,7 @@ pub fn weeks_for(profile: Profile, shows: [Show], today: Day) -> List<Week> {
   var queues = first_queues(profile, shows, today)
   var weeks = List<Week>()
   spec first = queues
-  for number in 0..weeks_planned {
+  for number in 0..count {
     invariant weeks.size == number and every n, week in weeks { week.monday == monday + 7 * n }
     invariant every queue in queues { is_placed(queue, shows) }
     invariant every week in weeks { fills(week.blocks, audio) }
