@@ -33,7 +33,8 @@ The page is written in Stet, whose pages are experimental and have been tried mo
 - **Weeks.** The plan has this week and the next seven, Monday to Sunday. Each has her time multiplied by her speed, rounded down to minutes of audio. This week has all of that, whatever the day, and unused time isn't carried over.
 - **What's waiting.** A show's unheard episodes come oldest first, and its expected minutes behind them, as one line a week that can't be ticked. A seasonal show's join in the week that they're forecast for. Any other show adds its pace each week, from next week on.
 - **One at a time.** The top show takes all that it has waiting, then the next, while time lasts.
-- **A bit of each.** Each show first gets its pace, in tray order. The rest goes round a minute at a time, from the top, among those that still have something waiting.
+- **A bit of each.** Each show first gets its new minutes for that week, in tray order, while time lasts. For a show with a forecast, those are its episodes of that Monday to Sunday, both released and still forecast, so none between seasons. For any other they're its pace. The rest is shared evenly among those that still have something waiting.
+- **Odd minutes** go to the shows with the least waiting beyond their new minutes, and then to higher rows. For that order, this week's ticked minutes count as waiting.
 - **Cuts.** An episode that overruns its show's time is cut, and the show goes on from there in its next week.
 - **Ticking.** A tick also ticks that show's earlier lines, and unticking also unticks its later ones. A finished episode counts in "Already heard", and a part's minutes come off the backlog everywhere.
 - **Ticked lines** stay as they are until Monday, and use up this week's time and their show's share, whatever she changes. So a week's total can be more than its time, and an episode can have a ticked part and then another. Those of removed shows come last, in the directory's order, and those shows count for nothing in what's still waiting.
@@ -46,6 +47,7 @@ While a show is in the tray, the bold date on its card and its page says "on its
 
 - **A tray that doesn't fit as a whole gives no dates,** even for a show that would fit alone. Nor is there a date when episodes arrive exactly as fast as she listens.
 - **A seasonal show arrives at its average** from one premiere to the next, breaks included. If it outruns her only mid-season she still gets a date, by which she will have caught up at least once if it repeats its latest cycle. A later season may have put her behind again by that day. An overdue show is assumed to come back at its old pace, and a late season to start tomorrow.
+- **A season that takes most of her week can make the plan later than a date.** A date spreads her time evenly over the days, while the plan shares out each week by itself.
 - **A faster schedule is followed late.** The pace follows once that's the show's steady rhythm, which takes 8 to 12 waits. A seasonal show's is followed when its present run stops looking like a season, or after a whole cycle. Until then it's averaged with its slower past, so she may get a date that the new schedule outruns.
 - **A date has no margin.** It assumes that the show goes on as it has. If her time is close to the pace of an irregular show, such as Lab Accidents, the date can be years early, or never come.
 - **A holiday inside a season is a break** if it lasts three weeks, so it can become the usual break. The wait between seasons is then called overdue, and after a first season abandoned as soon as 120 days, even with a finale. No show in the catalog takes holidays.
@@ -96,7 +98,6 @@ The proofs go by a show's pace, which is an estimate of the minutes that it adds
 - Proved: that pace is above zero, unless the latest episode has no length. It's also no less than if the show put out only its shortest episode, each time after its longest wait. For a show without seasons that's its longest recent wait, and finding it is only tested.
 - Proved: "Catch up within a year" lists only shows whose date, on their own, is within a year. The weekly time that the tray suggests brings all its dates within a year, and the rest do fit without the show that it suggests dropping.
 - Only tested: how far back the average goes for a show without seasons, and so following a change of schedule; which episodes a forecast expects, and when; and turning a number of days into a calendar date. Tests compare the paces with what the made-up shows go on to release, and the dates with an hour-by-hour simulation and with generated seasonal shows.
-- Neither proved nor tested: that following Your plan meets the tray's dates. With "A bit of each" it can miss them by months, as REVIEWS.md shows.
 
 The tray's chart joins the dates with straight lines, so it doesn't show a season's rise.
 
@@ -106,7 +107,7 @@ The tray's chart joins the dates with straight lines, so it doesn't show a seaso
 
 **The plan never asks for more than her week has left, and leaves none of it unused while something is waiting.**
 - Proved: each of the eight weeks asks for exactly what her ticks have left of its minutes, or for all that's waiting if that's less. What a show has waiting starts as its backlog, falls by what's planned, and rises by its forecast or its pace. No show in her tray is left out, nor one with ticks.
-- Proved: given each show's pace, ticked minutes and waiting minutes, the time is shared as her approach says, to the minute.
+- Proved: given each show's new minutes, ticked minutes and waiting minutes, the time is shared as her approach says, to the minute.
 - Only tested: handing those figures to the sharing, listing each show once and in order, the two totals under a week, and finding the week's Monday.
 
 **Each show's lines go on exactly from where she is.**

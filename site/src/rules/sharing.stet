@@ -1,13 +1,22 @@
 // Shares a week's minutes among the shows.
 import ./plan { Approach }
 
-// `ticked` is what the show has already had of this week, and `waiting` is what it could still use.
-pub data Want { pace: Size, ticked: Size, waiting: Size }
+// `fresh` is the show's new minutes for this week, `ticked` is what it has already had of the week,
+// and `waiting` is what it could still use.
+pub data Want { fresh: Size, ticked: Size, waiting: Size }
 
-// Minutes go out in rounds, each from the top row down. This is the round in which a show gets its
-// nth of the week. Taken together, it gets its pace in round 0, and then a minute in each.
+// Minutes go out in rounds. This is the round in which a show gets its nth of the week. Taken
+// together, it gets its new minutes in round 0, and then a minute in each.
 spec fn round_of(nth: Int, want: Want, approach: Approach) -> Int {
-  if approach == :in_turn { 0 } else { max(0, nth - want.pace) }
+  if approach == :in_turn { 0 } else { max(0, nth - want.fresh) }
+}
+
+// Whether a round comes to the first of these rows no later than to the second. Round 0 goes from
+// the top. The others go from the least waiting beyond its new minutes, and then from the top.
+spec fn goes_first(i: Int, j: Int, wants: [Want], round: Int) -> Bool {
+  (some(a), some(b)) = (wants.get(i), wants.get(j)) else return false
+  lead = (b.ticked + b.waiting - b.fresh) - (a.ticked + a.waiting - a.fresh)
+  if round == 0 or lead == 0 { i <= j } else { lead > 0 }
 }
 
 // Whether no show got a minute out of its turn while another went short.
@@ -17,7 +26,7 @@ spec fn is_in_turn(shares: [Int], wants: [Want], approach: Approach) -> Bool {
       if shares[i] > 0 and shares[j] < short.waiting {
         last = round_of(served.ticked + shares[i], served, approach)
         next = round_of(short.ticked + shares[j] + 1, short, approach)
-        last < next or (last == next and i <= j)
+        last < next or (last == next and goes_first(i, j, wants, last))
       }
     }
   }
@@ -35,51 +44,37 @@ pub spec fn is_fair(shares: [Int], wants: [Want], time: Int, approach: Approach)
 pub fn share(wants: [Want], time: Size, approach: Approach) -> List<Int> {
   claim is_fair(result, wants, time, approach)
 
-  var shares = List.filled(wants.size, 0)
-  var left = min(time, wants.sum(it => it.waiting)), round = 0
-  while left > 0 {
-    invariant shares.sum() + left == min(time, wants.sum(it => it.waiting))
-    invariant left == 0 or every j, it in wants { shares[j] == due(it, round - 1, approach) }
-    invariant is_in_turn(shares, wants, approach)
+  // Time runs out in this round, so it's the only one whose order matters.
+  usable = min(time, wants.sum(it => it.waiting))
+  var round = 0
+  while wants.sum(it => it.due_by(round, approach)) < usable { round += 1 }
 
-    for i, want in wants {
-      invariant left >= 0 and shares.size == wants.size
-      invariant shares.sum() + left == min(time, wants.sum(it => it.waiting))
-      invariant every j, it in wants {
-        due(it, round - 1, approach)
-          <= shares[j]
-          <= due(it, if j < i { round } else { round - 1 }, approach)
-      }
-
-      invariant every j in 0..i {
-        shares[j] == due(wants[j], round, approach)
-          or (left == 0
-            and every k in j + 1..wants.size { shares[k] == due(wants[k], round - 1, approach) })
-      }
-
-      more = min(want.due_by(round, approach) - shares[i], left)
-      shares[i] += more
-      left -= more
-    }
-
-    round += 1
+  var shares = wants.map(it => it.due_by(round - 1, approach))
+  var left = usable - shares.sum()
+  for row in order_of(round, wants) {
+    more = min(wants[row].due_by(round, approach) - shares[row], left)
+    shares[row] += more
+    left -= more
   }
 
   shares
 }
 
-fn Want.due_by(self, round: Int, approach: Approach) -> Int {
-  match approach {
-    :in_turn => @waiting
-    :together => min(@waiting, max(0, @pace + round - @ticked))
-  }
+// A show's date counts on no other getting more of the spare time than it does until it's done.
+// So the odd minutes go to the shows that will be done soonest.
+fn order_of(round: Int, wants: [Want]) -> List<Int> {
+  rows = List.filled_by(wants.size, row => row)
+  if round == 0 { return rows }
+  rows.sorted_by(row => (wants[row].ticked + wants[row].waiting - wants[row].fresh, row))
 }
 
 // What a show should have by the end of a round, if the time lasts.
-spec fn due(want: Want, round: Int, approach: Approach) -> Int {
+fn Want.due_by(self, round: Int, approach: Approach) -> Int {
   if round < 0 { return 0 }
-  if approach == :in_turn { return want.waiting }
-  min(want.waiting, max(0, want.pace + round - want.ticked))
+  match approach {
+    :in_turn => @waiting
+    :together => min(@waiting, max(0, @fresh + round - @ticked))
+  }
 }
 
 // If she ticks some of a show's share, that much comes off it, and the others stay as they were.
@@ -94,7 +89,7 @@ pub proof fn ticking_moves_no_share(
   require at < before.size and after.size == before.size and minutes <= time
   require every i, want in before {
     moved = if i == at { minutes } else { 0 }
-    after[i].pace == want.pace
+    after[i].fresh == want.fresh
       and after[i].ticked == want.ticked + moved
       and after[i].waiting == want.waiting - moved
   }

@@ -63,6 +63,16 @@ fn expected_by(show: Show, today: Int, week: Int) -> Int {
   )
 }
 
+fn new_minutes(show: Show, today: Int, week: Int) -> Int {
+  if show.habits.forecast is none { return show.habits.minutes_a_week }
+  if week > 0 {
+    return expected_by(show, today, week) - expected_by(show, today, week - 1)
+  }
+
+  released = show.habits.episodes.filter(it => today - it.day <= (today - first_day) % 7)
+  released.sum(it => it.minutes) + expected_by(show, today, 0)
+}
+
 fn name_stretch(show: Show, from: Int, to: Int, mark: Str) -> List<Text> {
   var names = List<Text>()
   for i, episode in show.habits.episodes {
@@ -85,12 +95,15 @@ fn Model.plan(self, profile: Profile, shows: [Show]) -> List<List<Text>> {
     ends = shows.map(show => minutes_out(show) + expected_by(show, @today, week))
     starts = copy reached
     var had = List.filled_by(4, at => ticks.filter(it => it.at == at).sum(it => it.to - it.from))
+    fresh = shows.map(show => new_minutes(show, @today, week))
+    older = List.filled_by(4, at => ends[at] - starts[at] + had[at] - fresh[at])
     while had.sum() < profile.listener.minutes_a_week * profile.listener.speed / 100 {
       waiting = tray.filter(at => reached[at] < ends[at])
-      beyond_pace = List.filled_by(4, at => had[at] - shows[at].habits.minutes_a_week)
       next = match profile.approach {
         :in_turn => waiting.first()
-        :together => waiting.min_by(at => max(beyond_pace[at], -1))
+        :together if waiting.any(at => had[at] < fresh[at]) =>
+          waiting.first_where(at => had[at] < fresh[at])
+        :together => waiting.min_by(at => (had[at] - fresh[at], older[at]))
       }
 
       at = next else break

@@ -6,14 +6,23 @@ import ./lines { Line, Place, go_on_from, is_within, lines_from, minutes_left }
 import ./outlook { picks_in }
 import ./plan { Approach, Load }
 import ./profile { Profile, backlog }
+import ./rhythm { minutes_after }
 import ./sharing { Want, share }
 import ./show { Show }
 
 type Count = Int where it >= 1
 
 // A show as a week finds it. `at` is its position in the directory, and `waiting` is its minutes
-// that are unheard or expected, which don't include those that she has ticked.
-pub data Queue { at: Size, load: Load, place: Place, waiting: Size, ticked: List<Line> = [] }
+// that are unheard or expected, which don't include those that she has ticked. `fresh` is its new
+// minutes for the week, whether or not she has heard them.
+pub data Queue {
+  at: Size,
+  load: Load,
+  place: Place,
+  waiting: Size,
+  fresh: Size,
+  ticked: List<Line> = [],
+}
 
 // What a week asks her to play of a show: some lines, and then some minutes that aren't out yet.
 pub data Block { queue: Queue, lines: List<Line>, expected: Size }
@@ -74,6 +83,7 @@ spec fn follows(queue: Queue, before: Block, in_days: Int) -> Bool {
     and queue.place == before.queue.place.after(before.lines)
     and queue.waiting
       == before.queue.waiting - planned(before) + expected_in_week(queue.load, in_days)
+    and queue.fresh == expected_in_week(queue.load, in_days)
     and queue.ticked.is_empty()
 }
 
@@ -86,6 +96,13 @@ spec fn starts(queue: Queue, profile: Profile, show: Show, today: Day) -> Bool {
           == backlog(profile, show) + expected_in_week(queue.load, monday_of(today) - today)
         and queue.load.arriving == show.habits.minutes_a_week
         and queue.load.forecast == show.habits.forecast
+        and queue.fresh
+          == if queue.load.forecast is not none {
+            minutes_after(monday_of(today) - 1, show.habits.episodes)
+              + expected_in_week(queue.load, monday_of(today) - today)
+          } else {
+            show.habits.minutes_a_week
+          }
     } else {
       queue.waiting == 0 and queue.load.arriving == 0 and queue.load.forecast is none
     }
@@ -183,11 +200,14 @@ fn first_queues(profile: Profile, shows: [Show], today: Day) -> List<Queue> {
 
 fn queue_of(profile: Profile, shows: [Show], at: Size, load: Load, today: Day) -> Queue {
   monday = monday_of(today)
+  released = shows[at].habits.episodes.filter(it => it.day >= monday).sum(it => it.minutes)
+  expected = joining(load, monday - today)
   Queue {
     at,
     load,
     place: profile.place_in(shows[at]),
-    waiting: load.backlog + joining(load, monday - today),
+    waiting: load.backlog + expected,
+    fresh: if load.forecast is none { load.arriving } else { released + expected },
     ticked: profile.ticked(shows[at].id, monday),
   }
 }
@@ -206,11 +226,13 @@ fn joining(load: Load, in_days: Int) -> Int {
 fn Block.carry_over(self, in_days: Int) -> Queue {
   claim follows(result, self, in_days)
 
+  fresh = joining(@queue.load, in_days)
   Queue {
     at: @queue.at,
     load: @queue.load,
     place: @queue.place.after(@lines),
-    waiting: @queue.waiting - @asked() + joining(@queue.load, in_days),
+    waiting: @queue.waiting - @asked() + fresh,
+    fresh,
   }
 }
 
@@ -219,7 +241,7 @@ fn plan_week(queues: [Queue], shows: [Show], audio: Size, approach: Approach) ->
   claim result.map(it => it.queue) == queues and fills(result, audio)
   claim every block in result { goes_on(block, shows[block.queue.at]) }
 
-  wants = queues.map(it => Want { pace: it.load.arriving, ticked: it.used(), waiting: it.waiting })
+  wants = queues.map(it => Want { fresh: it.fresh, ticked: it.used(), waiting: it.waiting })
   shares = share(wants, max(0, audio - wants.sum(it => it.ticked)), approach)
   blocks = List.filled_by(queues.size, i => fill(queues[i], shows[queues[i].at], shares[i]))
   prove blocks.map(planned) == shares

@@ -56,9 +56,18 @@ test "a season's episodes join in the weeks that they're forecast for" {
 
 test "a bit of each gives a show its pace and half of the rest, if it can use that" {
   var profile = Profile { ..choosing(["small-wonders", lighthouse], 120), approach: :together }
-  expect told(plan(profile)[0]) == ["#1 0-17, #2 0-23, #3 0-26, #4 0-6", "#1 0-27, #2 0-21"]
+  expect told(plan(profile)[0]) == ["#1 0-17, #2 0-23, #3 0-26, #4 0-5", "#1 0-27, #2 0-22"]
   profile.heard["small-wonders"] = 216
   expect told(plan(profile)[0]) == ["#217 0-24", "#1 0-27, #2 0-29, #3 0-40"]
+}
+
+test "a bit of each clears a show in season by its date, which is the fifth Sunday" {
+  var profile = choosing(["salt-and-empire", "dice-and-daggers", "deep-field"], 240)
+  profile.approach = :together
+  profile.heard["salt-and-empire"] = 76
+  expect picks_in(profile, shows_on(march_1))[0].days == 34
+  fifth = plan(profile)[4].blocks[0]
+  expect fifth.asked() == fifth.queue.waiting
 }
 
 test "a long episode is spread over several weeks" {

@@ -59,7 +59,7 @@ test "the plan follows her approach" {
   expect texts(tab, 1, "h3") == ["Small Wonders"]
   tab.click("A bit of each")
   expect outline(tab, 1)
-    == "Small Wonders, 17 min, 23 min, 26 min, 6 min, {lighthouse}, 27 min, 21 min"
+    == "Small Wonders, 17 min, 23 min, 26 min, 5 min, {lighthouse}, 27 min, 22 min"
 }
 
 test "a tray that doesn't fit gets a plan, which says that she'll fall behind" {
