@@ -140,3 +140,12 @@ test "the card and the chart count no years where the row says it's over a centu
   tab.type("Listening time", "360")
   expect tab.texts(css(".burndown span")) == ["today", "all heard in 46 years"]
 }
+
+// She has 27 minutes left, and its next season is due on 31 March.
+test "between seasons, a card and a row give the day that she's caught up" {
+  tab = open_tab("/?q=tide&soon=true")
+  tab.store(:local, "profile", `{"tray":{"ids":["tide-tables"]},"heard":{"tide-tables":129}}`)
+  tab.type("Listening time", "15")
+  expect tab.texts(css(".catch-up b, .pick .when"))
+    == ["Caught up by 14 Mar 2027 on its own", "Caught up by 14 Mar 2027"]
+}

@@ -166,3 +166,13 @@ test "a finished show that she has heard doesn't wait for the shows above it" {
   expect tab.texts(css(".burndown b, .burndown span"))
     == ["80 h to hear", "today", "all heard in 5 months"]
 }
+
+test "a show between seasons holds up no row, though its pace still decides whether they fit" {
+  tab = open_tab("/")
+  saved = `{"tray":{"ids":["paper-trail","small-wonders"]},"heard":{"paper-trail":35,"small-wonders":216}}`
+  tab.store(:local, "profile", saved)
+  tab.type("Listening time", "30")
+  expect dates(tab) == ["Caught up by 12 Mar 2027", "Caught up by 8 May 2027"]
+  tab.type("Listening time", "15")
+  expect tab.is_visible("These don't fit together") and dates(tab) == ["No date", "No date"]
+}
