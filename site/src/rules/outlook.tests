@@ -64,8 +64,8 @@ type Week = Int where 1 <= it <= 16
 type Behind = Int where 0 <= it <= 12
 type Share = Int where 0 <= it <= 99
 
-// Whether her time covers, on some day up to this one, her backlog and all that has really come.
-fn catches_up(show: Seasons, today: Int, days: Int, backlog: Int, minutes_a_week: Int) -> Bool {
+// The first day, up to this one, on which her time covers her backlog and all that has really come.
+fn catches_up(show: Seasons, today: Int, days: Int, backlog: Int, minutes_a_week: Int) -> Int? {
   var owed = backlog
   for passed in 0..=days {
     since_premiere = (today + passed) % show.cycle()
@@ -73,15 +73,15 @@ fn catches_up(show: Seasons, today: Int, days: Int, backlog: Int, minutes_a_week
       owed += 40 * run(0, show.size, apart: show.apart).count(it => it == since_premiere)
     }
 
-    if passed * minutes_a_week >= owed * 7 { return true }
+    if passed * minutes_a_week >= owed * 7 { return passed }
   }
 
-  false
+  none
 }
 
 // The show goes on just as it has. Today is anywhere in its latest season, or in the break after
 // it.
-test "a seasonal show keeps its promised date" (
+test "a seasonal show's date is the day that she catches up" (
   show: Seasons,
   share: Share,
   week: Week,
@@ -97,7 +97,9 @@ test "a seasonal show keeps its promised date" (
   promised = profile.days_alone(listed)
   expect picks_in(profile, [listed]).map(it => it.days) == [promised]
   expect (promised is none) == ((40 * show.size * 7).ceil_div(show.cycle()) >= week * 15)
-  if promised is some(days) { expect catches_up(show, today, days, left * 40, week * 15) }
+  if promised is some(days) {
+    expect catches_up(show, today, days, left * 40, week * 15) == days
+  }
 }
 
 test "a part that she has heard comes off the backlog, unless no episode has such a part" {

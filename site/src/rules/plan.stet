@@ -67,15 +67,9 @@ spec fn outlasts_seasons(days: Int, listener: Listener, backlog: Int, loads: [Lo
   is_enough(days, listener, backlog + loads.sum(it => seasonal(it, days)), loads.sum(even))
 }
 
-// Whether she has caught up by then on both reckonings. A new season may since have put her behind.
-spec fn is_caught_up(days: Int, listener: Listener, backlog: Int, loads: [Load]) -> Bool {
-  is_enough(days, listener, backlog, loads.sum(it => it.arriving))
-    and any day in 0..=days { outlasts_seasons(day, listener, backlog, loads) }
-}
-
 pub spec fn is_first_caught_up(days: Int, listener: Listener, backlog: Int, loads: [Load]) -> Bool {
-  is_caught_up(days, listener, backlog, loads)
-    and not is_caught_up(days - 1, listener, backlog, loads)
+  outlasts_seasons(days, listener, backlog, loads)
+    and every day in 0..days { not outlasts_seasons(day, listener, backlog, loads) }
 }
 
 spec fn is_spent(load: Load) -> Bool { load.backlog == 0 and load.arriving == 0 }

@@ -12,11 +12,8 @@ proof fn year_is_enough(loads: [Load], first: [Load], backlog: Int, listener: Li
   require first.size <= loads.size and first == loads[..first.size]
   require 0 <= backlog <= loads.sum(it => it.backlog)
   require listener.minutes_a_week >= minutes_to_finish_in_a_year(loads, listener.speed)
-  claim every days in 364..=Int.max_value() { is_caught_up(days, listener, backlog, first) }
+  claim outlasts_seasons(364, listener, backlog, first)
 
-  prove first.sum(it => it.arriving) <= loads.sum(it => it.arriving)
   prove first.sum(even) <= loads.sum(even)
   prove first.sum(it => seasonal(it, 364)) <= loads.sum(it => seasonal(it, 364))
-  prove outlasts_seasons(364, listener, backlog, first)
-  prove is_enough(364, listener, backlog, first.sum(it => it.arriving))
 }
