@@ -41,12 +41,12 @@ The page is written in Stet, whose pages are experimental and have been tried mo
 - **Moving "Already heard"** forgets that show's part-heard minutes and this week's ticks.
 - The plan gives no catch-up dates. It says that she'll fall behind whenever the tray doesn't fit.
 
-While a show is in the tray, the bold date on its card and its page says "on its own", and the small line under it doesn't. "You're caught up" says it too, if the tray's row says otherwise. A wait of over a century is never given in years.
+While a show is in the tray, the bold date on its card and its page says "on its own", and the small line under it doesn't. "You're caught up" says it too, if the tray's row says otherwise. A wait of over a century is never given in years. The tray suggests no more time if its dates are already less than 52 weeks away.
 
 ## Limits
 
 - **A tray that doesn't fit as a whole gives no dates,** even for a show that would fit alone. Nor is there a date when episodes arrive exactly as fast as she listens.
-- **A seasonal show arrives at its average** from one premiere to the next, breaks included. If it outruns her only mid-season she still gets a date, by which she will have caught up at least once if it repeats its latest cycle. A later season may have put her behind again by that day. An overdue show is assumed to come back at its old pace, and a late season to start tomorrow.
+- **Whether a seasonal show fits goes by its average** from one premiere to the next, breaks included. If it outruns her only mid-season she still gets a date, which is the first day that she's caught up if it repeats its latest cycle. A later season may put her behind again. An overdue show is assumed to come back at its old pace, and a late season to start tomorrow.
 - **A season that takes most of her week can make the plan later than a date.** A date spreads her time evenly over the days, while the plan shares out each week by itself.
 - **A faster schedule is followed late.** The pace follows once that's the show's steady rhythm, which takes 8 to 12 waits. A seasonal show's is followed when its present run stops looking like a season, or after a whole cycle. Until then it's averaged with its slower past, so she may get a date that the new schedule outruns.
 - **A date has no margin.** It assumes that the show goes on as it has. If her time is close to the pace of an irregular show, such as Lab Accidents, the date can be years early, or never come.
@@ -92,7 +92,7 @@ The proofs are about the functions in site/src/rules/, for every input on which 
 
 The proofs go by a show's pace, which is an estimate of the minutes that it adds in a week. A show that turns out faster than its pace can still get a date.
 - Proved: a show on its own gets a date just when she hears more in a week than its pace. A tray's shows get dates just when she hears more than their paces together.
-- Proved: the date is the later of two days. One is when her time first covers the backlog and the new episodes, if they come evenly at their paces. The other is when it first does so if seasons come as forecast. A later season may have put her behind again by the date. A show with nothing to hear and nothing to come is caught up at once.
+- Proved: the date is the first day on which her time covers the backlog and the new episodes, with seasons coming as forecast and other shows evenly at their paces. A show with nothing to hear and nothing to come is caught up at once.
 - Proved: with "One at a time", a row's date counts its own show and those above it. With "A bit of each", it counts every show's new episodes, and each show's backlog up to the size of its own. Each row's backlog, pace and forecast are its own show's.
 - Proved: a show that's releasing, on a break or overdue has a pace that's the weekly average of its latest episodes, rounded up. Any other show is expected to add nothing. With seasons, the average covers as many days as lay between its last two premieres, and the show has a forecast. Without them it covers 40 weeks at most.
 - Proved: that pace is above zero, unless the latest episode has no length. It's also no less than if the show put out only its shortest episode, each time after its longest wait. For a show without seasons that's its longest recent wait, and finding it is only tested.

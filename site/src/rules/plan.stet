@@ -102,7 +102,8 @@ pub fn days_to_catch_up(loads: [Load], at: Size, listener: Listener, approach: A
 
   // She's never promised a day by which she couldn't have heard that show.
   claim if result is some(days) {
-    days >= 0 and is_enough(days, listener, loads[at].backlog, loads[at].arriving)
+    load = loads[at]
+    days >= 0 and is_enough(days, listener, load.backlog + seasonal(load, days), even(load))
   }
 
   // Whatever else is in her tray, she doesn't wait for a show that has nothing left to give her.
@@ -124,8 +125,7 @@ pub fn days_to_catch_up(loads: [Load], at: Size, listener: Listener, approach: A
   }
 }
 
-// The average would promise a day in the midst of a season that outruns her, and the forecast alone
-// would count on a break that may not come. So this is the later of the two.
+// Each try allows for the episodes that were due by the one before, until no more have come.
 fn days_through_seasons(backlog: Int, loads: [Load], listener: Listener) -> Int {
   require backlog >= 0 and fits(loads, listener)
   claim result >= 0 and is_first_caught_up(result, listener, backlog, loads)
@@ -148,7 +148,7 @@ fn days_through_seasons(backlog: Int, loads: [Load], listener: Listener) -> Int 
   }
 
   prove outlasts_seasons(days, listener, backlog, loads)
-  max(days, days_to_clear(backlog, loads.sum(it => it.arriving), listener))
+  days
 }
 
 fn days_to_clear(backlog: Int, arriving: Int, listener: Listener) -> Int {

@@ -83,11 +83,11 @@ fn seasonal(backlog: Size, in_days: Size) -> Load {
   }
 }
 
-// She hears ten minutes a day, of which seven are spare on average.
+// She hears ten minutes a day.
 test "a season puts off her date only if it comes before she has caught up" {
   listener = Listener { minutes_a_week: 70 }
   expect all_days([seasonal(140, 14)], listener, :in_turn) == [some(44)]
-  expect all_days([seasonal(140, 15)], listener, :in_turn) == [some(20)]
+  expect all_days([seasonal(140, 15)], listener, :in_turn) == [some(14)]
 }
 
 test "one show's season puts off each show that shares her time with it" {

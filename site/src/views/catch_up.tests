@@ -19,15 +19,17 @@ fn past_cycle(recipe: Recipe) -> List<Int> {
     .map(day => episodes.filter(it => it.day == day).sum(it => it.minutes))
 }
 
-// Counts the days until her listening has covered the backlog and all that has come since, both at
-// the show's pace and by repeating its past cycle.
+// Counts the days until her listening has covered the backlog and all that has come since, by
+// repeating the show's past cycle if it has one, and otherwise at its pace.
 fn plain_promise(backlog: Int, pace: Int, cycle: [Int], minutes: Int, speed: Int) -> Text {
   if pace * 100 >= minutes * speed { return "You'd never gain on it" }
-  var owed = backlog, has_outlasted = false
+  var sevenths_owed = backlog * 7
   for days in 0..=100 * 365 {
-    if days > 0 and not cycle.is_empty() { owed += cycle[(days - 1) % cycle.size] }
-    if days * minutes * speed >= owed * 700 { has_outlasted = true }
-    if not has_outlasted or days * minutes * speed < (backlog * 7 + days * pace) * 100 { continue }
+    if days > 0 {
+      sevenths_owed += if cycle.is_empty() { pace } else { 7 * cycle[(days - 1) % cycle.size] }
+    }
+
+    if days * minutes * speed < sevenths_owed * 100 { continue }
     if days == 0 { return "You're caught up" }
     date = time.Date.from_day_number(today + days)
     return "Caught up by {date.day} {time.month_names[date.month - 1][..3]} {date.year}"

@@ -108,6 +108,16 @@ test "the suggested time gets her done within a year" {
   expect dates(tab) == ["Caught up by 21 Feb 2028"]  // That's 357 days, at 337 minutes a week.
 }
 
+test "no more time is suggested if she'll be done before the next season" {
+  tab = open_tab("/shows/tide-tables")
+  tab.click("Add Tide Tables")
+  tab.type("Listening time", "15")
+  tab.type("Already heard", "128")
+  expect dates(tab) == ["Caught up by 28 Mar 2027"] and tab.count(css(".fit button")) == 0
+  tab.type("Already heard", "100")
+  expect tab.texts(css(".fit button")) == ["Listen 30 min a week to be done within a year"]
+}
+
 test "a second press takes a show out again" {
   tab = with_tray(["Ferment", "Hedgerow"])
   tab.click("In tray: Ferment")
