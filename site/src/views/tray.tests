@@ -186,3 +186,24 @@ test "a show between seasons holds up no row, though its pace still decides whet
   tab.type("Listening time", "15")
   expect tab.is_visible("These don't fit together") and dates(tab) == ["No date", "No date"]
 }
+
+// They add 20 and 17 minutes a week, and she hears 37 and a half.
+test "shows don't fit by a fraction of a minute that the plan never gives her" {
+  tab = open_tab("/plan")
+  saved =
+    `{"tray":{"ids":["ferment","two-dads-no-plan"]},"heard":{"ferment":118,"two-dads-no-plan":55}}`
+  tab.store(:local, "profile", saved)
+  tab.type("Listening time", "30")
+  tab.click("1.25×")
+  expect tab.texts(css(".fit h3, .fit p"))
+    == ["These don't fit together", "New episodes alone take 30 min a week, and you have 30 min."]
+  expect dates(tab) == ["No date", "No date"]
+  expect tab.has_text(css(".plan .alert"), "You'll fall behind.")
+}
+
+test "a date goes by her week in whole minutes" {
+  tab = with_tray(["The Lighthouse Tapes"])
+  tab.type("Listening time", "15")
+  tab.click("1.25×")  // At 18 minutes a week, 1,126 take 438 days.
+  expect dates(tab) == ["Caught up by 12 May 2028"]
+}
