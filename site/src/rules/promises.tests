@@ -1,7 +1,7 @@
 // Follows the plan with drawn trays, to see whether it keeps what the tray promises.
 import ../catalog/catalog { shows_on }
 import ./outlook { picks_in }
-import ./plan { Approach, Listener }
+import ./plan { Approach, Listener, Speed }
 import ./profile { Profile }
 import ./show { Show }
 import ./weeks { Block, weeks_for }
@@ -25,13 +25,13 @@ fn choosing(chosen: Chosen, shows: [Show], approach: Approach) -> Profile {
 }
 
 // The least time that gives her dates leaves the fewest minutes to share, so each of them counts.
-fn with_least_time(take profile: Profile, shows: [Show]) -> Profile {
+fn with_least_time(take profile: Profile, shows: [Show], speed: Speed) -> Profile {
   for minutes_a_week in 15..=1200 {
-    profile.listener = Listener { minutes_a_week }
+    profile.listener = Listener { minutes_a_week, speed }
     if picks_in(profile, shows)[0].days is not none { return profile }
   }
 
-  panic("20 hours cover any six shows")
+  panic("20 hours cover any six shows, at any speed")
 }
 
 fn left_over(block: Block) -> Int {
@@ -41,12 +41,13 @@ fn left_over(block: Block) -> Int {
 test "without seasons, the plan clears each show by the Sunday of its date's week" (
   chosen: Chosen,
   approach: Approach,
+  speed: Speed,
   day: DayOfYear,
 ) {
   set_time_limit(120s)
   today = march_1 + day
   shows = shows_on(today).filter(it => it.habits.forecast is none)
-  profile = with_least_time(choosing(chosen, shows, approach), shows)
+  profile = with_least_time(choosing(chosen, shows, approach), shows, speed)
   due = picks_in(profile, shows).map(it => (day % 7 + (it.days else panic("they fit"))) / 7)
   weeks = weeks_for(profile, shows, today, count: 1 + (due.max() else 0))
   for row, week in due { expect left_over(weeks[week].blocks[row]) == 0 }
@@ -54,16 +55,17 @@ test "without seasons, the plan clears each show by the Sunday of its date's wee
 
 test "a bit of each lets no show fall further behind in a week that has time for all that's new" (
   chosen: Chosen,
+  speed: Speed,
   day: DayOfYear,
 ) {
   set_time_limit(120s)
   shows = shows_on(march_1 + day)
-  profile = with_least_time(choosing(chosen, shows, :together), shows)
+  profile = with_least_time(choosing(chosen, shows, :together), shows, speed)
   weeks = weeks_for(profile, shows, march_1 + day, count: 52)
   for number in 1..weeks.size {
     (before, blocks) = (weeks[number - 1].blocks, weeks[number].blocks)
     added = blocks.sum(it => it.queue.waiting) - before.sum(left_over)
-    if added > profile.listener.minutes_a_week { continue }
+    if added * 100 > profile.listener.minutes_a_week * speed { continue }
     for row, block in blocks { expect left_over(block) <= left_over(before[row]) }
   }
 }
