@@ -30,7 +30,7 @@ The page is written in Stet, whose pages are experimental and have been tried mo
 
 ## Your plan
 
-- **Weeks.** The plan has this week and the next seven, Monday to Sunday. Each has her time multiplied by her speed, rounded down to minutes of audio. This week has all of that, whatever the day, and unused time isn't carried over.
+- **Weeks.** The plan has this week and the next seven, Monday to Sunday. Each has her time multiplied by her speed, rounded down to minutes of audio. Fit, dates and the tray's suggestions go by the same figure. This week has all of that, whatever the day, and unused time isn't carried over.
 - **What's waiting.** A show's unheard episodes come oldest first, and its expected minutes behind them, as one line a week that can't be ticked. A seasonal show's join in the week that they're forecast for. Any other show adds its pace each week, from next week on.
 - **One at a time.** The top show takes all that it has waiting, then the next, while time lasts.
 - **A bit of each.** Each show first gets its new minutes for that week, in tray order, while time lasts. For a show with a forecast, those are its episodes of that Monday to Sunday, both released and still forecast, so none between seasons. For any other they're its pace. The rest is shared evenly among those that still have something waiting.
@@ -91,7 +91,7 @@ The proofs are about the functions in site/src/rules/, for every input on which 
 **No catch-up date is given when new episodes would arrive faster than she listens.**
 
 The proofs go by a show's pace, which is an estimate of the minutes that it adds in a week. A show that turns out faster than its pace can still get a date.
-- Proved: a show on its own gets a date just when she hears more in a week than its pace. A tray's shows get dates just when she hears more than their paces together.
+- Proved: a show on its own gets a date just when she hears more in a week, in whole minutes, than its pace. A tray's shows get dates just when she hears more than their paces together.
 - Proved: the date is the first day on which her time covers the backlog and the new episodes, with seasons coming as forecast and other shows evenly at their paces. A show with nothing to hear and nothing to come is caught up at once.
 - Proved: with "One at a time", a row's date counts its own show and those above it. With "A bit of each", it counts every show's new episodes, and each show's backlog up to the size of its own. Each row's backlog, pace and forecast are its own show's.
 - Proved: a show that's releasing, on a break or overdue has a pace that's the weekly average of its latest episodes, rounded up. Any other show is expected to add nothing. With seasons, the average covers as many days as lay between its last two premieres, and the show has a forecast. Without them it covers 40 weeks at most.

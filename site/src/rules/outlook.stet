@@ -1,5 +1,5 @@
 // What the tray shows: whether its shows fit together, and when she'd catch up with each.
-import ./plan { Listener, Load, days_to_catch_up, fits, is_her_day }
+import ./plan { Listener, Load, days_to_catch_up, fits, is_her_day, whole_minutes }
 import ./profile { Profile, backlog, outruns_her }
 import ./show { Show }
 
@@ -8,13 +8,13 @@ pub data Pick { key id: Text, name: Text, at: Size, load: Load, days: Int? = non
 
 // An id that the directory no longer has is passed over.
 pub fn picks_in(profile: Profile, shows: [Show]) -> List<Pick> {
-  spec audio = profile.listener.minutes_a_week * profile.listener.speed
+  spec audio = whole_minutes(profile.listener)
   claim every pick in result {
     pick.at < shows.size and pick.load.arriving == shows[pick.at].habits.minutes_a_week
   }
 
   claim every pick in result {
-    (pick.days is none) == (result.sum(it => it.load.arriving) * 100 >= audio)
+    (pick.days is none) == (result.sum(it => it.load.arriving) >= audio)
   }
 
   claim if (any pick in result { outruns_her(profile, shows[pick.at]) }) {
@@ -53,8 +53,7 @@ pub fn picks_in(profile: Profile, shows: [Show]) -> List<Pick> {
 }
 
 spec fn fit_without(dropped: Pick, picks: [Pick], listener: Listener) -> Bool {
-  picks.filter(it => it.id != dropped.id).sum(it => it.load.arriving) * 100
-    < listener.minutes_a_week * listener.speed
+  picks.filter(it => it.id != dropped.id).sum(it => it.load.arriving) < whole_minutes(listener)
 }
 
 // Returns the lightest show whose removal would let the others fit, if there's one.

@@ -45,21 +45,23 @@ pub table Approach | label: Str {
 
 pub Approach is Json
 
-// The audio that she hears in a week beyond what arrives. It's in hundredths of a minute, so that
-// nothing is rounded at any speed.
-fn spare(listener: Listener, arriving: Int) -> Int {
-  listener.minutes_a_week * listener.speed - arriving * 100
+// Her week in minutes of audio, for the claims. The plan never gives her a fraction of one.
+pub spec fn whole_minutes(listener: Listener) -> Int {
+  listener.minutes_a_week * listener.speed / 100
 }
 
+// The audio that she hears in a week beyond what arrives.
+fn spare(listener: Listener, arriving: Int) -> Int { listener.audio_a_week() - arriving }
+
 pub fn fits(loads: [Load], listener: Listener) -> Bool {
-  claim result == (loads.sum(it => it.arriving) * 100 < listener.minutes_a_week * listener.speed)
+  claim result == (loads.sum(it => it.arriving) < whole_minutes(listener))
 
   spare(listener, loads.sum(it => it.arriving)) > 0
 }
 
 // Whether so many days of her listening cover a backlog, and all that arrives in those days too.
 spec fn is_enough(days: Int, listener: Listener, backlog: Int, arriving: Int) -> Bool {
-  days * listener.minutes_a_week * listener.speed >= (7 * backlog + days * arriving) * 100
+  days * whole_minutes(listener) >= 7 * backlog + days * arriving
 }
 
 // The same, with each season's episodes counted on the days when they're expected.
@@ -98,7 +100,7 @@ pub spec fn is_her_day(
 pub fn days_to_catch_up(loads: [Load], at: Size, listener: Listener, approach: Approach) -> Int? {
   require at < loads.size
   spec arriving = loads.sum(it => it.arriving)
-  claim (result is none) == (arriving * 100 >= listener.minutes_a_week * listener.speed)
+  claim (result is none) == (arriving >= whole_minutes(listener))
 
   // She's never promised a day by which she couldn't have heard that show.
   claim if result is some(days) {
@@ -156,7 +158,7 @@ fn days_to_clear(backlog: Int, arriving: Int, listener: Listener) -> Int {
   claim result >= 0 and is_enough(result, listener, backlog, arriving)
   claim not is_enough(result - 1, listener, backlog, arriving)
 
-  (backlog * 700).ceil_div(spare(listener, arriving))
+  (backlog * 7).ceil_div(spare(listener, arriving))
 }
 
 // A year may hold more than its share of a show's seasons.
@@ -170,10 +172,10 @@ fn minutes_in_a_year(loads: [Load]) -> Int {
 // Returns the weekly time, in whole steps, that would catch her up with them all within a year.
 pub fn minutes_to_finish_in_a_year(loads: [Load], speed: Speed) -> Int {
   spec needed = loads.sum(it => it.backlog) + minutes_in_a_year(loads)
-  claim 52 * result * speed > needed * 100 >= 52 * (result - minutes_step) * speed
+  claim 52 * (result * speed / 100) > needed >= 52 * ((result - minutes_step) * speed / 100)
 
-  audio = loads.sum(it => it.backlog) + minutes_in_a_year(loads)
-  (audio * 100 / (52 * speed * minutes_step) + 1) * minutes_step
+  audio_a_week = (loads.sum(it => it.backlog) + minutes_in_a_year(loads)) / 52 + 1
+  (audio_a_week * 100).ceil_div(speed * minutes_step) * minutes_step
 }
 
 // The time that's suggested does what it says, for every show and either approach.
@@ -187,8 +189,11 @@ pub proof fn suggested_time_is_enough(loads: [Load], at: Size, listener: Listene
   year_is_enough(loads, loads, loads.sum(it => min(it.backlog, loads[at].backlog)), listener)
 }
 
-// Returns the minutes that so much audio takes her, rounded up.
-pub fn Listener.time_for(self, audio: Int) -> Int { (audio * 100).ceil_div(@speed) }
+// Returns the minutes that so much audio takes her, rounded up. A week's audio takes all of her
+// week, even if rounding it down has left a minute over.
+pub fn Listener.time_for(self, audio: Int) -> Int {
+  if audio == @audio_a_week() { @minutes_a_week } else { (audio * 100).ceil_div(@speed) }
+}
 
 // Returns the minutes of audio that she hears in a week, rounded down.
 pub fn Listener.audio_a_week(self) -> Size { @minutes_a_week * @speed / 100 }

@@ -74,6 +74,18 @@ test "the time to finish in a year is a whole number of quarter hours" {
   expect minutes_to_finish_in_a_year(loads, 200) == 90
 }
 
+// A quarter of an hour at 1.25× is 18 whole minutes, and 52 weeks of those make 936.
+test "the time to finish in a year counts on no fraction of a minute" {
+  expect minutes_to_finish_in_a_year([Load { backlog: 935, arriving: 0 }], 125) == 15
+  expect minutes_to_finish_in_a_year([Load { backlog: 940, arriving: 0 }], 125) == 30
+}
+
+test "shows that don't fit are never said to take less time than she has" {
+  listener = Listener { minutes_a_week: 45, speed: 75 }
+  expect not fits([Load { backlog: 0, arriving: 33 }], listener)
+  expect [32, 33, 34].map(it => listener.time_for(it)) == [43, 45, 46]
+}
+
 // Every 100 days, this brings 300 minutes at once.
 fn seasonal(backlog: Size, in_days: Size) -> Load {
   Load {

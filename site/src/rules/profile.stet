@@ -3,7 +3,7 @@ import json { Json }
 import ./feed { Day }
 import ./habits { slowest_wait }
 import ./lines { Line, Place, is_within }
-import ./plan { Approach, Listener, Load, days_to_catch_up, is_first_caught_up }
+import ./plan { Approach, Listener, Load, days_to_catch_up, is_first_caught_up, whole_minutes }
 import ./rhythm { shortest_minutes }
 import ./show { Show, episodes_left }
 import ./status { GiveUp }
@@ -36,15 +36,13 @@ pub spec fn backlog(profile: Profile, show: Show) -> Int {
 // Whether she hears no more than the show's shortest episode in its longest wait. This goes by the
 // episodes, and not by the pace that was worked out from them.
 pub spec fn outruns_her(profile: Profile, show: Show) -> Bool {
-  claim if result {
-    show.habits.minutes_a_week * 100 >= profile.listener.minutes_a_week * profile.listener.speed
-  }
+  claim if result { show.habits.minutes_a_week >= whole_minutes(profile.listener) }
 
-  audio = profile.listener.minutes_a_week * profile.listener.speed
+  audio = whole_minutes(profile.listener)
   wait = slowest_wait(show.habits)
   show.habits.status is :releasing | :on_break | :overdue
     and wait > 0
-    and shortest_minutes(show.habits.episodes) * 7 * 100 >= audio * wait
+    and shortest_minutes(show.habits.episodes) * 7 >= audio * wait
 }
 
 pub fn Profile.heard_of(self, show: Show) -> Size {
@@ -162,8 +160,7 @@ pub fn Profile.load_of(self, show: Show) -> Load {
 
 // Returns the days that she'd take to catch up if she listened to nothing else.
 pub fn Profile.days_alone(self, show: Show) -> Int? {
-  claim (result is none)
-    == (show.habits.minutes_a_week * 100 >= @listener.minutes_a_week * @listener.speed)
+  claim (result is none) == (show.habits.minutes_a_week >= whole_minutes(@listener))
   claim if outruns_her(self, show) { result is none }
   claim if result is some(days) {
     is_first_caught_up(days, @listener, backlog(self, show), [@load_of(show)])

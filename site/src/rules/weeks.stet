@@ -4,7 +4,7 @@ import ./feed { Day }
 import ./forecast { expected_within }
 import ./lines { Line, Place, go_on_from, is_within, lines_from, minutes_left }
 import ./outlook { picks_in }
-import ./plan { Approach, Load }
+import ./plan { Approach, Load, whole_minutes }
 import ./profile { Profile, backlog }
 import ./rhythm { minutes_after }
 import ./sharing { Want, share }
@@ -109,7 +109,7 @@ spec fn starts(queue: Queue, profile: Profile, show: Show, today: Day) -> Bool {
 }
 
 pub fn weeks_for(profile: Profile, shows: [Show], today: Day, count: Count = 8) -> List<Week> {
-  spec audio = profile.listener.minutes_a_week * profile.listener.speed / 100
+  spec audio = whole_minutes(profile.listener)
   claim result.size == count and every n, week in result { week.monday == monday_of(today) + 7 * n }
 
   // No week asks for more than her ticks have left, or leaves any unused while something waits.

@@ -22,14 +22,15 @@ fn past_cycle(recipe: Recipe) -> List<Int> {
 // Counts the days until her listening has covered the backlog and all that has come since, by
 // repeating the show's past cycle if it has one, and otherwise at its pace.
 fn plain_promise(backlog: Int, pace: Int, cycle: [Int], minutes: Int, speed: Int) -> Text {
-  if pace * 100 >= minutes * speed { return "You'd never gain on it" }
+  audio = minutes * speed / 100
+  if pace >= audio { return "You'd never gain on it" }
   var sevenths_owed = backlog * 7
   for days in 0..=100 * 365 {
     if days > 0 {
       sevenths_owed += if cycle.is_empty() { pace } else { 7 * cycle[(days - 1) % cycle.size] }
     }
 
-    if days * minutes * speed < sevenths_owed * 100 { continue }
+    if days * audio < sevenths_owed { continue }
     if days == 0 { return "You're caught up" }
     date = time.Date.from_day_number(today + days)
     return "Caught up by {date.day} {time.month_names[date.month - 1][..3]} {date.year}"

@@ -43,8 +43,8 @@ table headline(does_fit: Bool, count: Int) -> Str {
 
 // The bar is her week, with a piece for each show's new episodes. Any excess runs past a mark.
 view Budget() {
-  whole = F64(max(@upkeep, @listener.minutes_a_week) * @listener.speed) / 100.0
-  hers = F64(@listener.minutes_a_week * @listener.speed) / 100.0
+  hers = F64(@listener.audio_a_week())
+  whole = max(hers, F64(@loads.sum(load => load.arriving)))
 
   <div class="budget" aria-hidden="true">
     for pick in mine.picks if pick.load.arriving > 0 {
