@@ -46,6 +46,12 @@ test "a seasonal show is never doubted once it has had one break" {
   for date in day("2023-06-01")..day("2027-01-08") by 3 { expect study(feed, date).is_active() }
 }
 
+test "Paper Trail is dependable from the day that it comes back from its third break" {
+  feed = feed_on(named("Paper Trail"), "2027-01-08")
+  expect not study(feed, day("2024-10-10")).is_dependable()
+  expect study(feed, day("2024-10-11")).is_dependable()
+}
+
 test "no silence that a show came back from is marked as abandoned" {
   give_up = each(GiveUp.all)
   for recipe in recipes() {

@@ -33,7 +33,7 @@ fn names(tab: BrowserTab) -> List<Text> { tab.texts(css("article h2")) }
 test "each shelf lists its own shows" {
   tab = open_tab("/")
   expect tab.texts(css(".shelves button"))
-    == ["All 26", "Active 16", "Dependable 13", "Finished 3", "Gone quiet 6"]
+    == ["All 26", "Active 16", "Dependable 14", "Finished 3", "Gone quiet 6"]
   tab.click("Finished 3")
   expect names(tab) == ["The Lighthouse Tapes", "Ten Cities", "Eighty Suppers"]
   tab.click("Gone quiet 6")
@@ -47,7 +47,8 @@ test "each shelf lists its own shows" {
   ]
   tab.click("Active 16")
   expect names(tab).has("Tide Tables") and names(tab).has("Two Dads, No Plan")
-  tab.click("Dependable 13")
+  tab.click("Dependable 14")
+  expect tab.texts(css("#card-paper-trail .tags span")).has("Dependable")
   expect names(tab).has("Tide Tables") and not names(tab).has("Two Dads, No Plan")
 }
 

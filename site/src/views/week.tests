@@ -137,7 +137,7 @@ test "at 4 months, a show on its usual break is still active" {
   tab.type("Give up after", "4 months")
   expect tab.is_visible("A show's usual break is never cut short.")
   expect badge(tab, "tide-tables") == "On a break" and badge(tab, "owl-hours") == "Abandoned"
-  expect tab.texts(css(".shelves small")) == ["26", "16", "13", "3", "6"]
+  expect tab.texts(css(".shelves small")) == ["26", "16", "14", "3", "6"]
 }
 
 // A year of 90 minutes a week clears Owl Hours' 66 hours, but not with 24 more minutes each week.
