@@ -164,6 +164,18 @@ test "a dependable show is active, punctual, and old enough to tell" {
   expect not study(Feed.of(episodes_on(skips_three)), 110).is_dependable()
 }
 
+test "a show that runs like clockwork is dependable once there's enough to go by" (show: Seasons) {
+  if not show.has_clear_breaks() { return }
+  waits = if show.apart == 0 { 0 } else { (show.size - 1) * show.count }
+  is_enough = if waits == 0 { show.count - 1 >= 3 } else { waits >= 8 }
+  (feed, finale) = (Feed.of(show.releases()), show.count * show.cycle() - show.rest)
+  for silence in [0, Int(show.rest)] {
+    expect study(feed, finale + silence).is_dependable() == is_enough
+  }
+
+  expect not study(feed, finale + show.rest + 22).is_dependable()
+}
+
 test "numbered parts make a serial, unless they're the exception" {
   expect titled(["Chapter 1: A", "Chapter 2: B", "Your letters"]).parts.order() == :in_order
   expect titled(["A, part 1", "A, part 2", "B, part 1", "B, part 2"]).parts.order() == :by_season
