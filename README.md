@@ -137,7 +137,7 @@ Dependability, listening order, searching by words and the order of a sorted lis
 | Overdue | On Automatic, silent for at most one and a half times its longest silence or allowed break, or 120 days if that's more. After that, it's abandoned. |
 | Abandoned | With a number of months, silent for longer than those, and than any silence that it has come back from. That also ends a break. |
 | Finished | Its latest episode is titled as a series finale. |
-| Dependable | Releasing or on a break, with five in six recent waits on time, at least eight waits to go by, and breaks of similar length. |
+| Dependable | Releasing or on a break, with five in six recent waits on time, at least eight waits to go by, and breaks of similar length. A show with no waits inside its seasons has to have come back from at least three breaks of similar length. |
 | In order | Most titles are numbered parts or chapters. If the numbers start over, each story stands alone. |
 
 ## The code

@@ -184,12 +184,13 @@ pub proof fn choice_only_moves_the_limit(feed: Feed, day: Day, give_up: GiveUp) 
 
 pub fn Habits.is_active(self) -> Bool { @status is :releasing | :on_break }
 
-// An active show is dependable if five in six of its latest episodes came on time, and its breaks
-// are alike. It takes eight gaps to tell.
+// An active show is dependable if its breaks are alike, and five in six of its latest episodes came
+// on time. It takes eight gaps to tell, or three breaks if each season comes all at once.
 pub fn Habits.is_dependable(self) -> Bool {
-  beat = @rhythm.beat else return false
-  @is_active()
-    and beat.out_of >= 8
-    and beat.on_time * 6 >= beat.out_of * 5
-    and @rhythm.has_even_breaks()
+  is_punctual = match @rhythm.beat {
+    some(beat) => beat.out_of >= 8 and beat.on_time * 6 >= beat.out_of * 5
+    none => @rhythm.breaks.size >= 3
+  }
+
+  @is_active() and is_punctual and @rhythm.has_even_breaks()
 }

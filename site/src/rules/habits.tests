@@ -187,6 +187,11 @@ test "a punctual show isn't dependable if its breaks are of any length" {
   expect habits.is_active() and not habits.is_dependable()
 }
 
+test "nor is one whose seasons come all at once, if its breaks are of any length" {
+  habits = study(Feed.of(episodes_on([0, 364, 728, 850])), 850)
+  expect habits.is_active() and habits.rhythm.breaks.size == 3 and not habits.is_dependable()
+}
+
 test "a release that calls itself a trailer or a rerun doesn't revive a dead show" {
   title = each("Season 3 trailer", "Season 2 Trailer!", "Encore – Salt", "Re-run: Salt")
   extra = Release { day: 600, minutes: 11, title }
