@@ -175,7 +175,9 @@ pub fn minutes_to_finish_in_a_year(loads: [Load], speed: Speed) -> Int {
   claim 52 * (result * speed / 100) > needed >= 52 * ((result - minutes_step) * speed / 100)
 
   audio_a_week = (loads.sum(it => it.backlog) + minutes_in_a_year(loads)) / 52 + 1
-  (audio_a_week * 100).ceil_div(speed * minutes_step) * minutes_step
+  minutes = (audio_a_week * 100).ceil_div(speed * minutes_step) * minutes_step
+  prove minutes * speed >= audio_a_week * 100 > (minutes - minutes_step) * speed
+  minutes
 }
 
 // The time that's suggested does what it says, for every show and either approach.

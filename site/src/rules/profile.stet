@@ -36,7 +36,9 @@ pub spec fn backlog(profile: Profile, show: Show) -> Int {
 // Whether she hears no more than the show's shortest episode in its longest wait. This goes by the
 // episodes, and not by the pace that was worked out from them.
 pub spec fn outruns_her(profile: Profile, show: Show) -> Bool {
-  claim if result { show.habits.minutes_a_week >= whole_minutes(profile.listener) }
+  claim if result {
+    show.habits.minutes_a_week >= whole_minutes(profile.listener)
+  }
 
   audio = whole_minutes(profile.listener)
   wait = slowest_wait(show.habits)

@@ -47,11 +47,33 @@ pub fn share(wants: [Want], time: Size, approach: Approach) -> List<Int> {
   // Time runs out in this round, so it's the only one whose order matters.
   usable = min(time, wants.sum(it => it.waiting))
   var round = 0
-  while wants.sum(it => it.due_by(round, approach)) < usable { round += 1 }
+  while wants.sum(it => it.due_by(round, approach)) < usable {
+    invariant round >= 0 and wants.sum(it => it.due_by(round - 1, approach)) <= usable
+
+    round += 1
+  }
 
   var shares = wants.map(it => it.due_by(round - 1, approach))
   var left = usable - shares.sum()
-  for row in order_of(round, wants) {
+  order = order_of(round, wants)
+  for turn, row in order {
+    invariant shares.size == wants.size and left >= 0 and shares.sum() + left == usable
+    invariant every i, want in wants {
+      want.due_by(round - 1, approach) <= shares[i] <= want.due_by(round, approach)
+    }
+
+    invariant every k in turn..order.size {
+      shares[order[k]] == wants[order[k]].due_by(round - 1, approach)
+    }
+
+    // Once a show has gone short, those after it have had nothing.
+    invariant every k in 0..turn {
+      shares[order[k]] == wants[order[k]].due_by(round, approach)
+        or (left == 0 and every later in k + 1..order.size {
+          shares[order[later]] == wants[order[later]].due_by(round - 1, approach)
+        })
+    }
+
     more = min(wants[row].due_by(round, approach) - shares[row], left)
     shares[row] += more
     left -= more
@@ -63,6 +85,12 @@ pub fn share(wants: [Want], time: Size, approach: Approach) -> List<Int> {
 // A show's date counts on no other getting more of the spare time than it does until it's done.
 // So the odd minutes go to the shows that will be done soonest.
 fn order_of(round: Int, wants: [Want]) -> List<Int> {
+  claim every row in result { 0 <= row < wants.size }
+  claim every row in 0..wants.size { result.has(row) }
+  claim every later in 0..result.size {
+    every earlier in 0..later { not goes_first(result[later], result[earlier], wants, round) }
+  }
+
   rows = List.filled_by(wants.size, row => row)
   if round == 0 { return rows }
   rows.sorted_by(row => (wants[row].ticked + wants[row].waiting - wants[row].fresh, row))

@@ -87,6 +87,12 @@ spec fn follows(queue: Queue, before: Block, in_days: Int) -> Bool {
     and queue.ticked.is_empty()
 }
 
+spec fn fresh_now(load: Load, show: Show, today: Day) -> Int {
+  if load.forecast is none { return load.arriving }
+  monday = monday_of(today)
+  minutes_after(monday - 1, show.habits.episodes) + expected_in_week(load, monday - today)
+}
+
 // Whether this week finds the show where she is, with its ticks and all that it has waiting.
 spec fn starts(queue: Queue, profile: Profile, show: Show, today: Day) -> Bool {
   queue.place == profile.place_in(show)
@@ -96,13 +102,7 @@ spec fn starts(queue: Queue, profile: Profile, show: Show, today: Day) -> Bool {
           == backlog(profile, show) + expected_in_week(queue.load, monday_of(today) - today)
         and queue.load.arriving == show.habits.minutes_a_week
         and queue.load.forecast == show.habits.forecast
-        and queue.fresh
-          == if queue.load.forecast is not none {
-            minutes_after(monday_of(today) - 1, show.habits.episodes)
-              + expected_in_week(queue.load, monday_of(today) - today)
-          } else {
-            show.habits.minutes_a_week
-          }
+        and queue.fresh == fresh_now(queue.load, show, today)
     } else {
       queue.waiting == 0 and queue.load.arriving == 0 and queue.load.forecast is none
     }
@@ -192,15 +192,37 @@ fn first_queues(profile: Profile, shows: [Show], today: Day) -> List<Queue> {
   }
 
   nothing = Load { backlog: 0, arriving: 0 }
-  chosen = picks_in(profile, shows).map(it => queue_of(profile, shows, it.at, it.load, today))
-  others = List.filled_by(shows.size, at => queue_of(profile, shows, at, nothing, today))
-  chosen
-    + others.filter(it => not it.ticked.is_empty() and not profile.tray.ids.has(shows[it.at].id))
+  picks = picks_in(profile, shows)
+  chosen = picks.map(it => queue_of(profile, shows, it.at, it.load, today))
+  all = List.filled_by(shows.size, at => queue_of(profile, shows, at, nothing, today))
+  removed = all.filter(it => not it.ticked.is_empty() and not profile.tray.ids.has(shows[it.at].id))
+  prove every show in shows {
+    if profile.tray.ids.has(show.id) { picks.map(it => it.id).has(show.id) }
+  }
+
+  prove every show in shows {
+    if profile.tray.ids.has(show.id) {
+      any queue in chosen { shows[queue.at].id == show.id }
+    }
+  }
+
+  prove every at, show in shows {
+    if not profile.tray.ids.has(show.id) and not all[at].ticked.is_empty() { removed.has(all[at]) }
+  }
+
+  chosen + removed
 }
 
 fn queue_of(profile: Profile, shows: [Show], at: Size, load: Load, today: Day) -> Queue {
+  claim result.at == at
+    and result.load == load
+    and result.fresh == fresh_now(load, shows[at], today)
+  claim result.place == profile.place_in(shows[at]) and is_placed(result, shows)
+  claim result.ticked == profile.ticked(shows[at].id, monday_of(today))
+  claim result.waiting == load.backlog + expected_in_week(load, monday_of(today) - today)
+
   monday = monday_of(today)
-  released = shows[at].habits.episodes.filter(it => it.day >= monday).sum(it => it.minutes)
+  released = shows[at].habits.episodes.filter(it => it.day > monday - 1).sum(it => it.minutes)
   expected = joining(load, monday - today)
   Queue {
     at,
