@@ -108,7 +108,12 @@ The tray's chart joins the dates with straight lines, so it doesn't show a seaso
 **The plan never asks for more than her week has left, and leaves none of it unused while something is waiting.**
 - Proved: each of the eight weeks asks for exactly what her ticks have left of its minutes, or for all that's waiting if that's less. What a show has waiting starts as its backlog, falls by what's planned, and rises by its forecast or its pace. No show in her tray is left out, nor one with ticks.
 - Proved: given each show's new minutes, ticked minutes and waiting minutes, the time is shared as her approach says, to the minute.
-- Only tested: handing those figures to the sharing, listing each show once and in order, the two totals under a week, and finding the week's Monday.
+- Proved: a show's new minutes are its pace, or with a forecast, that week's released and forecast episodes.
+- Only tested: handing those figures to the sharing in a week that has ticks, listing each show once and in order, the two totals under a week, and finding the week's Monday.
+
+**With no ticks this week and no forecast in her tray, the plan clears each show by the Sunday of its date's week.**
+- Proved: that week leaves none of the show waiting, and nor does any later one, with either approach, at any speed, however far the plan is carried on.
+- Only tested: with seasons, "A bit of each" lets no show fall further behind in a week that has time for all that's new. The plan can still be later than a date then, as Limits says.
 
 **Each show's lines go on exactly from where she is.**
 - Proved: the first starts at her place in the show, and each other where the one before it ends, also from one week to the next. Expected minutes come only after all that's out.

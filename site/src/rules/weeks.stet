@@ -4,11 +4,13 @@ import ./feed { Day }
 import ./forecast { expected_within }
 import ./lines { Line, Place, go_on_from, is_within, lines_from, minutes_left }
 import ./outlook { picks_in }
-import ./plan { Approach, Load, whole_minutes }
+import ./plan { Approach, Listener, Load, is_her_day, paces_are_all, whole_minutes }
 import ./profile { Profile, backlog }
 import ./rhythm { minutes_after }
-import ./sharing { Want, share }
+import ./sharing { Want, is_fair, share }
 import ./show { Show }
+
+part proofs/weeks
 
 type Count = Int where it >= 1
 
@@ -69,6 +71,16 @@ spec fn fills(blocks: [Block], audio: Int) -> Bool {
     and every block in blocks { planned(block) <= block.queue.waiting }
 }
 
+// Whether a week that has no ticks is shared by what each show has new and waiting.
+spec fn is_shared(blocks: [Block], audio: Int, approach: Approach) -> Bool {
+  opaque
+
+  wants = blocks.map(it => Want { fresh: it.queue.fresh, ticked: 0, waiting: it.queue.waiting })
+  if (every block in blocks { block.queue.ticked.is_empty() }) {
+    is_fair(blocks.map(planned), wants, audio, approach)
+  }
+}
+
 spec fn expected_in_week(load: Load, in_days: Int) -> Int {
   match load.forecast {
     some(it) => expected_within(it, in_days + 6) - expected_within(it, in_days - 1)
@@ -108,12 +120,27 @@ spec fn starts(queue: Queue, profile: Profile, show: Show, today: Day) -> Bool {
     }
 }
 
+spec fn has_no_ticks(profile: Profile, shows: [Show], today: Day) -> Bool {
+  every show in shows { profile.ticked(show.id, monday_of(today)).is_empty() }
+}
+
+// Whether these are just the tray's rows, in their order, if she has ticked nothing.
+spec fn are_her_rows(queues: [Queue], profile: Profile, shows: [Show], today: Day) -> Bool {
+  picks = picks_in(profile, shows)
+  picks_in(profile, shows) returns _
+    and if has_no_ticks(profile, shows, today) {
+      queues.size == picks.size
+        and every row, pick in picks { queues[row].at == pick.at and queues[row].load == pick.load }
+    }
+}
+
 pub fn weeks_for(profile: Profile, shows: [Show], today: Day, count: Count = 8) -> List<Week> {
   spec audio = whole_minutes(profile.listener)
   claim result.size == count and every n, week in result { week.monday == monday_of(today) + 7 * n }
 
   // No week asks for more than her ticks have left, or leaves any unused while something waits.
   claim every week in result { fills(week.blocks, audio) }
+  claim every week in result { is_shared(week.blocks, audio, profile.approach) }
 
   // Each show goes on exactly from where she is, within a week and from each week to the next.
   claim every week in result {
@@ -132,6 +159,8 @@ pub fn weeks_for(profile: Profile, shows: [Show], today: Day, count: Count = 8) 
     }
   }
 
+  claim are_her_rows(result[0].blocks.map(it => it.queue), profile, shows, today)
+
   // No show is left out that's in her tray or has ticks.
   claim every show in shows {
     if profile.tray.ids.has(show.id) or not profile.ticked(show.id, monday_of(today)).is_empty() {
@@ -147,6 +176,7 @@ pub fn weeks_for(profile: Profile, shows: [Show], today: Day, count: Count = 8) 
     invariant weeks.size == number and every n, week in weeks { week.monday == monday + 7 * n }
     invariant every queue in queues { is_placed(queue, shows) }
     invariant every week in weeks { fills(week.blocks, audio) }
+    invariant every week in weeks { is_shared(week.blocks, audio, profile.approach) }
     invariant every week in weeks {
       every block in week.blocks {
         block.queue.at < shows.size and goes_on(block, shows[block.queue.at])
@@ -181,6 +211,7 @@ pub fn weeks_for(profile: Profile, shows: [Show], today: Day, count: Count = 8) 
 
 // A show that has left the tray keeps its ticked lines, and has nothing waiting or to come.
 fn first_queues(profile: Profile, shows: [Show], today: Day) -> List<Queue> {
+  claim are_her_rows(result, profile, shows, today)
   claim every queue in result {
     is_placed(queue, shows) and starts(queue, profile, shows[queue.at], today)
   }
@@ -261,6 +292,7 @@ fn Block.carry_over(self, in_days: Int) -> Queue {
 fn plan_week(queues: [Queue], shows: [Show], audio: Size, approach: Approach) -> List<Block> {
   proved require every queue in queues { is_placed(queue, shows) }
   claim result.map(it => it.queue) == queues and fills(result, audio)
+  claim is_shared(result, audio, approach)
   claim every block in result { goes_on(block, shows[block.queue.at]) }
 
   wants = queues.map(it => Want { fresh: it.fresh, ticked: it.used(), waiting: it.waiting })
@@ -272,6 +304,12 @@ fn plan_week(queues: [Queue], shows: [Show], audio: Size, approach: Approach) ->
   prove blocks.sum(planned) == shares.sum()
   prove blocks.sum(it => played(it.queue.ticked)) == wants.sum(it => it.ticked)
   prove blocks.sum(it => it.queue.waiting) == wants.sum(it => it.waiting)
+  prove if (every queue in queues { queue.ticked.is_empty() }) {
+    wants.sum(it => it.ticked) == 0
+      and wants
+        == blocks.map(it => Want { fresh: it.queue.fresh, ticked: 0, waiting: it.queue.waiting })
+  }
+
   blocks
 }
 
@@ -281,6 +319,42 @@ fn fill(queue: Queue, show: Show, minutes: Size) -> Block {
 
   lines = lines_from(queue.place, show.habits.episodes, minutes)
   Block { queue, expected: minutes - lines.sum(it => it.to - it.from), lines }
+}
+
+// With no ticks and no forecast, the plan leaves none of a show waiting on the Sunday of its date's
+// week, or on any later one, however far it's carried on.
+pub proof fn plan_meets_dates(
+  profile: Profile,
+  shows: [Show],
+  today: Day,
+  count: Count,
+  row: Size,
+  number: Size,
+) {
+  require weeks_for(profile, shows, today, count) returns _
+  require has_no_ticks(profile, shows, today) and today >= 0
+
+  spec picks = picks_in(profile, shows)
+  spec week = weeks_for(profile, shows, today, count)[number]
+
+  require row < picks.size and every pick in picks { pick.load.forecast is none }
+  require number < count
+
+  claim if picks[row].days is some(days) and today + days <= week.monday + 6 {
+    week.blocks[row].queue.at == picks[row].at and left_over(week.blocks[row]) == 0
+  }
+
+  spec weeks = weeks_for(profile, shows, today, count)
+  spec loads = picks.map(it => it.load)
+  prove monday_of(today) <= today <= monday_of(today) + 6
+  prove every n in 0..count { keeps_rows(weeks[n].blocks, weeks[0].blocks) } by {
+    rows_stay(weeks, today, n)
+  }
+
+  prove is_steady(weeks, loads, whole_minutes(profile.listener), profile.approach)
+  if picks[row].days is some(days) and today + days <= week.monday + 6 {
+    date_is_met(weeks, loads, profile.listener, row, number, days, profile.approach)
+  }
 }
 
 // A line is always of a release that was read as a new episode, and is out.

@@ -7,6 +7,15 @@ proof fn seasons_add_up(loads: [Load], sooner: Int, later: Int) {
   prove every load in loads { seasonal(load, sooner) <= seasonal(load, later) }
 }
 
+pub proof fn paces_are_all(days: Int, listener: Listener, backlog: Int, loads: [Load]) {
+  require is_first_caught_up(days, listener, backlog, loads)
+  require every load in loads { load.forecast is none }
+  claim days * (whole_minutes(listener) - loads.sum(it => it.arriving)) >= 7 * backlog
+
+  prove loads.sum(even) == loads.sum(it => it.arriving)
+  prove loads.sum(it => seasonal(it, days)) == 0
+}
+
 // `first` is the shows at the top of the tray, and `backlog` is some of what she has to hear.
 proof fn year_is_enough(loads: [Load], first: [Load], backlog: Int, listener: Listener) {
   require first.size <= loads.size and first == loads[..first.size]
