@@ -136,6 +136,7 @@ fn days_through_seasons(backlog: Int, loads: [Load], listener: Listener) -> Int 
   prove evenly == loads.sum(even)
   var days = 0
   loop {
+    // No earlier day was enough.
     invariant every day in 0..days { not outlasts_seasons(day, listener, backlog, loads) }
 
     in_seasons = loads.sum(it => it.seasonal_within(days))
@@ -149,7 +150,6 @@ fn days_through_seasons(backlog: Int, loads: [Load], listener: Listener) -> Int 
     days = needed
   }
 
-  prove outlasts_seasons(days, listener, backlog, loads)
   days
 }
 

@@ -228,17 +228,9 @@ fn first_queues(profile: Profile, shows: [Show], today: Day) -> List<Queue> {
   all = List.filled_by(shows.size, at => queue_of(profile, shows, at, nothing, today))
   removed = all.filter(it => not it.ticked.is_empty() and not profile.tray.ids.has(shows[it.at].id))
   prove every show in shows {
-    if profile.tray.ids.has(show.id) { picks.map(it => it.id).has(show.id) }
-  }
-
-  prove every show in shows {
     if profile.tray.ids.has(show.id) {
       any queue in chosen { shows[queue.at].id == show.id }
     }
-  }
-
-  prove every at, show in shows {
-    if not profile.tray.ids.has(show.id) and not all[at].ticked.is_empty() { removed.has(all[at]) }
   }
 
   chosen + removed

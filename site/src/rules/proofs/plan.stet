@@ -11,9 +11,6 @@ pub proof fn paces_are_all(days: Int, listener: Listener, backlog: Int, loads: [
   require is_first_caught_up(days, listener, backlog, loads)
   require every load in loads { load.forecast is none }
   claim days * (whole_minutes(listener) - loads.sum(it => it.arriving)) >= 7 * backlog
-
-  prove loads.sum(even) == loads.sum(it => it.arriving)
-  prove loads.sum(it => seasonal(it, days)) == 0
 }
 
 // `first` is the shows at the top of the tray, and `backlog` is some of what she has to hear.

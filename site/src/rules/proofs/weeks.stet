@@ -1,3 +1,4 @@
+// These lead up to `plan_meets_dates`.
 part of weeks
 
 spec fn left_over(block: Block) -> Int { block.queue.waiting - planned(block) }
@@ -22,6 +23,7 @@ spec fn gain(row: Size, paces: [Int], audio: Int, approach: Approach) -> Int {
   }
 }
 
+// Whether a week has no ticks, and has time for more than its new minutes.
 spec fn is_plain(blocks: [Block], audio: Int, approach: Approach) -> Bool {
   is_shared(blocks, audio, approach)
     and blocks.sum(it => it.queue.fresh) < audio
@@ -52,7 +54,6 @@ proof fn week_gains_together(blocks: [Block], audio: Int, row: Size) {
   claim blocks.sum(it => min(left_over(it), left_over(own)))
     <= blocks.sum(it => min(older(it), older(own))) + blocks.sum(it => it.queue.fresh) - audio
 
-  prove every block in blocks { 0 <= planned(block) <= block.queue.waiting }
   prove blocks.sum(planned) == audio
   prove every block in blocks {
     min(left_over(block), left_over(own)) + planned(block)
@@ -159,7 +160,6 @@ proof fn date_covers_backlogs(
   if way == :in_turn {
     spec above = loads[..row + 1]
     paces_are_all(days, listener, above.sum(it => it.backlog), above)
-    prove loads.map(it => it.arriving)[..row + 1] == above.map(it => it.arriving)
     prove loads.map(it => it.backlog)[..row + 1] == above.map(it => it.backlog)
   } else {
     paces_are_all(days, listener, loads.sum(it => min(it.backlog, loads[row].backlog)), loads)
@@ -185,17 +185,16 @@ proof fn date_is_met(
   claim left_over(weeks[number].blocks[row]) == 0
 
   if loads[row].backlog == 0 and loads[row].arriving == 0 {
-    gains_add_up(weeks, loads, audio, row, number, approach)
     if number > 0 {
       date_is_met(weeks, loads, listener, row, number - 1, days, approach)
     }
-
-    prove weeks[number].blocks[row].queue.waiting == 0
   } else {
     spec weekly = gain(row, loads.map(it => it.arriving), audio, approach)
     spec left = weeks[number].blocks.map(left_over)
     prove weekly > 0
     date_covers_backlogs(loads, listener, row, days, approach)
+
+    // The plan gives whole weeks, and this one too, so by Sunday it has given more than those days.
     prove (number + 1) * weekly >= ahead_of(row, loads.map(it => it.backlog), approach)
     gains_add_up(weeks, loads, audio, row, number, approach)
     less_is_ahead(row, left, left, approach)
