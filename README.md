@@ -47,7 +47,7 @@ While a show is in the tray, the bold date on its card and its page says "on its
 
 - **A tray that doesn't fit as a whole gives no dates,** even for a show that would fit alone. Nor is there a date when episodes arrive exactly as fast as she listens.
 - **Whether a seasonal show fits goes by its average** from one premiere to the next, breaks included. If it outruns her only mid-season she still gets a date, which is the first day that she's caught up if it repeats its latest cycle. A later season may put her behind again. An overdue show is assumed to come back at its old pace, and a late season to start tomorrow.
-- **A season that takes most of her week can make the plan later than a date.** A date spreads her time evenly over the days, while the plan shares out each week by itself.
+- **A season that takes most of her week can make the plan later than a date.** The plan is only sure to meet the dates if no show in her tray has a forecast.
 - **A faster schedule is followed late.** The pace follows once that's the show's steady rhythm, which takes 8 to 12 waits. A seasonal show's is followed when its present run stops looking like a season, or after a whole cycle. Until then it's averaged with its slower past, so she may get a date that the new schedule outruns.
 - **A date has no margin.** It assumes that the show goes on as it has. If her time is close to the pace of an irregular show, such as Lab Accidents, the date can be years early, or never come.
 - **A holiday inside a season is a break** if it lasts three weeks, so it can become the usual break. The wait between seasons is then called overdue, and after a first season abandoned as soon as 120 days, even with a finale. No show in the catalog takes holidays.

@@ -30,7 +30,7 @@ pub view Slider(at: Int, on.slide: Int, ...input) {
     ...
     value={at}
     on.input={offer(value)}
-    // With on.pointerdown in place of this, the field would capture the mouse from its own thumb.
+    // A finger enters as it lands. Hearing on.pointerdown instead would also capture the mouse.
     on.pointerenter={@pointer = Spot { x: event.client_x, y: event.client_y }}
     on.pointermove={@pointer = Spot { x: event.client_x, y: event.client_y }}
     on.touchstart={@finger = :landed(@pointer)}

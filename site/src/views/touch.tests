@@ -129,6 +129,22 @@ test "a wobble before a swipe, a tap and an interrupted touch set nothing" {
   expect heard(tab) == ["7 of 32 episodes"]
 }
 
+test "two fingers that scroll together set nothing, and nor does the wheel" {
+  tab = phone()
+  before = settings(tab)
+  tab.finger_down("Already heard", 120.0, 12.0)
+  tab.finger_down("Already heard", 220.0, 12.0, finger: 2)
+  tab.finger_move("Already heard", 120.0, -60.0)
+  tab.finger_move("Already heard", 220.0, -60.0, finger: 2)
+  tab.finger_up(finger: 2)
+  tab.finger_move("Already heard", 120.0, -120.0)
+  tab.finger_up()
+  expect settings(tab) == before
+  tab.focus("Already heard")
+  tab.scroll_by("Already heard", 0.0, 120.0)
+  expect settings(tab) == before
+}
+
 test "the keys and the mouse still set a slider after a swipe" {
   tab = phone()
   swipe(tab, "Already heard", 220.0, 0.0, -200.0)
