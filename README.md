@@ -80,9 +80,9 @@ The proofs are about the functions in site/src/rules/, for every input on which 
 - Proved: her choice never abandons a show that Automatic calls releasing, finished or without episodes. A show that it doesn't abandon has Automatic's status, or is overdue where Automatic would have given up.
 - Only tested: that the page hands her choice to the cards, the tray, the plan, Rewind and the colored history.
 
-**On Automatic, every status, date and plan is as it was before there was a choice.**
+**On Automatic, every status is as it was before there was a choice.**
 - Proved: on Automatic, a silence is judged by the page's own limits.
-- Only tested: that those limits, and the statuses, dates and plans, are what they used to be, and that an older profile opens whole, on Automatic.
+- Only tested: that those limits and the statuses are what they used to be, and that an older profile opens whole, on Automatic.
 
 **Changing her choice never changes her tray, what she has heard or what she has ticked.**
 - Proved: it changes nothing else in her profile, and her place in a show and her backlog are the same under any choice.
@@ -125,7 +125,7 @@ The tray's chart joins the dates with straight lines, so it doesn't show a seaso
 - Only tested: that every line of every week therefore stays the same, which lines a box ticks, Mondays, saving and two tabs. A slow model, which hands out minutes one by one, is compared with the plan over random ticks, changes and days.
 
 **Scrolling never changes anything that's saved.**
-- Only tested, with Chromium's emulated touch and no real phone: swipes from each control of a show's page, this week's plan and the phone's sheet, and from along each slider.
+- Only tested, with Chromium's emulated touch and no real phone: swipes from along each slider, and from the controls of a show's page, this week's plan and the phone's sheet. A swipe from a tray row's handle drags the row, and doesn't scroll.
 
 Dependability, listening order, searching by words and the order of a sorted list are only tested.
 
