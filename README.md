@@ -48,12 +48,14 @@ While a show is in the tray, the bold date on its card and its page says "on its
 - **A tray that doesn't fit as a whole gives no dates,** even for a show that would fit alone. Nor is there a date when episodes arrive exactly as fast as she listens.
 - **Whether a seasonal show fits goes by its average** from one premiere to the next, breaks included. If it outruns her only mid-season she still gets a date, which is the first day that she's caught up if it repeats its latest cycle. A later season may put her behind again. An overdue show is assumed to come back at its old pace, and a late season to start tomorrow.
 - **A season that takes most of her week can make the plan later than a date.** The plan is only sure to meet the dates if no show in her tray has a forecast.
+- **The plan expects the pace of a show with no forecast even while it's on a break,** as with Owl Hours on 9 Jan 2027.
 - **A faster schedule is followed late.** The pace follows once that's the show's steady rhythm, which takes 8 to 12 waits. A seasonal show's is followed when its present run stops looking like a season, or after a whole cycle. Until then it's averaged with its slower past, so she may get a date that the new schedule outruns.
 - **A date has no margin.** It assumes that the show goes on as it has. If her time is close to the pace of an irregular show, such as Lab Accidents, the date can be years early, or never come.
 - **A holiday inside a season is a break** if it lasts three weeks, so it can become the usual break. The wait between seasons is then called overdue, and after a first season abandoned as soon as 120 days, even with a finale. No show in the catalog takes holidays.
 - **A show is dependable after one unannounced hiatus** if it's punctual otherwise, since one break has no other to differ from.
 - **A show that has no usual break yet** gets a year on Automatic if its latest title says "season finale". Otherwise it's overdue, and is called abandoned after 120 days at the soonest.
 - **Some titles are misread.** A rerun whose title has changed at all and has no known label, such as "Salt, revisited", counts as an episode and a sign of life. So does an unlabeled notice of over four minutes, or one that comes before a show's first episode. In the other direction, an episode called "Eat, Sleep, Repeat" is taken for a rerun, and one called "Season 2 preview" for a trailer. The catalog has none of these.
+- **Sorted oldest first, a feed lists one day's episodes backwards,** as with Paper Trail. The plan has them in the right order.
 
 ## The rules, and what's proved
 
