@@ -1,4 +1,36 @@
-import ./feed { Release }
+// What the tests share. views/helpers.tests adds those that need a page.
+import ./feed { Day, Feed, Release }
+import ./plan { Approach, Listener }
+import ./profile { Profile }
+import ./show { Listing, Show }
+import ./status { GiveUp }
+
+// This is Monday 1 March 2027, the day on which a page test's clock starts.
+pub const march_1: Day = 20_878
+
+pub const lighthouse = "the-lighthouse-tapes"
+
+// Returns a listener with these shows in her tray. `heard` pairs a show's id with the number of its
+// episodes that she has heard.
+pub fn choosing(
+  ids: [Str],
+  minutes: Int = 240,
+  speed: Int = 100,
+  approach: Approach = :in_turn,
+  heard: [(Str, Int)] = [],
+) -> Profile {
+  var profile = Profile { listener: Listener { minutes_a_week: minutes, speed }, approach }
+  for id in ids { profile.tray.add(id) }
+  for (id, count) in heard { profile.heard[id] = count }
+
+  profile
+}
+
+// Returns a show that isn't in the catalog, as it stands on this day.
+pub fn show_on(day: Day, id: Str, releases: [Release], give_up: GiveUp = :automatic) -> Show {
+  listing = Listing { id, name: id.upper_ascii(), blurb: "", topic: :food, listed_as: "Weekly" }
+  Show(listing, Feed.of(releases), day, give_up)
+}
 
 // Returns a 40-minute episode on each of these days, each with a title of its own.
 pub fn episodes_on(days: [Int]) -> List<Release> {

@@ -1,11 +1,5 @@
-import ./feed { Feed, Release }
-import ./helpers { Seasons, episodes_on, run }
-import ./show { Listing }
-
-fn show_on(day: Int, id: Str, releases: [Release]) -> Show {
-  listing = Listing { id, name: id.upper_ascii(), blurb: "", topic: :food, listed_as: "Weekly" }
-  Show(listing, Feed.of(releases), day)
-}
+import ./feed { Release }
+import ./helpers { Seasons, choosing, episodes_on, run, show_on }
 
 // On day 70, these have 11, 6 and 3 episodes of 40 minutes, and add 40, 20 and nothing a week.
 fn directory() -> List<Show> {
@@ -22,42 +16,9 @@ fn directory() -> List<Show> {
   ]
 }
 
-fn choosing(ids: [Str], minutes_a_week: Int) -> Profile {
-  var profile = Profile { listener: Listener { minutes_a_week } }
-  for id in ids { profile.tray.add(id) }
-
-  profile
-}
-
-test "each row has its own show's unheard episodes, and no trailer, rerun or episode to come" {
-  var profile = choosing(["over", "gone", "weekly", "fortnightly"], 120)
-  profile.heard["weekly"] = 2
-  profile.heard["fortnightly"] = 99
-  picks = picks_in(profile, directory())
-  expect picks.map(it => it.name) == ["OVER", "WEEKLY", "FORTNIGHTLY"]
-  expect picks.map(it => it.load.backlog) == [120, 360, 0]
-
-  // She clears 120 minutes at 120 a week, 480 at 80, and 480 at 60.
-  expect picks.map(it => it.days) == [some(7), some(42), some(56)]
-}
-
-test "a show that has sped up past her gets no date, alone or in a tray" {
-  show = show_on(373, "daily", episodes_on(run(0, 50) + run(344, 30, apart: 1)))
-  expect choosing([], 270).days_alone(show) is none
-  expect picks_in(choosing(["daily"], 270), [show]).map(it => it.days) == [none]
-  expect choosing([], 285).days_alone(show) == 4480  // That's 3,200 minutes at 5 a week.
-}
-
 fn to_drop(ids: [Str], minutes_a_week: Int) -> Text? {
-  profile = choosing(ids, minutes_a_week)
+  profile = choosing(ids, minutes: minutes_a_week)
   one_too_many(picks_in(profile, directory()), profile.listener)?.id
-}
-
-test "the show to drop is the lightest that's enough, if one is" {
-  expect to_drop(["weekly", "over", "fortnightly"], 45) == "fortnightly"
-  expect to_drop(["weekly", "over", "fortnightly"], 30) == "weekly"
-  expect to_drop(["weekly", "over", "fortnightly"], 15) is none
-  expect to_drop(["weekly"], 15) is none
 }
 
 type Week = Int where 1 <= it <= 16
@@ -79,6 +40,31 @@ fn catches_up(show: Seasons, today: Int, days: Int, backlog: Int, minutes_a_week
   none
 }
 
+test "each row has its own show's unheard episodes, and no trailer, rerun or episode to come" {
+  heard = [("weekly", 2), ("fortnightly", 99)]
+  profile = choosing(["over", "gone", "weekly", "fortnightly"], minutes: 120, heard: heard)
+  picks = picks_in(profile, directory())
+  expect picks.map(it => it.name) == ["OVER", "WEEKLY", "FORTNIGHTLY"]
+  expect picks.map(it => it.load.backlog) == [120, 360, 0]
+
+  // She clears 120 minutes at 120 a week, 480 at 80, and 480 at 60.
+  expect picks.map(it => it.days) == [some(7), some(42), some(56)]
+}
+
+test "a show that has sped up past her gets no date, alone or in a tray" {
+  show = show_on(373, "daily", episodes_on(run(0, 50) + run(344, 30, apart: 1)))
+  expect choosing([], minutes: 270).days_alone(show) is none
+  expect picks_in(choosing(["daily"], minutes: 270), [show]).map(it => it.days) == [none]
+  expect choosing([], minutes: 285).days_alone(show) == 4480  // That's 3,200 minutes at 5 a week.
+}
+
+test "the show to drop is the lightest that's enough, if one is" {
+  expect to_drop(["weekly", "over", "fortnightly"], 45) == "fortnightly"
+  expect to_drop(["weekly", "over", "fortnightly"], 30) == "weekly"
+  expect to_drop(["weekly", "over", "fortnightly"], 15) is none
+  expect to_drop(["weekly"], 15) is none
+}
+
 // The show goes on just as it has. Today is anywhere in its latest season, or in the break after
 // it.
 test "a seasonal show's date is the day that she catches up" (
@@ -90,9 +76,9 @@ test "a seasonal show's date is the day that she catches up" (
   if not show.has_clear_breaks() { return }
   today = (show.count - 1) * show.cycle() + show.cycle() * share / 100
   listed = show_on(today, "seasonal", show.releases())
-  var profile = choosing(["seasonal"], week * 15)
   left = min(behind, listed.habits.episodes.size)
-  profile.heard["seasonal"] = listed.habits.episodes.size - left
+  heard = [("seasonal", listed.habits.episodes.size - left)]
+  profile = choosing(["seasonal"], minutes: week * 15, heard: heard)
 
   promised = profile.days_alone(listed)
   expect picks_in(profile, [listed]).map(it => it.days) == [promised]
@@ -104,8 +90,7 @@ test "a seasonal show's date is the day that she catches up" (
 
 test "a part that she has heard comes off the backlog, unless no episode has such a part" {
   (heard, part, left) = each((2, 39, 321), (2, 40, 360), (10, 15, 25), (11, 15, 0), (99, 15, 0))
-  var profile = choosing(["weekly", "over"], 120)
-  profile.heard["weekly"] = heard
+  var profile = choosing(["weekly", "over"], minutes: 120, heard: [("weekly", heard)])
   profile.part_heard["weekly"] = part
   expect picks_in(profile, directory()).map(it => it.load.backlog) == [left, 120]
 }

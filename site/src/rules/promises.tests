@@ -1,33 +1,28 @@
 // Follows the plan with drawn trays, to see whether it keeps what the tray promises.
 import ../catalog/catalog { shows_on }
+import ./helpers { choosing, march_1 }
 import ./outlook { picks_in }
-import ./plan { Approach, Listener, Speed }
+import ./plan { Approach, Speed }
 import ./profile { Profile }
 import ./show { Show }
 import ./weeks { Block, weeks_for }
-
-const march_1 = 20_878  // This is a Monday in 2027.
 
 type Position = Int where 0 <= it <= 25
 type Behind = Int where 0 <= it <= 4
 type Chosen = List<(Position, Behind)> where 1 <= it.size <= 6
 type DayOfYear = Int where 0 <= it <= 363
 
-fn choosing(chosen: Chosen, shows: [Show], approach: Approach) -> Profile {
-  var profile = Profile { approach }
-  for (position, behind) in chosen {
+// Returns a listener with the drawn tray, and the least time that gives her dates. That leaves the
+// fewest minutes to share, so each of them counts.
+fn with_least_time(chosen: Chosen, shows: [Show], speed: Speed, approach: Approach) -> Profile {
+  heard = chosen.map(((position, behind)) => {
     show = shows[position % shows.size]
-    profile.tray.add(show.id)
-    profile.heard[show.id] = max(0, show.habits.episodes.size - behind)
-  }
+    (show.id[..], max(0, show.habits.episodes.size - behind))
+  })
 
-  profile
-}
-
-// The least time that gives her dates leaves the fewest minutes to share, so each of them counts.
-fn with_least_time(take profile: Profile, shows: [Show], speed: Speed) -> Profile {
-  for minutes_a_week in 15..=1200 {
-    profile.listener = Listener { minutes_a_week, speed }
+  var profile = choosing(heard.map(it => it.0), speed: speed, approach: approach, heard: heard)
+  for minutes in 15..=1200 {
+    profile.listener.minutes_a_week = minutes
     if picks_in(profile, shows)[0].days is not none { return profile }
   }
 
@@ -47,7 +42,7 @@ test "without seasons, the plan clears each show by the Sunday of its date's wee
   set_time_limit(120s)
   today = march_1 + day
   shows = shows_on(today).filter(it => it.habits.forecast is none)
-  profile = with_least_time(choosing(chosen, shows, approach), shows, speed)
+  profile = with_least_time(chosen, shows, speed, approach)
   due = picks_in(profile, shows).map(it => (day % 7 + (it.days else panic("they fit"))) / 7)
   weeks = weeks_for(profile, shows, today, count: 1 + (due.max() else 0))
   for row, week in due { expect left_over(weeks[week].blocks[row]) == 0 }
@@ -60,7 +55,7 @@ test "a bit of each lets no show fall further behind in a week that has time for
 ) {
   set_time_limit(120s)
   shows = shows_on(march_1 + day)
-  profile = with_least_time(choosing(chosen, shows, :together), shows, speed)
+  profile = with_least_time(chosen, shows, speed, :together)
   weeks = weeks_for(profile, shows, march_1 + day, count: 52)
   for number in 1..weeks.size {
     (before, blocks) = (weeks[number - 1].blocks, weeks[number].blocks)

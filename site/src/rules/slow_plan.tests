@@ -1,17 +1,17 @@
 // A slow model of the plan, written from its rules. It counts a show's minutes from the start of
 // its first episode, and hands them out one by one.
-import ./feed { Feed, Release }
-import ./helpers { run }
+import ./feed { Release }
+import ./helpers { choosing, run, show_on }
 import ./lines { Line }
 import ./plan { Approach }
 import ./profile { Profile }
-import ./show { Listing, Show }
+import ./show { Show }
 import ./status { GiveUp }
 import ./weeks { Block, Week, monday_of, weeks_for }
 
 const first_day = 207  // This is a Monday.
 
-fn show_on(today: Int, give_up: GiveUp, id: Str, days: [Int], minutes: Int) -> Show {
+fn model_show(today: Int, give_up: GiveUp, id: Str, days: [Int], minutes: Int) -> Show {
   episodes = List.filled_by(days.size, i => {
     Release { day: days[i], minutes: minutes + i * 5 % 7, title: "{id} {i}" }
   })
@@ -20,16 +20,21 @@ fn show_on(today: Int, give_up: GiveUp, id: Str, days: [Int], minutes: Int) -> S
     Release { day: 150, minutes: 2, title: "Trailer" },
     Release { day: 205, minutes: 30, title: "Encore: Salt" },
   ]
-  listing = Listing { id, name: id, blurb: "", topic: :food, listed_as: "Weekly" }
-  Show(listing, Feed.of(extras + episodes), today, give_up)
+  show_on(today, id, extras + episodes, give_up: give_up)
 }
 
 fn directory(today: Int, give_up: GiveUp = :automatic) -> List<Show> {
   [
-    show_on(today, give_up, "short", run(180, 40), 6),
-    show_on(today, give_up, "long", run(170, 20, apart: 14), 70),
-    show_on(today, give_up, "seasonal", run(0, 4, apart: 100).flat_map(day => run(day + 3, 3)), 15),
-    show_on(today, give_up, "dead", run(0, 5), 20),
+    model_show(today, give_up, "short", run(180, 40), 6),
+    model_show(today, give_up, "long", run(170, 20, apart: 14), 70),
+    model_show(
+      today,
+      give_up,
+      "seasonal",
+      run(0, 4, apart: 100).flat_map(day => run(day + 3, 3)),
+      15,
+    ),
+    model_show(today, give_up, "dead", run(0, 5), 20),
   ]
 }
 
@@ -183,10 +188,8 @@ fn click(edit profile: Profile, edit model: Model, shows: [Show], block: Block, 
 }
 
 fn follow(steps: [Step]) {
-  var model = Model {}, shows = directory(first_day), profile = Profile {}
-  profile.listener.minutes_a_week = 90
-  for show in shows[..3] { profile.tray.add(show.id) }
-
+  var model = Model {}, shows = directory(first_day)
+  var profile = choosing(["short", "long", "seasonal"], minutes: 90)
   for step in steps {
     match step {
       :choose(at) if profile.tray.ids.has(shows[at].id) => profile.tray.remove(shows[at].id)
