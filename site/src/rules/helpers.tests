@@ -1,4 +1,4 @@
-// What the tests share. views/helpers.tests adds those that need a page.
+// What the tests share. views/page_helpers.tests adds those that need a page.
 import ./feed { Day, Feed, Release }
 import ./plan { Approach, Listener }
 import ./profile { Profile }

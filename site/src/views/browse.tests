@@ -3,6 +3,8 @@ import test_tabs { BrowserTab, css, open_blank_tab, open_tab, wait }
 
 with test_tabs
 
+fn names(tab: BrowserTab) -> List<Text> { tab.texts(css("article h2")) }
+
 test "a card sets the real habit beside the listed one" {
   tab = open_tab("/")
   expect tab.count(css("article")) == 26
@@ -27,8 +29,6 @@ test "the date is the listener's own" {
   tab.visit("/")
   expect tab.is_visible("Made-up shows, as of 28 Feb 2027")
 }
-
-fn names(tab: BrowserTab) -> List<Text> { tab.texts(css("article h2")) }
 
 test "each shelf lists its own shows" {
   tab = open_tab("/")

@@ -3,19 +3,18 @@ import time
 import ../catalog/catalog { shows_on }
 import ../catalog/recipe { Recipe }
 import ../catalog/shows { recipes }
-import ../rules/helpers { run }
+import ../rules/helpers { choosing, march_1, run }
+import ./page_helpers { open_as }
 
 with test_tabs
-
-const today = 20_878  // A test's clock starts on 1 March 2027.
 
 // Returns the minutes that came on each day of the past cycle, if the show is still in seasons.
 fn past_cycle(recipe: Recipe) -> List<Int> {
   era = recipe.eras[recipe.eras.size - 1]
-  if era.until < today { return [] }
+  if era.until < march_1 { return [] }
   :seasons(_, _, weeks) = era.schedule else return []
-  episodes = recipe.history(today).filter(it => it.kind == :episode).map(it => it.release)
-  run(today - weeks * 7 + 1, weeks * 7, apart: 1)
+  episodes = recipe.history(march_1).filter(it => it.kind == :episode).map(it => it.release)
+  run(march_1 - weeks * 7 + 1, weeks * 7, apart: 1)
     .map(day => episodes.filter(it => it.day == day).sum(it => it.minutes))
 }
 
@@ -32,11 +31,15 @@ fn plain_promise(backlog: Int, pace: Int, cycle: [Int], minutes: Int, speed: Int
 
     if days * audio < sevenths_owed { continue }
     if days == 0 { return "You're caught up" }
-    date = time.Date.from_day_number(today + days)
+    date = time.Date.from_day_number(march_1 + days)
     return "Caught up by {date.day} {time.month_names[date.month - 1][..3]} {date.year}"
   }
 
   "Over a century to catch up"
+}
+
+fn left_of(tab: BrowserTab, id: Str) -> Text {
+  tab.texts(css("#card-{id} .catch-up small"))[0].cut_text(" · ").1?.cut(',').0 else ""
 }
 
 // The backlogs come from what each release was made to be, and not from how the page reads it.
@@ -48,11 +51,11 @@ test "every card's promise is the one that her week can keep" {
   tab.type("Listening time", "{minutes}")
   tab.click(words.speed(speed))
 
-  shows = shows_on(today)
+  shows = shows_on(march_1)
   promises = tab.texts(css(".catch-up b"))
   expect promises.size == shows.size
   for at, recipe in recipes() {
-    episodes = recipe.history(today).filter(it => it.kind == :episode)
+    episodes = recipe.history(march_1).filter(it => it.kind == :episode)
     backlog = episodes.sum(it => it.release.minutes)
     expect promises[at]
       == if episodes.is_empty() {
@@ -61,10 +64,6 @@ test "every card's promise is the one that her week can keep" {
         plain_promise(backlog, shows[at].habits.minutes_a_week, past_cycle(recipe), minutes, speed)
       }
   }
-}
-
-fn left_of(tab: BrowserTab, id: Str) -> Text {
-  tab.texts(css("#card-{id} .catch-up small"))[0].cut_text(" · ").1?.cut(',').0 else ""
 }
 
 // Small Wonders has an episode on 3 March, and Tide Tables an unlabeled rerun.
@@ -124,9 +123,8 @@ test "a card and its page say on its own just once" {
 }
 
 test "a live show that she has heard is caught up only on its own, if the tray makes it wait" {
-  tab = open_tab("/")
+  tab = open_as(choosing(["ten-cities", "ferment"], heard: [("ferment", 119)]), "/")
   bold = css("#card-ferment .catch-up b")
-  tab.store(:local, "profile", `{"tray":{"ids":["ten-cities","ferment"]},"heard":{"ferment":119}}`)
   expect tab.texts(bold) == ["You're caught up on its own"]
   tab.click("Remove Ten Cities")
   expect tab.texts(bold) == ["You're caught up"]
@@ -146,9 +144,8 @@ test "the card and the chart count no years where the row says it's over a centu
 
 // She has 27 minutes left, and its next season is due on 31 March.
 test "between seasons, a card and a row give the day that she's caught up" {
-  tab = open_tab("/?q=tide&soon=true")
-  tab.store(:local, "profile", `{"tray":{"ids":["tide-tables"]},"heard":{"tide-tables":129}}`)
-  tab.type("Listening time", "15")
+  profile = choosing(["tide-tables"], minutes: 15, heard: [("tide-tables", 129)])
+  tab = open_as(profile, "/?q=tide&soon=true")
   expect tab.texts(css(".catch-up b, .pick .when"))
     == ["Caught up by 14 Mar 2027 on its own", "Caught up by 14 Mar 2027"]
 }

@@ -1,8 +1,14 @@
 import test_tabs { BrowserTab, css, open_tab, wait }
+import ../rules/helpers { choosing, lighthouse }
+import ./page_helpers { open_as }
 
 with test_tabs
 
 fn verdict(tab: BrowserTab) -> List<Text> { tab.texts(css(".judgment h2, .judgment p")) }
+
+fn last_spell(tab: BrowserTab) -> Text {
+  tab.attribute(css("#year-2027 .ribbon span:last-of-type"), "data-tip") else ""
+}
 
 // Its fifth season ended on 23 September 2026. Reruns follow every fortnight from 14 October.
 test "a show on its usual break is expected back" {
@@ -139,9 +145,9 @@ test "rewinding one show doesn't rewind the next one that she opens" {
 }
 
 test "a part that she has heard counts until she moves the slider" {
-  tab = open_tab("/shows/the-lighthouse-tapes")
-  saved = `{"heard":{"the-lighthouse-tapes":3},"part_heard":{"the-lighthouse-tapes":23}}`
-  tab.store(:local, "profile", saved)
+  var profile = choosing([], heard: [(lighthouse, 3)])
+  profile.part_heard[lighthouse] = 23
+  tab = open_as(profile, "/shows/the-lighthouse-tapes")
   expect tab.has_text(css("#next-up"), ", from minute 23")
   expect tab.has_text(css(".catch-up"), "29 episodes, 16 h 46 min")
   tab.type("Already heard", "4")
@@ -150,18 +156,9 @@ test "a part that she has heard counts until she moves the slider" {
   expect tab.has_text(css(".catch-up"), "29 episodes, 17 h 9 min")
 }
 
-fn giving_up(id: Str, after: Str) -> BrowserTab {
-  tab = open_tab("/shows/{id}")
-  tab.type("Give up after", after)
-  tab
-}
-
-fn last_spell(tab: BrowserTab) -> Text {
-  tab.attribute(css("#year-2027 .ribbon span:last-of-type"), "data-tip") else ""
-}
-
 test "the sentence, the scale and the line go by her months, to the day" {
-  tab = giving_up("liner-notes", "9 months")
+  tab = open_tab("/shows/liner-notes")
+  tab.type("Give up after", "9 months")
   expect verdict(tab)[1].ends_with("We'd call it abandoned after 3 Aug 2027.")
   tab.visit("/shows/owl-hours")
   expect verdict(tab)[1].ends_with("We'd call it abandoned after 27 Mar 2027.")
@@ -179,7 +176,8 @@ test "the sentence, the scale and the line go by her months, to the day" {
 }
 
 test "rewinding goes by her months, and follows a change at once" {
-  tab = giving_up("the-night-kitchen", "12 months")
+  tab = open_tab("/shows/the-night-kitchen")
+  tab.type("Give up after", "12 months")
   expect verdict(tab)[0] == "Abandoned"
   expect last_spell(tab) == "Abandoned: 9 Mar 2026 to 1 Mar 2027"
   tab.type("Rewind", "-357")
@@ -192,7 +190,8 @@ test "rewinding goes by her months, and follows a change at once" {
 }
 
 test "a show stays finished, or with no episodes, whatever she chooses" {
-  tab = giving_up("the-lighthouse-tapes", each("4 months", "12 months"))
+  tab = open_tab("/shows/the-lighthouse-tapes")
+  tab.type("Give up after", each("4 months", "12 months"))
   expect verdict(tab)[0] == "Finished"
   tab.visit("/shows/moon-harvest")
   expect verdict(tab)[0] == "No episodes yet"
@@ -200,7 +199,8 @@ test "a show stays finished, or with no episodes, whatever she chooses" {
 
 // Its one break lasted 217 days, and it has been silent for as long by 2 February.
 test "at 6 months, a show with a longer usual break is given up on just after that" {
-  tab = giving_up("owl-hours", "6 months")
+  tab = open_tab("/shows/owl-hours")
+  tab.type("Give up after", "6 months")
   expect tab.texts(css(".gauge :is(b, small)"))
     == ["Releasing", "to 2 weeks", "On a break", "to 7 months", "Abandoned", "after that"]
   expect last_spell(tab) == "Abandoned: 3 Feb 2027 to 1 Mar 2027"

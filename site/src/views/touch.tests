@@ -26,6 +26,14 @@ fn swipe(tab: BrowserTab, target: Str, from: F64, across: F64, down: F64) {
   tab.finger_up()
 }
 
+// All that's saved, and where each slider stands.
+fn settings(tab: BrowserTab) -> List<Text?> {
+  sliders = ["Rewind", "Already heard", "Listening time"].filter(it => tab.is_visible(it))
+  [tab.stored(:local, "profile")] + sliders.map(it => some(tab.value(it)))
+}
+
+fn heard(tab: BrowserTab) -> List<Text> { tab.texts(css(".progress label b")) }
+
 test "a swipe up from the track of Already heard scrolls, and keeps her place and her ticks" {
   tab = phone()
   tab.focus("Already heard")
@@ -47,12 +55,6 @@ test "a swipe up from the track of Listening time leaves her week" {
   open_sheet(tab)
   swipe(tab, "Listening time", 220.0, 0.0, -80.0)
   expect tab.texts(css("dialog .reading b")) == ["4 h a week"]
-}
-
-// All that's saved, and where each slider stands.
-fn settings(tab: BrowserTab) -> List<Text?> {
-  sliders = ["Rewind", "Already heard", "Listening time"].filter(it => tab.is_visible(it))
-  [tab.stored(:local, "profile")] + sliders.map(it => some(tab.value(it)))
 }
 
 // A row's handle is left out, since a swipe from there drags the row and doesn't scroll.
@@ -94,8 +96,6 @@ test "a swipe that scrolls moves no slider, wherever it lands and however it lea
     }
   }
 }
-
-fn heard(tab: BrowserTab) -> List<Text> { tab.texts(css(".progress label b")) }
 
 test "a finger that drags a thumb sideways sets it as it goes, even if it then strays or turns back" {
   tab = phone()

@@ -1,21 +1,26 @@
 import test_tabs { BrowserTab, css, open_tab, wait }
+import ../rules/helpers { choosing, lighthouse }
+import ./page_helpers { open_as }
 
 with test_tabs
 
-fn with_tray(names: [Str]) -> BrowserTab {
-  tab = open_tab("/")
-  for name in names { tab.click("Add {name}") }
-
-  tab
-}
+const three: List<Str> = [lighthouse, "eighty-suppers", "small-wonders"]
 
 fn dates(tab: BrowserTab) -> List<Text> { tab.texts(css(".pick .when")) }
 
 fn chosen(tab: BrowserTab) -> List<Text> { tab.texts(css(".pick b")) }
 
+fn place(number: Int) -> Text { css(".tray li:nth-child({number})") }
+
+fn outlines(tab: BrowserTab) -> List<Text?> {
+  [1, 2].map(n => tab.attribute(css(".burndown polygon:nth-of-type({n})"), "points"))
+}
+
 // Small Wonders has 4,798 minutes and adds 23 a week. The Lighthouse Tapes has 1,126, and is over.
 test "two shows get dates that follow their order and her approach" {
-  tab = with_tray(["Small Wonders", "The Lighthouse Tapes"])
+  tab = open_tab("/")
+  tab.click("Add Small Wonders")
+  tab.click("Add The Lighthouse Tapes")
   expect tab.texts(css(".fit h3, .fit p"))
     == ["These fit together", "New episodes take 23 min of your 4 h. The rest goes on catching up."]
   expect tab.texts(css(".pick small")) == ["80 h to hear, +23 min a week", "18 h 46 min to hear"]
@@ -31,12 +36,8 @@ test "two shows get dates that follow their order and her approach" {
   expect dates(tab) == ["Caught up by 3 Apr 2027", "Caught up by 9 Sep 2027"]
 }
 
-const three: List<Text> = ["The Lighthouse Tapes", "Eighty Suppers", "Small Wonders"]
-
-fn place(number: Int) -> Text { css(".tray li:nth-child({number})") }
-
 test "a row that's dragged with the mouse lands where it's dropped, and stays there" {
-  tab = with_tray(three)
+  tab = open_as(choosing(three), "/")
   tab.resize(1280, 1200)
   tab.point_at(place(3), 60.0, 20.0)
   tab.pointer_down()
@@ -53,7 +54,7 @@ test "a row that's dragged with the mouse lands where it's dropped, and stays th
 }
 
 test "on a phone, a finger drags a row to the end" {
-  tab = with_tray(three)
+  tab = open_as(choosing(three), "/")
   tab.resize(390, 1200)
   tab.click(css(".dock"))
   wait(1s)
@@ -67,7 +68,7 @@ test "on a phone, a finger drags a row to the end" {
 }
 
 test "a drop keeps what another tab changed during the drag" {
-  tab = with_tray(three)
+  tab = open_as(choosing(three), "/")
   other = open_tab("/")
   tab.resize(1280, 1200)
   tab.point_at(place(3), 60.0, 20.0)
@@ -82,7 +83,7 @@ test "a drop keeps what another tab changed during the drag" {
 }
 
 test "a saved tray that has a show twice is refused, so the show isn't counted twice" {
-  tab = with_tray(["Ferment"])
+  tab = open_as(choosing(["ferment"]), "/")
   tab.store(:local, "profile", `{"tray":{"ids":["ferment","hedgerow","ferment"]}}`)
   tab.reload()
   expect chosen(tab).is_empty()
@@ -90,7 +91,7 @@ test "a saved tray that has a show twice is refused, so the show isn't counted t
 
 // These add 158, 130 and 23 minutes a week.
 test "shows that don't fit get no dates, and dropping the suggested one mends that" {
-  tab = with_tray(["Dice & Daggers", "The Green Room", "Small Wonders"])
+  tab = open_as(choosing(["dice-and-daggers", "the-green-room", "small-wonders"]), "/")
   expect tab.texts(css(".fit h3, .fit p"))
     == ["These don't fit together", "New episodes alone take 5 h 11 min a week, and you have 4 h."]
   expect dates(tab) == ["No date", "No date", "No date"]
@@ -102,7 +103,8 @@ test "shows that don't fit get no dates, and dropping the suggested one mends th
 }
 
 test "the suggested time gets her done within a year" {
-  tab = with_tray(["Dice & Daggers"])  // 17,164 minutes over 52 weeks, and 158 more, make 488.
+  // 17,164 minutes over 52 weeks, and 158 more, make 488.
+  tab = open_as(choosing(["dice-and-daggers"]), "/")
   tab.click("Listen 8 h 15 min a week to be done within a year")
   expect tab.value("Listening time") == "495"
   expect dates(tab) == ["Caught up by 21 Feb 2028"]  // That's 357 days, at 337 minutes a week.
@@ -119,7 +121,9 @@ test "no more time is suggested if she'll be done before the next season" {
 }
 
 test "a second press takes a show out again" {
-  tab = with_tray(["Ferment", "Hedgerow"])
+  tab = open_tab("/")
+  tab.click("Add Ferment")
+  tab.click("Add Hedgerow")
   tab.click("In tray: Ferment")
   tab.reload()
   expect chosen(tab) == ["Hedgerow"]
@@ -128,7 +132,7 @@ test "a second press takes a show out again" {
 }
 
 test "undoing an emptied tray keeps what was added meanwhile, in any tab" {
-  tab = with_tray(["Ferment", "Hedgerow"])
+  tab = open_as(choosing(["ferment", "hedgerow"]), "/")
   other = open_tab("/")
   tab.click("Empty it")
   other.click("Add Ten Cities")
@@ -144,12 +148,8 @@ test "a saved show that's no longer listed is passed over" {
   expect chosen(tab) == ["Ferment"]
 }
 
-fn outlines(tab: BrowserTab) -> List<Text?> {
-  [1, 2].map(n => tab.attribute(css(".burndown polygon:nth-of-type({n})"), "points"))
-}
-
 test "the chart's layers run out on the tray's dates" {
-  tab = with_tray(["Small Wonders", "The Lighthouse Tapes"])
+  tab = open_as(choosing(["small-wonders", lighthouse]), "/")
   expect tab.texts(css(".burndown b, .burndown span"))
     == ["99 h to hear", "today", "all heard in 6 months"]
 
@@ -160,7 +160,7 @@ test "the chart's layers run out on the tray's dates" {
 }
 
 test "a faster speed can make the same shows fit" {
-  tab = with_tray(["Dice & Daggers", "The Green Room", "Small Wonders"])
+  tab = open_as(choosing(["dice-and-daggers", "the-green-room", "small-wonders"]), "/")
   tab.click("1.5×")  // Their 311 minutes now take 208.
   expect tab.texts(css(".fit h3, .fit p")) == [
     "These fit together",
@@ -169,7 +169,7 @@ test "a faster speed can make the same shows fit" {
 }
 
 test "a finished show that she has heard doesn't wait for the shows above it" {
-  tab = with_tray(["Small Wonders", "Ten Cities"])
+  tab = open_as(choosing(["small-wonders", "ten-cities"]), "/")
   tab.visit("/shows/ten-cities")
   tab.type("Already heard", "20")
   expect dates(tab) == ["Caught up by 3 Aug 2027", "You're caught up"]
@@ -178,10 +178,8 @@ test "a finished show that she has heard doesn't wait for the shows above it" {
 }
 
 test "a show between seasons holds up no row, though its pace still decides whether they fit" {
-  tab = open_tab("/")
-  saved = `{"tray":{"ids":["paper-trail","small-wonders"]},"heard":{"paper-trail":35,"small-wonders":216}}`
-  tab.store(:local, "profile", saved)
-  tab.type("Listening time", "30")
+  heard = [("paper-trail", 35), ("small-wonders", 216)]
+  tab = open_as(choosing(["paper-trail", "small-wonders"], minutes: 30, heard: heard), "/")
   expect dates(tab) == ["Caught up by 12 Mar 2027", "Caught up by 8 May 2027"]
   tab.type("Listening time", "15")
   expect tab.is_visible("These don't fit together") and dates(tab) == ["No date", "No date"]
@@ -189,11 +187,8 @@ test "a show between seasons holds up no row, though its pace still decides whet
 
 // They add 20 and 17 minutes a week, and she hears 37 and a half.
 test "shows don't fit by a fraction of a minute that the plan never gives her" {
-  tab = open_tab("/plan")
-  saved =
-    `{"tray":{"ids":["ferment","two-dads-no-plan"]},"heard":{"ferment":118,"two-dads-no-plan":55}}`
-  tab.store(:local, "profile", saved)
-  tab.type("Listening time", "30")
+  heard = [("ferment", 118), ("two-dads-no-plan", 55)]
+  tab = open_as(choosing(["ferment", "two-dads-no-plan"], minutes: 30, heard: heard), "/plan")
   tab.click("1.25×")
   expect tab.texts(css(".fit h3, .fit p"))
     == ["These don't fit together", "New episodes alone take 30 min a week, and you have 30 min."]
@@ -202,7 +197,7 @@ test "shows don't fit by a fraction of a minute that the plan never gives her" {
 }
 
 test "a date goes by her week in whole minutes" {
-  tab = with_tray(["The Lighthouse Tapes"])
+  tab = open_as(choosing([lighthouse]), "/")
   tab.type("Listening time", "15")
   tab.click("1.25×")  // At 18 minutes a week, 1,126 take 438 days.
   expect dates(tab) == ["Caught up by 12 May 2028"]

@@ -1,4 +1,6 @@
 import test_tabs { BrowserTab, css, open_tab, wait }
+import ../rules/helpers { choosing }
+import ./page_helpers { open_as }
 
 with test_tabs
 
@@ -48,14 +50,6 @@ fn badge(tab: BrowserTab, id: Str) -> Text { tab.texts(css("#card-{id} .tags spa
 
 fn row(tab: BrowserTab) -> List<Text> { tab.texts(css(".pick .when, .pick small")) }
 
-// She has two hours a week, and this show alone in her tray.
-fn following(name: Str) -> BrowserTab {
-  tab = open_tab("/")
-  tab.type("Listening time", "120")
-  tab.click("Add {name}")
-  tab
-}
-
 test "a new profile gives up on Automatic, and is offered four numbers of months" {
   tab = open_tab("/")
   expect tab.value("Give up after") == "automatic"
@@ -83,7 +77,7 @@ test "a profile from before there was a choice opens whole, on Automatic" {
 }
 
 test "a show that she gives up on adds nothing, after a reload and in another tab" {
-  (tab, other) = (following("Owl Hours"), open_tab("/"))
+  (tab, other) = (open_as(choosing(["owl-hours"], minutes: 120), "/"), open_tab("/"))
   expect row(tab) == ["Caught up by 16 Dec 2027", "66 h to hear, +24 min a week"]
   tab.type("Give up after", "6 months")
   tab.reload()
@@ -98,7 +92,7 @@ test "a show that she gives up on adds nothing, after a reload and in another ta
 }
 
 test "her choice leaves her tray, her ticks and what she has heard" {
-  tab = following("Owl Hours")
+  tab = open_as(choosing(["owl-hours"], minutes: 120), "/")
   other = open_tab("/plan")
   other.click(css("#week-1 li:first-child input"))
   before = tab.stored(:local, "profile")
@@ -110,7 +104,7 @@ test "her choice leaves her tray, her ticks and what she has heard" {
 
 test "a show that she waits longer for is expected back at its old pace" {
   set_time_limit(120s)
-  tab = following("Liner Notes")
+  tab = open_as(choosing(["liner-notes"], minutes: 120), "/")
   wait(24h * 7)  // It has now been silent for 122 days.
   for choice in ["Automatic", "4 months"] {
     tab.type("Give up after", choice)
@@ -123,7 +117,7 @@ test "a show that she waits longer for is expected back at its old pace" {
 }
 
 test "the tray's fit follows her choice" {
-  tab = following("Owl Hours")
+  tab = open_as(choosing(["owl-hours"], minutes: 120), "/")
   tab.type("Listening time", "15")
   expect tab.is_visible("This doesn't fit your week") and row(tab)[0] == "No date"
   tab.type("Give up after", "6 months")

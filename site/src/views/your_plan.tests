@@ -1,20 +1,15 @@
-import json
 import test_tabs { BrowserTab, css, open_tab, wait }
 import ../catalog/catalog { shows_on }
-import ../rules/plan { Approach, Listener }
-import ../rules/profile { Profile }
+import ../rules/helpers { choosing, lighthouse, march_1 }
+import ../rules/plan { Approach }
+import ./page_helpers { open_as }
 
 with test_tabs
 
-const lighthouse = "The Lighthouse Tapes"
+const lighthouse_name = "The Lighthouse Tapes"
 
-fn planning(names: [Str], minutes: Int) -> BrowserTab {
-  tab = open_tab("/")
-  for name in names { tab.click("Add {name}") }
-  tab.type("Listening time", "{minutes}")
-  tab.click("Your plan")
-  tab
-}
+// These are its lines in the first week, at two hours.
+const four: List<Text> = ["27 min", "29 min", "41 min", "23 min"]
 
 fn texts(tab: BrowserTab, week: Int, selector: Str) -> List<Text> {
   tab.texts(css("#week-{week} {selector}"))
@@ -25,53 +20,69 @@ fn outline(tab: BrowserTab, week: Int) -> Text { texts(tab, week, ":is(h3, .minu
 
 fn totals(tab: BrowserTab, week: Int) -> List<Text> { texts(tab, week, "footer > *") }
 
+// The minutes that each show gets in a week.
+fn shares(tab: BrowserTab, week: Int) -> List<Int> {
+  List.filled_by(tab.count(css("#week-{week} > div")), i => {
+    lines = texts(tab, week, "> div:nth-of-type({i + 1}) .minutes")
+    lines.sum(it => it.cut(' ').0.to_int() else panic("a line starts with its minutes"))
+  })
+}
+
+fn box(number: Int) -> Text { css("#week-1 li:nth-child({number}) input") }
+
+fn crossed_out(tab: BrowserTab) -> List<Text> {
+  expect tab.count(css(".plan input:checked")) == tab.count(css(".ticked"))
+  tab.texts(css(".ticked .minutes"))
+}
+
 test "the tray links to eight weeks of titles and minutes" {
-  tab = planning([lighthouse], 120)
+  tab = open_tab("/")
+  tab.click("Add {lighthouse_name}")
+  tab.type("Listening time", "120")
+  tab.click("Your plan")
   expect tab.count(css(".plan section")) == 8 and tab.count(css(".plan .alert")) == 0
   expect texts(tab, 1, "header > *") == ["This week", "Mon 1 Mar 2027 to Sun 7 Mar 2027"]
   expect texts(tab, 8, "header > *") == ["In 7 weeks", "Mon 19 Apr 2027 to Sun 25 Apr 2027"]
   expect texts(tab, 1, ".title").map(it => it[..10])
     == ["Chapter 1:", "Chapter 2:", "Chapter 3:", "Chapter 4:"]
-  expect outline(tab, 1) == "{lighthouse}, 27 min, 29 min, 41 min, 23 min"
+  expect outline(tab, 1) == "{lighthouse_name}, 27 min, 29 min, 41 min, 23 min"
   expect texts(tab, 1, "small") == ["Play the first 23 of 42 min"]
   expect totals(tab, 1) == ["120 min in all", "1,006 min still waiting"]
-  expect outline(tab, 2) == "{lighthouse}, 19 min, 36 min, 42 min, 23 min"
+  expect outline(tab, 2) == "{lighthouse_name}, 19 min, 36 min, 42 min, 23 min"
   expect texts(tab, 2, "small")[0] == "Play the last 19 of 42 min, from minute 23"
   tab.click("1.5×")
   expect tab.has_text(css(".plan hgroup"), "You have time for 180 min of audio a week.")
-  expect outline(tab, 1) == "{lighthouse}, 27 min, 29 min, 41 min, 42 min, 36 min, 5 min"
+  expect outline(tab, 1) == "{lighthouse_name}, 27 min, 29 min, 41 min, 42 min, 36 min, 5 min"
 }
 
 test "expected minutes are one line, with no title" {
-  tab = planning(["Salt & Empire", lighthouse], 120)
-  tab.visit("/shows/salt-and-empire")
+  tab = open_as(choosing(["salt-and-empire", lighthouse], minutes: 120), "/shows/salt-and-empire")
   tab.type("Already heard", "76")
   tab.click("Your plan")
-  expect outline(tab, 1) == "Salt & Empire, 59 min, 37 min, {lighthouse}, 24 min"
+  expect outline(tab, 1) == "Salt & Empire, 59 min, 37 min, {lighthouse_name}, 24 min"
   expect texts(tab, 1, ".title").map(it => it.cut(':').0) == ["S7 E5", "Chapter 1"]
   expect texts(tab, 1, ".expected > *") == ["Expected, but not out yet", "37 min"]
-  expect outline(tab, 2) == "Salt & Empire, 41 min, {lighthouse}, 3 min, 29 min, 41 min, 6 min"
-  expect texts(tab, 8, "h3") == [lighthouse]
+  expect outline(tab, 2) == "Salt & Empire, 41 min, {lighthouse_name}, 3 min, 29 min, 41 min, 6 min"
+  expect texts(tab, 8, "h3") == [lighthouse_name]
 }
 
 test "the plan follows her approach" {
-  tab = planning(["Small Wonders", lighthouse], 120)
+  tab = open_as(choosing(["small-wonders", lighthouse], minutes: 120), "/plan")
   expect texts(tab, 1, "h3") == ["Small Wonders"]
   tab.click("A bit of each")
   expect outline(tab, 1)
-    == "Small Wonders, 17 min, 23 min, 26 min, 5 min, {lighthouse}, 27 min, 22 min"
+    == "Small Wonders, 17 min, 23 min, 26 min, 5 min, {lighthouse_name}, 27 min, 22 min"
 }
 
 test "a tray that doesn't fit gets a plan, which says that she'll fall behind" {
-  tab = planning(["Dice & Daggers"], 60)
+  tab = open_as(choosing(["dice-and-daggers"], minutes: 60), "/plan")
   expect tab.has_text(css(".plan .alert"), "You'll fall behind.")
   expect texts(tab, 2, "small") == ["Play minutes 60 to 120 of 169"]
   expect outline(tab, 3) == "Dice & Daggers, 49 min, 11 min"
 }
 
 test "an empty week says so" {
-  tab = planning(["Second Breakfast"], 240)
-  tab.visit("/shows/second-breakfast")
+  tab = open_as(choosing(["second-breakfast"], minutes: 240), "/shows/second-breakfast")
   tab.type("Already heard", "561")
   tab.click("Your plan")
   expect texts(tab, 1, "p") == ["Nothing in your tray is waiting, so this is a week off."]
@@ -82,8 +93,7 @@ test "an empty week says so" {
 }
 
 test "the plan expects minutes of an overdue show, and none once she gives up on it" {
-  tab = planning(["Owl Hours"], 120)
-  tab.visit("/shows/owl-hours")
+  tab = open_as(choosing(["owl-hours"], minutes: 120), "/shows/owl-hours")
   tab.type("Already heard", "162")
   tab.click("Your plan")
   tab.type("Give up after", "12 months")
@@ -94,7 +104,7 @@ test "the plan expects minutes of an overdue show, and none once she gives up on
 }
 
 test "an empty tray says so" {
-  tab = planning([], 120)
+  tab = open_as(choosing([], minutes: 120), "/plan")
   expect tab.has_text(css(".plan .empty"), "Your tray is empty.")
   expect tab.count(css(".plan section")) == 0
   tab.click("Choose some shows")
@@ -102,8 +112,8 @@ test "an empty tray says so" {
 }
 
 test "on a phone, the sheet's link shows the plan, even if it's already open" {
-  tab = planning(["The Vanishing of Ada Voss", "Salt & Empire"], 1200)
-  tab.visit(each("/", "/plan"))
+  profile = choosing(["the-vanishing-of-ada-voss", "salt-and-empire"], minutes: 1200)
+  tab = open_as(profile, each("/", "/plan"))
   tab.resize(340, 700)
   tab.click(css(".dock"))
   tab.click(css("dialog a", text: "Your plan"))
@@ -111,17 +121,8 @@ test "on a phone, the sheet's link shows the plan, even if it's already open" {
   expect not tab.overflows_horizontally(css("html"))
 }
 
-fn box(number: Int) -> Text { css("#week-1 li:nth-child({number}) input") }
-
-fn crossed_out(tab: BrowserTab) -> List<Text> {
-  expect tab.count(css(".plan input:checked")) == tab.count(css(".ticked"))
-  tab.texts(css(".ticked .minutes"))
-}
-
-const four: List<Text> = ["27 min", "29 min", "41 min", "23 min"]
-
 test "ticking a part ticks the lines before it, and counts everywhere" {
-  tab = planning([lighthouse], 120)
+  tab = open_as(choosing([lighthouse], minutes: 120), "/plan")
   other = open_tab("/")
   before = tab.texts(css(".plan section"))
   expect tab.texts(css(".pick .when")) == ["Caught up by 6 May 2027"]
@@ -143,39 +144,37 @@ test "ticking a part ticks the lines before it, and counts everywhere" {
 }
 
 test "only this week's episodes and parts can be ticked" {
-  tab = open_tab("/plan")
-  saved = `{"tray":{"ids":["salt-and-empire","ferment"]},"heard":{"salt-and-empire":76}}`
-  tab.store(:local, "profile", saved)
+  tab = open_as(choosing(["salt-and-empire", "ferment"], heard: [("salt-and-empire", 76)]), "/plan")
   expect tab.count(css("#week-1 .expected")) == 1 and tab.count(css("#week-2 .title")) > 0
   expect tab.count(css(".plan input")) == tab.count(css("#week-1 .title"))
 }
 
 test "a tab that's left open starts the new week on Monday" {
   set_time_limit(120s)
-  tab = planning([lighthouse], 120)
+  tab = open_as(choosing([lighthouse], minutes: 120), "/plan")
   tab.click(box(4))
   wait(24h * 6)
   expect crossed_out(tab) == four
   wait(24h)
   expect texts(tab, 1, "header > *") == ["This week", "Mon 8 Mar 2027 to Sun 14 Mar 2027"]
-  expect outline(tab, 1) == "{lighthouse}, 19 min, 36 min, 42 min, 23 min"
+  expect outline(tab, 1) == "{lighthouse_name}, 19 min, 36 min, 42 min, 23 min"
   expect crossed_out(tab).is_empty()
   tab.click(box(1))
   expect crossed_out(tab) == ["19 min"]
 }
 
 test "a removed show's ticks stay until its slider is moved" {
-  tab = planning([lighthouse], 120)
+  tab = open_as(choosing([lighthouse], minutes: 120), "/plan")
   tab.click(box(4))
-  tab.click("Remove {lighthouse}")
+  tab.click("Remove {lighthouse_name}")
   expect tab.has_text(css(".plan .empty"), "Your tray is empty.") and crossed_out(tab) == four
 
   other = open_tab("/")
   other.click("Add Ferment")
   tab.type("Listening time", "180")
-  expect outline(tab, 1) == "Ferment, 33 min, 27 min, {lighthouse}, {four.join(", ")}"
+  expect outline(tab, 1) == "Ferment, 33 min, 27 min, {lighthouse_name}, {four.join(", ")}"
   tab.type("Listening time", "60")
-  expect texts(tab, 1, "h3") == [lighthouse] and crossed_out(tab) == four
+  expect texts(tab, 1, "h3") == [lighthouse_name] and crossed_out(tab) == four
   expect outline(tab, 2) == "Ferment, 33 min, 27 min"
 
   other.visit("/shows/the-lighthouse-tapes")
@@ -185,7 +184,7 @@ test "a removed show's ticks stay until its slider is moved" {
 }
 
 test "a ticked part of a first episode shortens the backlog, and gives no date" {
-  tab = planning(["Dice & Daggers"], 60)
+  tab = open_as(choosing(["dice-and-daggers"], minutes: 60), "/plan")
   tab.click(box(1))
   expect totals(tab, 1) == ["60 min in all", "17,104 min still waiting"]
   expect tab.texts(css(".pick .when, .pick small"))
@@ -196,8 +195,7 @@ test "a ticked part of a first episode shortens the backlog, and gives no date" 
 
 // At 15 minutes a week, a year clears 782. With nine chapters heard she has 799 to go.
 test "a ticked part can bring a show within a year" {
-  tab = planning([lighthouse], 15)
-  tab.visit("/shows/the-lighthouse-tapes")
+  tab = open_as(choosing([lighthouse], minutes: 15), "/shows/the-lighthouse-tapes")
   tab.type("Already heard", "9")
   other = open_tab("/?soon=true")
   expect other.count(css("#card-the-lighthouse-tapes")) == 0
@@ -210,7 +208,7 @@ test "a ticked part can bring a show within a year" {
 
 test "a tab that hasn't noticed Monday yet keeps another's ticks" {
   set_time_limit(120s)
-  tab = planning([lighthouse], 120)
+  tab = open_as(choosing([lighthouse], minutes: 120), "/plan")
   wait(24h * 6 + 15h - 10s)  // The clock starts at 9:00, so this is just before Sunday's midnight.
   tab.reload()
   wait(20s)
@@ -232,19 +230,17 @@ test "a profile that was saved before there were ticks opens whole" {
       """,
   )
   tab.reload()
-  expect outline(tab, 1) == "Small Wonders, 24 min, {lighthouse}, 27 min, 29 min, 40 min"
+  expect outline(tab, 1) == "Small Wonders, 24 min, {lighthouse_name}, 27 min, 29 min, 40 min"
   expect tab.attribute("A bit of each", "aria-pressed") == "true"
 }
 
 // A Poem Before Work has the most lines, with 521 episodes of about four minutes.
 test "the fullest week can be ticked, with every show in the tray" {
-  var profile = Profile { listener: Listener { minutes_a_week: 1200, speed: 200 } }
-  profile.approach = each(Approach.all)
-  profile.tray.add("a-poem-before-work")
-  for show in shows_on(20_878) { profile.tray.add(show.id) }
+  approach = each(Approach.all)
+  var profile = choosing(["a-poem-before-work"], minutes: 1200, speed: 200, approach: approach)
+  for show in shows_on(march_1) { profile.tray.add(show.id) }
 
-  tab = open_tab("/plan")
-  tab.store(:local, "profile", json.encode(profile))
+  tab = open_as(profile, "/plan")
   before = tab.texts(css(".plan section"))
   poems = tab.count(css("#week-1 > div:first-of-type input"))
   tab.click(css("#week-1 > div:first-of-type li:last-child input"))
@@ -255,33 +251,13 @@ test "the fullest week can be ticked, with every show in the tray" {
 
 test "the plan survives random use" {
   set_time_limit(120s)
-  planning(["Salt & Empire", "A Poem Before Work"], 120).run_random_steps(30)
-}
-
-// Each show is given by its id, with the number of episodes that she has heard.
-fn a_bit_of_each(minutes_a_week: Int, shows: [(Str, Int)]) -> BrowserTab {
-  var profile = Profile { listener: Listener { minutes_a_week }, approach: :together }
-  for (id, heard) in shows {
-    profile.tray.add(id)
-    profile.heard[id] = heard
-  }
-
-  tab = open_tab("/plan")
-  tab.store(:local, "profile", json.encode(profile))
-  tab
-}
-
-// The minutes that each show gets in a week.
-fn shares(tab: BrowserTab, week: Int) -> List<Int> {
-  List.filled_by(tab.count(css("#week-{week} > div")), i => {
-    lines = texts(tab, week, "> div:nth-of-type({i + 1}) .minutes")
-    lines.sum(it => it.cut(' ').0.to_int() else panic("a line starts with its minutes"))
-  })
+  profile = choosing(["salt-and-empire", "a-poem-before-work"], minutes: 120)
+  open_as(profile, "/plan").run_random_steps(30)
 }
 
 test "a bit of each keeps up with a season, whether its episode is out or still to come" {
-  tray = [("salt-and-empire", 76), ("dice-and-daggers", 0), ("deep-field", 0)]
-  tab = a_bit_of_each(240, tray)
+  (ids, heard) = (["salt-and-empire", "dice-and-daggers", "deep-field"], [("salt-and-empire", 76)])
+  tab = open_as(choosing(ids, minutes: 240, approach: :together, heard: heard), "/plan")
   expect shares(tab, 1) == [52, 173, 15] and shares(tab, 2) == [55, 171, 14]
   expect tab.texts(css(".pick .when"))[0] == "Caught up by 4 Apr 2027"
   tab.close()
@@ -290,15 +266,16 @@ test "a bit of each keeps up with a season, whether its episode is out or still 
 }
 
 test "a bit of each sets no time aside for a show that's between seasons" {
-  tab = a_bit_of_each(195, [("dice-and-daggers", 0), ("tide-tables", 125)])
+  (ids, heard) = (["dice-and-daggers", "tide-tables"], [("tide-tables", 125)])
+  tab = open_as(choosing(ids, minutes: 195, approach: :together, heard: heard), "/plan")
   for week in 1..=4 { expect shares(tab, week) == [176, 19] }
   expect shares(tab, 5) == [165, 30]
   expect tab.texts(css(".pick .when"))[1] == "Caught up by 28 Jun 2027"
 }
 
 test "an odd minute goes to the show that's nearest its end, whatever she ticks" {
-  tray = [("dice-and-daggers", 0), ("ferment", 0), ("the-lighthouse-tapes", 31)]
-  tab = a_bit_of_each(180, tray)
+  (ids, heard) = (["dice-and-daggers", "ferment", lighthouse], [(lighthouse, 31)])
+  tab = open_as(choosing(ids, minutes: 180, approach: :together, heard: heard), "/plan")
   for row in 0..=3 {
     if row > 0 { tab.click(css("#week-1 > div:nth-of-type({row}) input")) }
     expect tab.count(css(".ticked")) == row
