@@ -1,5 +1,5 @@
-// A test's clock starts on Monday, 1 March 2027.
 import test_tabs { BrowserTab, css, open_blank_tab, open_tab, wait }
+import ./page_helpers { card_status }
 
 with test_tabs
 
@@ -95,4 +95,24 @@ test "a card's strip has the releases and the silence where they belong" {
   expect trailers == "M212 39v7M576 39v7M940 39v7"
   silence = css("#card-paper-trail rect.silence")
   expect tab.attribute(silence, "x") == "953" and tab.attribute(silence, "width") == "143"
+}
+
+// Tide Tables has been silent for 159 days, and usually rests for 189.
+test "at 4 months, a show on its usual break is still active" {
+  tab = open_tab("/")
+  tab.type("Give up after", "4 months")
+  expect tab.is_visible("A show's usual break is never cut short.")
+  expect card_status(tab, "tide-tables") == "On a break"
+    and card_status(tab, "owl-hours") == "Abandoned"
+  expect tab.texts(css(".shelves small")) == ["26", "16", "14", "3", "6"]
+}
+
+// A year of 90 minutes a week clears Owl Hours' 66 hours, but not with 24 more minutes each week.
+test "the filters and their counts follow her choice" {
+  tab = open_tab("/?q=owl&soon=true")
+  tab.type("Listening time", "90")
+  expect tab.texts(css(".shelves small")) == ["0", "0", "0", "0", "0"]
+  tab.type("Give up after", "6 months")
+  expect tab.texts(css(".shelves small")) == ["1", "0", "0", "0", "1"]
+  expect tab.texts(css("article h2")) == ["Owl Hours"]
 }

@@ -4,7 +4,7 @@ import ../catalog/catalog { shows_on }
 import ../catalog/recipe { Recipe }
 import ../catalog/shows { recipes }
 import ../rules/helpers { choosing, march_1, run }
-import ./page_helpers { open_as }
+import ./page_helpers { card_catch_up, open_as, tray_dates }
 
 with test_tabs
 
@@ -40,6 +40,30 @@ fn plain_promise(backlog: Int, pace: Int, cycle: [Int], minutes: Int, speed: Int
 
 fn left_of(tab: BrowserTab, id: Str) -> Text {
   tab.texts(css("#card-{id} .catch-up small"))[0].cut_text(" · ").1?.cut(',').0 else ""
+}
+
+test "a card gives the date for her week" {
+  tab = open_tab("/")
+
+  // Of her 240 minutes, 23 go on new episodes. The other 217 clear 4,798 minutes in 155 days.
+  expect card_catch_up(tab, "small-wonders")
+    == ["Caught up by 3 Aug 2027", "5 months on its own · 217 episodes, 80 h"]
+
+  // Nothing new arrives but promos, so 1,126 minutes take 33 days.
+  expect card_catch_up(tab, "the-lighthouse-tapes")
+    == ["Caught up by 3 Apr 2027", "5 weeks on its own · 32 episodes, 18 h 46 min"]
+  expect card_catch_up(tab, "moon-harvest") == ["Nothing to hear yet", "Trailers don't count"]
+}
+
+test "a show that outruns her gets no date until she speeds up or listens longer" {
+  tab = open_tab("/")
+  outrun: List<Text> = ["You'd never gain on it", "It adds 5 h 44 min a week"]
+  expect card_catch_up(tab, "second-breakfast") == outrun
+  tab.click("1.5×")
+  expect tab.is_visible("At 1.5× speed, that's 6 h of audio a week.")
+  expect card_catch_up(tab, "second-breakfast")[0] == "Caught up by 11 Apr 2073"
+  tab.type("Listening time", "225")
+  expect card_catch_up(tab, "second-breakfast") == outrun
 }
 
 // The backlogs come from what each release was made to be, and not from how the page reads it.
@@ -108,7 +132,7 @@ test "a card's date is said to be on its own while its show is in the tray" {
   expect tab.texts(bold) == ["Caught up by 3 Apr 2027"]
   tab.click("Add The Lighthouse Tapes")
   expect tab.texts(bold) == ["Caught up by 3 Apr 2027 on its own"]
-  expect tab.texts(css(".pick .when"))[1] == "Caught up by 9 Sep 2027"
+  expect tray_dates(tab)[1] == "Caught up by 9 Sep 2027"
 }
 
 test "a card and its page say on its own just once" {
@@ -134,7 +158,7 @@ test "the card and the chart count no years where the row says it's over a centu
   tab = open_tab("/")
   tab.type("Listening time", "345")
   tab.click("Add Second Breakfast")
-  expect tab.texts(css(".pick .when")) == ["Over a century to catch up"]
+  expect tray_dates(tab) == ["Over a century to catch up"]
   expect tab.texts(css("#card-second-breakfast .catch-up > *"))
     == ["Over a century to catch up on its own", "Over a century · 561 episodes, 642 h"]
   expect tab.texts(css(".burndown span")) == ["today", "all heard in over a century"]

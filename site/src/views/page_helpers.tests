@@ -1,6 +1,6 @@
 // What the page tests share.
 import json
-import test_tabs { BrowserTab, open_tab }
+import test_tabs { BrowserTab, css, open_tab }
 import ../rules/profile { Profile }
 
 // Opens the page for this listener, who is usually made by `choosing`. A test of a control uses the
@@ -10,3 +10,16 @@ pub fn open_as(profile: Profile, address: Str) -> BrowserTab {
   tab.store(:local, "profile", json.encode(profile))
   tab
 }
+
+pub fn card_status(tab: BrowserTab, id: Str) -> Text { tab.texts(css("#card-{id} .tags span"))[0] }
+
+pub fn card_catch_up(tab: BrowserTab, id: Str) -> List<Text> {
+  tab.texts(css("#card-{id} .catch-up > *"))
+}
+
+pub fn tray_names(tab: BrowserTab) -> List<Text> { tab.texts(css(".pick b")) }
+
+pub fn tray_dates(tab: BrowserTab) -> List<Text> { tab.texts(css(".pick .when")) }
+
+// Each row's date, followed by its backlog and pace.
+pub fn tray_rows(tab: BrowserTab) -> List<Text> { tab.texts(css(".pick .when, .pick small")) }

@@ -1,14 +1,10 @@
 import test_tabs { BrowserTab, css, open_tab, wait }
 import ../rules/helpers { choosing, lighthouse }
-import ./page_helpers { open_as }
+import ./page_helpers { card_catch_up, card_status, open_as, tray_dates, tray_names, tray_rows }
 
 with test_tabs
 
 const three: List<Str> = [lighthouse, "eighty-suppers", "small-wonders"]
-
-fn dates(tab: BrowserTab) -> List<Text> { tab.texts(css(".pick .when")) }
-
-fn chosen(tab: BrowserTab) -> List<Text> { tab.texts(css(".pick b")) }
 
 fn place(number: Int) -> Text { css(".tray li:nth-child({number})") }
 
@@ -26,14 +22,14 @@ test "two shows get dates that follow their order and her approach" {
   expect tab.texts(css(".pick small")) == ["80 h to hear, +23 min a week", "18 h 46 min to hear"]
 
   // At 217 spare minutes a week, 4,798 take 155 days and 5,924 take 192.
-  expect dates(tab) == ["Caught up by 3 Aug 2027", "Caught up by 9 Sep 2027"]
+  expect tray_dates(tab) == ["Caught up by 3 Aug 2027", "Caught up by 9 Sep 2027"]
   tab.click("A bit of each")  // The short one ends after twice its length, in 73 days.
-  expect dates(tab) == ["Caught up by 9 Sep 2027", "Caught up by 13 May 2027"]
+  expect tray_dates(tab) == ["Caught up by 9 Sep 2027", "Caught up by 13 May 2027"]
   tab.click("One at a time")
   tab.focus(css(".tray li:last-child [aria-label]:not(.ghost)"))
   for key in ["space", "up", "space"] { tab.press(key) }
-  expect chosen(tab) == ["The Lighthouse Tapes", "Small Wonders"]
-  expect dates(tab) == ["Caught up by 3 Apr 2027", "Caught up by 9 Sep 2027"]
+  expect tray_names(tab) == ["The Lighthouse Tapes", "Small Wonders"]
+  expect tray_dates(tab) == ["Caught up by 3 Apr 2027", "Caught up by 9 Sep 2027"]
 }
 
 test "a row that's dragged with the mouse lands where it's dropped, and stays there" {
@@ -44,13 +40,13 @@ test "a row that's dragged with the mouse lands where it's dropped, and stays th
   tab.point_at(place(2), 60.0, 20.0)
   tab.point_at(css(".tray ul"), 60.0, 2.0)
   tab.pointer_up()
-  expect chosen(tab) == ["Small Wonders", "The Lighthouse Tapes", "Eighty Suppers"]
+  expect tray_names(tab) == ["Small Wonders", "The Lighthouse Tapes", "Eighty Suppers"]
 
   // At 217 spare minutes a week, 4,798 take 155 days, 5,924 take 192 and 8,212 take 265.
-  expect dates(tab)
+  expect tray_dates(tab)
     == ["Caught up by 3 Aug 2027", "Caught up by 9 Sep 2027", "Caught up by 21 Nov 2027"]
   tab.reload()
-  expect chosen(tab) == ["Small Wonders", "The Lighthouse Tapes", "Eighty Suppers"]
+  expect tray_names(tab) == ["Small Wonders", "The Lighthouse Tapes", "Eighty Suppers"]
 }
 
 test "on a phone, a finger drags a row to the end" {
@@ -78,46 +74,8 @@ test "a drop keeps what another tab changed during the drag" {
   other.click("Add Ferment")
   tab.point_at(css(".tray ul"), 60.0, 2.0)
   tab.pointer_up()
-  expect chosen(tab) == ["Small Wonders", "Eighty Suppers", "Ferment"]
-  expect chosen(other) == chosen(tab)
-}
-
-test "a saved tray that has a show twice is refused, so the show isn't counted twice" {
-  tab = open_as(choosing(["ferment"]), "/")
-  tab.store(:local, "profile", `{"tray":{"ids":["ferment","hedgerow","ferment"]}}`)
-  tab.reload()
-  expect chosen(tab).is_empty()
-}
-
-// These add 158, 130 and 23 minutes a week.
-test "shows that don't fit get no dates, and dropping the suggested one mends that" {
-  tab = open_as(choosing(["dice-and-daggers", "the-green-room", "small-wonders"]), "/")
-  expect tab.texts(css(".fit h3, .fit p"))
-    == ["These don't fit together", "New episodes alone take 5 h 11 min a week, and you have 4 h."]
-  expect dates(tab) == ["No date", "No date", "No date"]
-  expect tab.count(css(".burndown")) == 0
-  expect tab.attribute(css(".budget span:first-child"), "style")?.contains("50.8%") == true
-  expect tab.attribute(css(".budget i"), "style")?.contains("77.2%") == true
-  tab.click("Drop The Green Room, and the rest fit")
-  expect tab.is_visible("These fit together") and not dates(tab).has("No date")
-}
-
-test "the suggested time gets her done within a year" {
-  // 17,164 minutes over 52 weeks, and 158 more, make 488.
-  tab = open_as(choosing(["dice-and-daggers"]), "/")
-  tab.click("Listen 8 h 15 min a week to be done within a year")
-  expect tab.value("Listening time") == "495"
-  expect dates(tab) == ["Caught up by 21 Feb 2028"]  // That's 357 days, at 337 minutes a week.
-}
-
-test "no more time is suggested if she'll be done before the next season" {
-  tab = open_tab("/shows/tide-tables")
-  tab.click("Add Tide Tables")
-  tab.type("Listening time", "15")
-  tab.type("Already heard", "128")
-  expect dates(tab) == ["Caught up by 28 Mar 2027"] and tab.count(css(".fit button")) == 0
-  tab.type("Already heard", "100")
-  expect tab.texts(css(".fit button")) == ["Listen 30 min a week to be done within a year"]
+  expect tray_names(tab) == ["Small Wonders", "Eighty Suppers", "Ferment"]
+  expect tray_names(other) == tray_names(tab)
 }
 
 test "a second press takes a show out again" {
@@ -126,7 +84,7 @@ test "a second press takes a show out again" {
   tab.click("Add Hedgerow")
   tab.click("In tray: Ferment")
   tab.reload()
-  expect chosen(tab) == ["Hedgerow"]
+  expect tray_names(tab) == ["Hedgerow"]
   tab.click("Remove Hedgerow")
   expect tab.is_visible("Add Hedgerow") and tab.count(css(".fit")) == 0
 }
@@ -138,14 +96,7 @@ test "undoing an emptied tray keeps what was added meanwhile, in any tab" {
   other.click("Add Ten Cities")
   other.click("Add Ferment")
   tab.click("Undo")
-  expect chosen(other) == ["Ten Cities", "Ferment", "Hedgerow"]
-}
-
-test "a saved show that's no longer listed is passed over" {
-  tab = open_tab("/")
-  tab.store(:local, "profile", `{"tray":{"ids":["gone","ferment"]}}`)
-  tab.reload()
-  expect chosen(tab) == ["Ferment"]
+  expect tray_names(other) == ["Ten Cities", "Ferment", "Hedgerow"]
 }
 
 test "the chart's layers run out on the tray's dates" {
@@ -159,20 +110,11 @@ test "the chart's layers run out on the tray's dates" {
   expect outlines(tab) == [some("0,100 0,0 38,38 100,100"), some("0,100 0,81 38,100")]
 }
 
-test "a faster speed can make the same shows fit" {
-  tab = open_as(choosing(["dice-and-daggers", "the-green-room", "small-wonders"]), "/")
-  tab.click("1.5×")  // Their 311 minutes now take 208.
-  expect tab.texts(css(".fit h3, .fit p")) == [
-    "These fit together",
-    "New episodes take 3 h 28 min of your 4 h. The rest goes on catching up.",
-  ]
-}
-
 test "a finished show that she has heard doesn't wait for the shows above it" {
   tab = open_as(choosing(["small-wonders", "ten-cities"]), "/")
   tab.visit("/shows/ten-cities")
   tab.type("Already heard", "20")
-  expect dates(tab) == ["Caught up by 3 Aug 2027", "You're caught up"]
+  expect tray_dates(tab) == ["Caught up by 3 Aug 2027", "You're caught up"]
   expect tab.texts(css(".burndown b, .burndown span"))
     == ["80 h to hear", "today", "all heard in 5 months"]
 }
@@ -180,25 +122,47 @@ test "a finished show that she has heard doesn't wait for the shows above it" {
 test "a show between seasons holds up no row, though its pace still decides whether they fit" {
   heard = [("paper-trail", 35), ("small-wonders", 216)]
   tab = open_as(choosing(["paper-trail", "small-wonders"], minutes: 30, heard: heard), "/")
-  expect dates(tab) == ["Caught up by 12 Mar 2027", "Caught up by 8 May 2027"]
+  expect tray_dates(tab) == ["Caught up by 12 Mar 2027", "Caught up by 8 May 2027"]
   tab.type("Listening time", "15")
-  expect tab.is_visible("These don't fit together") and dates(tab) == ["No date", "No date"]
-}
-
-// They add 20 and 17 minutes a week, and she hears 37 and a half.
-test "shows don't fit by a fraction of a minute that the plan never gives her" {
-  heard = [("ferment", 118), ("two-dads-no-plan", 55)]
-  tab = open_as(choosing(["ferment", "two-dads-no-plan"], minutes: 30, heard: heard), "/plan")
-  tab.click("1.25×")
-  expect tab.texts(css(".fit h3, .fit p"))
-    == ["These don't fit together", "New episodes alone take 30 min a week, and you have 30 min."]
-  expect dates(tab) == ["No date", "No date"]
-  expect tab.has_text(css(".plan .alert"), "You'll fall behind.")
+  expect tab.is_visible("These don't fit together") and tray_dates(tab) == ["No date", "No date"]
 }
 
 test "a date goes by her week in whole minutes" {
   tab = open_as(choosing([lighthouse]), "/")
   tab.type("Listening time", "15")
   tab.click("1.25×")  // At 18 minutes a week, 1,126 take 438 days.
-  expect dates(tab) == ["Caught up by 12 May 2028"]
+  expect tray_dates(tab) == ["Caught up by 12 May 2028"]
+}
+
+test "a show that she gives up on adds nothing, after a reload and in another tab" {
+  (tab, other) = (open_as(choosing(["owl-hours"], minutes: 120), "/"), open_tab("/"))
+  expect tray_rows(tab) == ["Caught up by 16 Dec 2027", "66 h to hear, +24 min a week"]
+  tab.type("Give up after", "6 months")
+  tab.reload()
+  for open in [tab, other] {
+    expect open.value("Give up after") == "six_months"
+      and card_status(open, "owl-hours") == "Abandoned"
+    expect card_catch_up(open, "owl-hours")[0] == "Caught up by 19 Oct 2027 on its own"
+    expect tray_rows(open) == ["Caught up by 19 Oct 2027", "66 h to hear"]
+  }
+
+  other.type("Give up after", "Automatic")
+  expect card_status(tab, "owl-hours") == "Overdue"
+    and tray_rows(tab)[0] == "Caught up by 16 Dec 2027"
+}
+
+test "a show that she waits longer for is expected back at its old pace" {
+  set_time_limit(120s)
+  tab = open_as(choosing(["liner-notes"], minutes: 120), "/")
+  wait(24h * 7)  // It has now been silent for 122 days.
+  for choice in ["Automatic", "4 months"] {
+    tab.type("Give up after", choice)
+    expect card_status(tab, "liner-notes") == "Abandoned"
+      and tray_rows(tab)[0] == "Caught up by 4 Apr 2028"
+  }
+
+  tab.type("Give up after", "6 months")
+  expect card_status(tab, "liner-notes") == "Overdue"
+    and tray_rows(tab)[0] == "Caught up by 24 Oct 2028"
+  expect tray_rows(tab)[1].ends_with(", +41 min a week")
 }

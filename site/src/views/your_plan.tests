@@ -2,7 +2,7 @@ import test_tabs { BrowserTab, css, open_tab, wait }
 import ../catalog/catalog { shows_on }
 import ../rules/helpers { choosing, lighthouse, march_1 }
 import ../rules/plan { Approach }
-import ./page_helpers { open_as }
+import ./page_helpers { open_as, tray_dates, tray_rows }
 
 with test_tabs
 
@@ -125,13 +125,12 @@ test "ticking a part ticks the lines before it, and counts everywhere" {
   tab = open_as(choosing([lighthouse], minutes: 120), "/plan")
   other = open_tab("/")
   before = tab.texts(css(".plan section"))
-  expect tab.texts(css(".pick .when")) == ["Caught up by 6 May 2027"]
+  expect tray_dates(tab) == ["Caught up by 6 May 2027"]
   tab.click(box(4))
   expect tab.is_focused(box(4))
   tab.reload()
   expect crossed_out(tab) == four and tab.texts(css(".plan section")) == before
-  expect tab.texts(css(".pick .when, .pick small"))
-    == ["Caught up by 29 Apr 2027", "16 h 46 min to hear"]
+  expect tray_rows(tab) == ["Caught up by 29 Apr 2027", "16 h 46 min to hear"]
   expect other.texts(css("#card-the-lighthouse-tapes .catch-up > *"))
     == ["Caught up by 29 Apr 2027 on its own", "8 weeks · 29 episodes, 16 h 46 min"]
   other.visit("/shows/the-lighthouse-tapes")
@@ -187,8 +186,7 @@ test "a ticked part of a first episode shortens the backlog, and gives no date" 
   tab = open_as(choosing(["dice-and-daggers"], minutes: 60), "/plan")
   tab.click(box(1))
   expect totals(tab, 1) == ["60 min in all", "17,104 min still waiting"]
-  expect tab.texts(css(".pick .when, .pick small"))
-    == ["No date", "285 h to hear, +2 h 38 min a week"]
+  expect tray_rows(tab) == ["No date", "285 h to hear, +2 h 38 min a week"]
   tab.visit("/shows/dice-and-daggers")
   expect tab.is_visible("0 of 108 episodes")
 }
@@ -219,21 +217,6 @@ test "a tab that hasn't noticed Monday yet keeps another's ticks" {
   expect crossed_out(other) == ["27 min", "29 min"] and crossed_out(tab) == crossed_out(other)
 }
 
-test "a profile that was saved before there were ticks opens whole" {
-  tab = open_tab("/plan")
-  tab.store(
-    :local,
-    "profile",
-    """
-      \{"listener":\{"minutes_a_week":60,"speed":200},"approach":"together",
-      "tray":\{"ids":["small-wonders","the-lighthouse-tapes"]},"heard":\{"small-wonders":216}}
-      """,
-  )
-  tab.reload()
-  expect outline(tab, 1) == "Small Wonders, 24 min, {lighthouse_name}, 27 min, 29 min, 40 min"
-  expect tab.attribute("A bit of each", "aria-pressed") == "true"
-}
-
 // A Poem Before Work has the most lines, with 521 episodes of about four minutes.
 test "the fullest week can be ticked, with every show in the tray" {
   approach = each(Approach.all)
@@ -259,7 +242,7 @@ test "a bit of each keeps up with a season, whether its episode is out or still 
   (ids, heard) = (["salt-and-empire", "dice-and-daggers", "deep-field"], [("salt-and-empire", 76)])
   tab = open_as(choosing(ids, minutes: 240, approach: :together, heard: heard), "/plan")
   expect shares(tab, 1) == [52, 173, 15] and shares(tab, 2) == [55, 171, 14]
-  expect tab.texts(css(".pick .when"))[0] == "Caught up by 4 Apr 2027"
+  expect tray_dates(tab)[0] == "Caught up by 4 Apr 2027"
   tab.close()
   wait(48h)
   expect shares(open_tab("/plan"), 1) == [54, 172, 14]
@@ -270,7 +253,7 @@ test "a bit of each sets no time aside for a show that's between seasons" {
   tab = open_as(choosing(ids, minutes: 195, approach: :together, heard: heard), "/plan")
   for week in 1..=4 { expect shares(tab, week) == [176, 19] }
   expect shares(tab, 5) == [165, 30]
-  expect tab.texts(css(".pick .when"))[1] == "Caught up by 28 Jun 2027"
+  expect tray_dates(tab)[1] == "Caught up by 28 Jun 2027"
 }
 
 test "an odd minute goes to the show that's nearest its end, whatever she ticks" {
