@@ -63,3 +63,19 @@ test "no more time is suggested if she'll be done before the next season" {
   tab.type("Already heard", "100")
   expect tab.texts(css(".fit button")) == ["Listen 30 min a week to be done within a year"]
 }
+
+// The filter's year is 365 days, and the offer's is 52 weeks, so with 11 heard they both apply.
+test "the filter lists a date that's 365 days away, though the tray still offers more time" {
+  (heard, date, is_listed, is_offered) = each(
+    (10, "1 Mar 2028", false, true),
+    (11, "29 Feb 2028", true, true),
+    (12, "27 Feb 2028", true, false),
+  )
+
+  profile = choosing(["deep-field"], minutes: 150, heard: [("deep-field", heard)])
+  tab = open_as(profile, "/?soon=true")
+  expect tray_dates(tab) == ["Caught up by {date}"]
+  expect tab.is_visible(css("#card-deep-field")) == is_listed
+  expect tab.texts(css(".fit button"))
+    == if is_offered { ["Listen 2 h 45 min a week to be done within a year"] } else { [] }
+}

@@ -1,4 +1,6 @@
 import test_tabs { css, open_tab }
+import ../rules/helpers { choosing }
+import ./page_helpers { open_as }
 
 with test_tabs
 
@@ -30,6 +32,19 @@ test "the dock judges the shows together, and not one by one" {
   tab.click("Add Dice & Daggers")  // These add 158 and 130 minutes a week, and she has 240.
   tab.click("Add The Green Room")
   expect tab.texts(css(".dock b")) == ["2 shows, which don't fit"]
+}
+
+test "the dock, its sheet and the plan agree on whether the tray fits" {
+  tab = open_as(choosing(["ferment", "two-dads-no-plan"], minutes: 30, speed: 125), "/plan")
+  tab.resize(390, 800)
+  expect tab.texts(css(".dock b")) == ["2 shows, which don't fit"]
+  expect tab.has_text(css(".plan .alert"), "You'll fall behind.")
+  tab.click(css(".dock"))
+  expect tab.texts(css("dialog .fit h3")) == ["These don't fit together"]
+  tab.click("1.5×")
+  expect tab.texts(css("dialog .fit h3")) == ["These fit together"]
+  tab.click("Done")
+  expect tab.texts(css(".dock b")) == ["2 shows, which fit"] and tab.count(css(".plan .alert")) == 0
 }
 
 test "a link in the sheet closes it" {

@@ -1,6 +1,6 @@
 // What the page tests share.
 import json
-import test_tabs { BrowserTab, css, open_tab }
+import test_tabs { BrowserTab, css, open_blank_tab, open_tab, wait }
 import ../rules/profile { Profile }
 
 // Opens the page for this listener, who is usually made by `choosing`. A test of a control uses the
@@ -9,6 +9,13 @@ pub fn open_as(profile: Profile, address: Str) -> BrowserTab {
   tab = open_tab(address)
   tab.store(:local, "profile", json.encode(profile))
   tab
+}
+
+// Moves the clock on from 1 March, before any tab is open.
+pub fn start_after(days: Int) {
+  // The page's clock moves twice as far if a test waits before it has ever opened a tab.
+  open_blank_tab().close()
+  wait(24h * days)
 }
 
 pub fn card_status(tab: BrowserTab, id: Str) -> Text { tab.texts(css("#card-{id} .tags span"))[0] }

@@ -2,7 +2,7 @@ import test_tabs { BrowserTab, css, open_tab, wait }
 import ../catalog/catalog { shows_on }
 import ../rules/helpers { choosing, lighthouse, march_1 }
 import ../rules/plan { Approach }
-import ./page_helpers { open_as, tray_dates, tray_rows }
+import ./page_helpers { open_as, start_after, tray_dates, tray_rows }
 
 with test_tabs
 
@@ -53,6 +53,21 @@ test "the tray links to eight weeks of titles and minutes" {
   tab.click("1.5×")
   expect tab.has_text(css(".plan hgroup"), "You have time for 180 min of audio a week.")
   expect outline(tab, 1) == "{lighthouse_name}, 27 min, 29 min, 41 min, 42 min, 36 min, 5 min"
+}
+
+// This is README.md's example. The day is Friday 31 December 2027.
+test "a finished show's plan is the same on a later day, in a week that spans New Year" {
+  start_after(305)
+  tab = open_tab("/")
+  tab.type("Listening time", "120")
+  tab.click("Add {lighthouse_name}")
+  tab.click("Your plan")
+  expect texts(tab, 1, "header > *") == ["This week", "Mon 27 Dec 2027 to Sun 2 Jan 2028"]
+  expect texts(tab, 1, ".title").map(it => it[..10])
+    == ["Chapter 1:", "Chapter 2:", "Chapter 3:", "Chapter 4:"]
+  expect outline(tab, 1) == "{lighthouse_name}, 27 min, 29 min, 41 min, 23 min"
+  expect texts(tab, 1, "small") == ["Play the first 23 of 42 min"]
+  expect totals(tab, 1) == ["120 min in all", "1,006 min still waiting"]
 }
 
 test "expected minutes are one line, with no title" {
@@ -182,6 +197,23 @@ test "a removed show's ticks stay until its slider is moved" {
   expect outline(tab, 1) == "Ferment, 33 min, 27 min" and crossed_out(tab).is_empty()
 }
 
+test "removed shows' ticks come last, in the directory's order, and leave nothing waiting" {
+  ids = ["ten-cities", lighthouse, "ferment"]
+  tab = open_as(choosing(ids, minutes: 120, approach: :together), "/plan")
+  expect shares(tab, 1) == [33, 34, 53]
+  for row in 1..=2 {
+    tab.click(css("#week-1 > div:nth-of-type({row}) li:last-child input"))
+  }
+
+  tab.click("Remove Ten Cities")
+  tab.click("Remove {lighthouse_name}")
+  expect outline(tab, 1)
+    == "Ferment, 33 min, 20 min, {lighthouse_name}, 27 min, 7 min, Ten Cities, 33 min"
+  expect crossed_out(tab) == ["27 min", "7 min", "33 min"]
+  expect totals(tab, 1) == ["120 min in all", "4,150 min still waiting"]
+  expect texts(tab, 2, "h3") == ["Ferment"]
+}
+
 test "a ticked part of a first episode shortens the backlog, and gives no date" {
   tab = open_as(choosing(["dice-and-daggers"], minutes: 60), "/plan")
   tab.click(box(1))
@@ -246,6 +278,31 @@ test "a bit of each keeps up with a season, whether its episode is out or still 
   tab.close()
   wait(48h)
   expect shares(open_tab("/plan"), 1) == [54, 172, 14]
+}
+
+// Station Nine's Chapter 51, of 40 minutes, comes out on Monday 27 September 2027, in 210 days.
+test "a bit of each counts an episode as new from its Monday to that Sunday, and no longer" {
+  (days, expected) = each((210, [40, 20]), (216, [40, 20]), (217, [30, 30]))
+  start_after(days)
+  (ids, heard) = (["station-nine", "deep-field"], [("station-nine", 50)])
+  tab = open_as(choosing(ids, minutes: 60, approach: :together, heard: heard), "/plan")
+  expect shares(tab, 1) == expected
+}
+
+// The day is Monday 6 September 2027, and Paper Trail's next season is due in the fifth week.
+test "a bit of each gives a whole season its week first, and then shares what's left of it evenly" {
+  start_after(189)
+  (ids, heard) = (["paper-trail", "deep-field"], [("paper-trail", 36)])
+  tab = open_as(choosing(ids, minutes: 120, approach: :together, heard: heard), "/plan")
+  expect tray_dates(tab)[0] == "You're caught up"
+  for week in [1, 2, 3, 4, 8] {
+    expect texts(tab, week, "h3") == ["Deep Field"] and shares(tab, week) == [120]
+  }
+
+  expect texts(tab, 5, "header span") == ["Mon 4 Oct 2027 to Sun 10 Oct 2027"]
+  expect outline(tab, 5) == "Paper Trail, 120 min"
+  expect texts(tab, 5, ".expected .minutes") == ["120 min"]
+  expect shares(tab, 6) == [60, 60] and shares(tab, 7) == [55, 65]
 }
 
 test "a bit of each sets no time aside for a show that's between seasons" {
