@@ -3,8 +3,8 @@ import storage
 import ./directory
 import ./rules/feed { Day }
 import ./rules/lines { Line }
+import ./rules/listener { Approach, Speed, WeeklyMinutes }
 import ./rules/outlook { picks_in }
-import ./rules/plan { Approach, Speed, WeeklyMinutes }
 import ./rules/profile { Profile }
 import ./rules/show { Show }
 import ./rules/status { GiveUp }

@@ -1,6 +1,6 @@
 // How the tray's unheard hours dwindle, as layers that lie on one another.
+import ./listener { Approach }
 import ./outlook { Pick }
-import ./plan { Approach }
 
 pub data Point { day: Int, minutes: Int }
 

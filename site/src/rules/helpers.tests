@@ -1,6 +1,6 @@
 // What the tests share. views/page_helpers.tests adds those that need a page.
 import ./feed { Day, Feed, Release }
-import ./plan { Approach, Listener }
+import ./listener { Approach, Listener }
 import ./profile { Profile }
 import ./show { Listing, Show }
 import ./status { GiveUp }

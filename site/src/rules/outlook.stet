@@ -1,5 +1,6 @@
 // What the tray shows: whether its shows fit together, and when she'd catch up with each.
-import ./plan { Listener, Load, days_to_catch_up, fits, is_her_day, whole_minutes }
+import ./dates { Load, days_to_catch_up, fits, is_her_day }
+import ./listener { Listener, whole_minutes }
 import ./profile { Profile, backlog, outruns_her }
 import ./show { Show }
 

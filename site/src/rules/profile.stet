@@ -1,9 +1,10 @@
 // All that the page remembers about its listener.
 import json { Json }
+import ./dates { Load, days_to_catch_up, is_first_caught_up }
 import ./feed { Day }
 import ./habits { slowest_wait }
 import ./lines { Line, Place, is_within }
-import ./plan { Approach, Listener, Load, days_to_catch_up, is_first_caught_up, whole_minutes }
+import ./listener { Approach, Listener, whole_minutes }
 import ./rhythm { shortest_minutes }
 import ./show { Show, episodes_left }
 import ./status { GiveUp }

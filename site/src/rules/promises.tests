@@ -1,8 +1,8 @@
 // Follows the plan with drawn trays, to see whether it keeps what the tray promises.
 import ../catalog/catalog { shows_on }
 import ./helpers { choosing, march_1 }
+import ./listener { Approach, Speed }
 import ./outlook { picks_in }
-import ./plan { Approach, Speed }
 import ./profile { Profile }
 import ./show { Show }
 import ./weeks { Block, weeks_for }

@@ -1,5 +1,5 @@
 // Shares a week's minutes among the shows.
-import ./plan { Approach }
+import ./listener { Approach }
 
 // `fresh` is the show's new minutes for this week, `ticked` is what it has already had of the week,
 // and `waiting` is what it could still use.

@@ -1,8 +1,8 @@
 import ../catalog/topics { Topic }
+import ./dates { Load }
 import ./feed { Day, Feed, Release }
 import ./habits { Habits, study }
 import ./lines { Place, is_within }
-import ./plan { Load }
 import ./status { GiveUp }
 
 // `listed_as` is the schedule that other directories give, which nothing here goes by.

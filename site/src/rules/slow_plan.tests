@@ -3,7 +3,7 @@
 import ./feed { Release }
 import ./helpers { choosing, run, show_on }
 import ./lines { Line }
-import ./plan { Approach }
+import ./listener { Approach }
 import ./profile { Profile }
 import ./show { Show }
 import ./status { GiveUp }

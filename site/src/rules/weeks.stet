@@ -1,10 +1,11 @@
 // Plans what she's to play in each of the coming weeks.
 import time
+import ./dates { Load, is_her_day, paces_are_all }
 import ./feed { Day }
 import ./forecast { expected_within }
 import ./lines { Line, Place, go_on_from, is_within, lines_from, minutes_left }
+import ./listener { Approach, Listener, whole_minutes }
 import ./outlook { picks_in }
-import ./plan { Approach, Listener, Load, is_her_day, paces_are_all, whole_minutes }
 import ./profile { Profile, backlog }
 import ./rhythm { minutes_after }
 import ./sharing { Want, is_fair, share }

@@ -1,8 +1,9 @@
 // Says whether the tray's shows fit her week, and what she can do if they don't.
 import ../directory
 import ../mine
+import ../rules/dates { fits, minutes_to_finish_in_a_year }
+import ../rules/listener { most_minutes }
 import ../rules/outlook { one_too_many }
-import ../rules/plan { fits, minutes_to_finish_in_a_year, most_minutes }
 import ./cover { hue }
 import ./words
 

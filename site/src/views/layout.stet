@@ -5,7 +5,7 @@ import widgets/toasts
 import widgets/tooltips
 import ../directory
 import ../mine
-import ../rules/plan { fits }
+import ../rules/dates { fits }
 import ./tray { TrayPanel }
 import ./week { Week }
 import ./words

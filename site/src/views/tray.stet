@@ -4,8 +4,8 @@ import extra/sortable { Sortable }
 import widgets/toasts
 import ../directory
 import ../mine
+import ../rules/listener { Approach }
 import ../rules/outlook { Pick }
-import ../rules/plan { Approach }
 import ./chart { Burndown }
 import ./cover { Cover, hue }
 import ./fit { Fit }

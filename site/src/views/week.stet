@@ -1,6 +1,6 @@
 // Where the listener says how much she listens, how fast, and when she gives up on a show.
 import ../mine
-import ../rules/plan { Speed, minutes_step, most_minutes }
+import ../rules/listener { Speed, minutes_step, most_minutes }
 import ../rules/status { GiveUp }
 import ./slider { Slider }
 import ./words

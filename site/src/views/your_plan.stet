@@ -1,8 +1,8 @@
 // The screen that says what to play in each of the coming weeks.
 import ../directory
 import ../mine
+import ../rules/dates { fits }
 import ../rules/lines { Line }
-import ../rules/plan { fits }
 import ../rules/weeks { Block, Week, weeks_for }
 import ./cover { Cover, hue }
 import ./layout { Layout }

@@ -1,7 +1,7 @@
 import test_tabs { BrowserTab, css, open_tab, wait }
 import ../catalog/catalog { shows_on }
 import ../rules/helpers { choosing, lighthouse, march_1 }
-import ../rules/plan { Approach }
+import ../rules/listener { Approach }
 import ./page_helpers { open_as, start_after, tray_dates, tray_rows }
 
 with test_tabs

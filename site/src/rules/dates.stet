@@ -1,20 +1,8 @@
 // Works out whether some shows fit a listener's week, and when she would catch up with each.
-
-import json { Json }
 import ./forecast { Forecast, expected_within }
+import ./listener { Approach, Listener, Speed, minutes_step, whole_minutes }
 
-part proofs/plan
-
-pub const minutes_step = 15
-pub const most_minutes = 20 * 60
-
-pub type WeeklyMinutes = Int where minutes_step <= it <= most_minutes
-
-// This is a percentage, so 150 is one and a half times as fast.
-pub type Speed = Int where 75 <= it <= 300
-
-pub data Listener { minutes_a_week: WeeklyMinutes = 240, speed: Speed = 100 }
-pub Listener is Json
+part proofs/dates
 
 // What a show asks of her, in minutes of audio: what she has yet to hear, and what a week adds.
 // If she gains on the pace then she gains on the forecast too, so the search for her date ends.
@@ -34,20 +22,6 @@ spec fn seasonal(load: Load, days: Int) -> Int {
 
 spec fn even(load: Load) -> Int {
   if load.forecast is none { load.arriving } else { 0 }
-}
-
-pub table Approach | label: Str {
-  // She catches up with the first show, and keeps up with it while she starts on the next.
-  in_turn          | "One at a time"
-  // She keeps pace with them all, and shares what's left evenly among those that she's behind on.
-  together         | "A bit of each"
-}
-
-pub Approach is Json
-
-// Her week in minutes of audio, for the claims. The plan never gives her a fraction of one.
-pub spec fn whole_minutes(listener: Listener) -> Int {
-  listener.minutes_a_week * listener.speed / 100
 }
 
 // The audio that she hears in a week beyond what arrives.
@@ -190,12 +164,3 @@ pub proof fn suggested_time_is_enough(loads: [Load], at: Size, listener: Listene
   year_is_enough(loads, so_far, so_far.sum(it => it.backlog), listener)
   year_is_enough(loads, loads, loads.sum(it => min(it.backlog, loads[at].backlog)), listener)
 }
-
-// Returns the minutes that so much audio takes her, rounded up. A week's audio takes all of her
-// week, even if rounding it down has left a minute over.
-pub fn Listener.time_for(self, audio: Int) -> Int {
-  if audio == @audio_a_week() { @minutes_a_week } else { (audio * 100).ceil_div(@speed) }
-}
-
-// Returns the minutes of audio that she hears in a week, rounded down.
-pub fn Listener.audio_a_week(self) -> Size { @minutes_a_week * @speed / 100 }

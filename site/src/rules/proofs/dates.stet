@@ -1,4 +1,4 @@
-part of plan
+part of dates
 
 proof fn seasons_add_up(loads: [Load], sooner: Int, later: Int) {
   require sooner <= later
