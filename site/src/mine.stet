@@ -5,10 +5,10 @@ import ./rules/feed { Day }
 import ./rules/lines { Line }
 import ./rules/listener { Approach, Speed, WeeklyMinutes }
 import ./rules/outlook { picks_in }
+import ./rules/plan { monday_of }
 import ./rules/profile { Profile }
 import ./rules/show { Show }
 import ./rules/status { GiveUp }
-import ./rules/weeks { monday_of }
 
 live saved = storage.slot("profile", Profile {})
 

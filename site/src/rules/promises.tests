@@ -3,9 +3,9 @@ import ../catalog/catalog { shows_on }
 import ./helpers { choosing, march_1 }
 import ./listener { Approach, Speed }
 import ./outlook { picks_in }
+import ./plan { Block, plan_for }
 import ./profile { Profile }
 import ./show { Show }
-import ./weeks { Block, weeks_for }
 
 type Position = Int where 0 <= it <= 25
 type Behind = Int where 0 <= it <= 4
@@ -44,7 +44,7 @@ test "without seasons, the plan clears each show by the Sunday of its date's wee
   shows = shows_on(today).filter(it => it.habits.forecast is none)
   profile = with_least_time(chosen, shows, speed, approach)
   due = picks_in(profile, shows).map(it => (day % 7 + (it.days else panic("they fit"))) / 7)
-  weeks = weeks_for(profile, shows, today, count: 1 + (due.max() else 0))
+  weeks = plan_for(profile, shows, today, count: 1 + (due.max() else 0))
   for row, week in due { expect left_over(weeks[week].blocks[row]) == 0 }
 }
 
@@ -56,7 +56,7 @@ test "a bit of each lets no show fall further behind in a week that has time for
   set_time_limit(120s)
   shows = shows_on(march_1 + day)
   profile = with_least_time(chosen, shows, speed, :together)
-  weeks = weeks_for(profile, shows, march_1 + day, count: 52)
+  weeks = plan_for(profile, shows, march_1 + day, count: 52)
   for number in 1..weeks.size {
     (before, blocks) = (weeks[number - 1].blocks, weeks[number].blocks)
     added = blocks.sum(it => it.queue.waiting) - before.sum(left_over)

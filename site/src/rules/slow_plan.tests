@@ -4,10 +4,10 @@ import ./feed { Release }
 import ./helpers { choosing, run, show_on }
 import ./lines { Line }
 import ./listener { Approach }
+import ./plan { Block, Week, monday_of, plan_for }
 import ./profile { Profile }
 import ./show { Show }
 import ./status { GiveUp }
-import ./weeks { Block, Week, monday_of, weeks_for }
 
 const first_day = 207  // This is a Monday.
 
@@ -170,7 +170,7 @@ fn click(edit profile: Profile, edit model: Model, shows: [Show], block: Block, 
   }
 
   before = copy profile
-  weeks = weeks_for(before, shows, model.today)
+  weeks = plan_for(before, shows, model.today)
   lines = block.lines[..number - ticked.size + 1]
   profile.tick(shows[at], monday, lines)
   for line in lines {
@@ -179,11 +179,11 @@ fn click(edit profile: Profile, edit model: Model, shows: [Show], block: Block, 
   }
 
   // That moved no line, and taking it back leaves all as it was.
-  expect weeks_for(profile, shows, model.today).map(it => name_week(it, shows, ""))
+  expect plan_for(profile, shows, model.today).map(it => name_week(it, shows, ""))
     == weeks.map(it => name_week(it, shows, ""))
   var undone = copy profile
   undone.untick(shows[at].id, monday, lines[0])
-  expect weeks_for(undone, shows, model.today) == weeks
+  expect plan_for(undone, shows, model.today) == weeks
   expect shows.all(show => undone.place_in(show) == before.place_in(show))
 }
 
@@ -205,7 +205,7 @@ fn follow(steps: [Step]) {
         shows = directory(model.today, choice)
       }
       :click(row, line) => {
-        blocks = weeks_for(profile, shows, model.today)[0].blocks
+        blocks = plan_for(profile, shows, model.today)[0].blocks
         rows = blocks.filter(it => it.queue.ticked.size + it.lines.size > 0)
         if rows.is_empty() { continue }
         block = rows[row % rows.size]
@@ -230,7 +230,7 @@ fn follow(steps: [Step]) {
       }
     }
 
-    expect weeks_for(profile, shows, model.today).map(it => name_week(it, shows, "✓"))
+    expect plan_for(profile, shows, model.today).map(it => name_week(it, shows, "✓"))
       == model.plan(profile, shows)
     expect shows[3].habits.minutes_a_week == dead_pace(model.today, profile.give_up)
     for at, show in shows {

@@ -3,13 +3,13 @@ import ../directory
 import ../mine
 import ../rules/dates { fits }
 import ../rules/lines { Line }
-import ../rules/weeks { Block, Week, weeks_for }
+import ../rules/plan { Block, Week, plan_for }
 import ./cover { Cover, hue }
 import ./layout { Layout }
 import ./words
 
 pub view YourPlan() at "/plan" in Layout {
-  live weeks = weeks_for(mine.profile, directory.shows, directory.today)
+  live weeks = plan_for(mine.profile, directory.shows, directory.today)
 
   listener = mine.profile.listener
 

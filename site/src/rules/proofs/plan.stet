@@ -1,5 +1,5 @@
 // These lead up to `plan_meets_dates`.
-part of weeks
+part of plan
 
 spec fn left_over(block: Block) -> Int { block.queue.waiting - planned(block) }
 

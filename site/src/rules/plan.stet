@@ -1,4 +1,4 @@
-// Plans what she's to play in each of the coming weeks.
+// Works out "Your plan", which is what she's to play in each of the coming weeks.
 import time
 import ./dates { Load, is_her_day, paces_are_all }
 import ./feed { Day }
@@ -11,7 +11,7 @@ import ./rhythm { minutes_after }
 import ./sharing { Want, is_fair, share }
 import ./show { Show }
 
-part proofs/weeks
+part proofs/plan
 
 type Count = Int where it >= 1
 
@@ -135,7 +135,7 @@ spec fn are_her_rows(queues: [Queue], profile: Profile, shows: [Show], today: Da
     }
 }
 
-pub fn weeks_for(profile: Profile, shows: [Show], today: Day, count: Count = 8) -> List<Week> {
+pub fn plan_for(profile: Profile, shows: [Show], today: Day, count: Count = 8) -> List<Week> {
   spec audio = whole_minutes(profile.listener)
   claim result.size == count and every n, week in result { week.monday == monday_of(today) + 7 * n }
 
@@ -324,11 +324,11 @@ pub proof fn plan_meets_dates(
   row: Size,
   number: Size,
 ) {
-  require weeks_for(profile, shows, today, count) returns _
+  require plan_for(profile, shows, today, count) returns _
   require has_no_ticks(profile, shows, today) and today >= 0
 
   spec picks = picks_in(profile, shows)
-  spec week = weeks_for(profile, shows, today, count)[number]
+  spec week = plan_for(profile, shows, today, count)[number]
 
   require row < picks.size and every pick in picks { pick.load.forecast is none }
   require number < count
@@ -337,7 +337,7 @@ pub proof fn plan_meets_dates(
     week.blocks[row].queue.at == picks[row].at and left_over(week.blocks[row]) == 0
   }
 
-  spec weeks = weeks_for(profile, shows, today, count)
+  spec weeks = plan_for(profile, shows, today, count)
   spec loads = picks.map(it => it.load)
   prove monday_of(today) <= today <= monday_of(today) + 6
   prove every n in 0..count { keeps_rows(weeks[n].blocks, weeks[0].blocks) } by {

@@ -2,7 +2,7 @@ import ../catalog/catalog { shows_on }
 import ./helpers { choosing, lighthouse, march_1 }
 
 fn plan(profile: Profile, today: Day = march_1) -> List<Week> {
-  weeks_for(profile, shows_on(today), today)
+  plan_for(profile, shows_on(today), today)
 }
 
 // Gives each line as its episode's number, and the minutes that she's to play.
