@@ -74,7 +74,7 @@ test "a show that goes on is paced close to what it will really release" {
     to_come = episodes.map(it => it.release).filter(it => it.day > today)
     real = F64(to_come.sum(it => it.minutes)) / F64(weeks)
     expect habits.is_active()
-    expect (F64(habits.minutes_a_week) - real).abs() <= real / 5.0 + 1.0
+    expect (F64(habits.pace) - real).abs() <= real / 5.0 + 1.0
   }
 }
 

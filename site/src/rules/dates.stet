@@ -4,10 +4,10 @@ import ./listener { Approach, Listener, Speed, minutes_step, whole_minutes }
 
 part proofs/dates
 
-// What a show asks of her, in minutes of audio: what she has yet to hear, and what a week adds.
+// What a show asks of her, in minutes of audio: its backlog, and the pace that each week adds.
 // If she gains on the pace then she gains on the forecast too, so the search for her date ends.
-pub data Load { backlog: Size, arriving: Size, forecast: Forecast? = none }
-  where forecast is not some(seasons) or seasons.minutes_a_cycle() * 7 <= arriving * seasons.cycle
+pub data Load { backlog: Size, pace: Size, forecast: Forecast? = none }
+  where forecast is not some(seasons) or seasons.minutes_a_cycle() * 7 <= pace * seasons.cycle
 
 fn Load.seasonal_within(self, days: Int) -> Int {
   claim result == seasonal(self, days)
@@ -21,21 +21,21 @@ spec fn seasonal(load: Load, days: Int) -> Int {
 }
 
 spec fn even(load: Load) -> Int {
-  if load.forecast is none { load.arriving } else { 0 }
+  if load.forecast is none { load.pace } else { 0 }
 }
 
 // The audio that she hears in a week beyond what arrives.
-fn spare(listener: Listener, arriving: Int) -> Int { listener.audio_a_week() - arriving }
+fn spare(listener: Listener, pace: Int) -> Int { listener.audio_a_week() - pace }
 
 pub fn fits(loads: [Load], listener: Listener) -> Bool {
-  claim result == (loads.sum(it => it.arriving) < whole_minutes(listener))
+  claim result == (loads.sum(it => it.pace) < whole_minutes(listener))
 
-  spare(listener, loads.sum(it => it.arriving)) > 0
+  spare(listener, loads.sum(it => it.pace)) > 0
 }
 
 // Whether so many days of her listening cover a backlog, and all that arrives in those days too.
-spec fn is_enough(days: Int, listener: Listener, backlog: Int, arriving: Int) -> Bool {
-  days * whole_minutes(listener) >= 7 * backlog + days * arriving
+spec fn is_enough(days: Int, listener: Listener, backlog: Int, pace: Int) -> Bool {
+  days * whole_minutes(listener) >= 7 * backlog + days * pace
 }
 
 // The same, with each season's episodes counted on the days when they're expected.
@@ -48,7 +48,7 @@ pub spec fn is_first_caught_up(days: Int, listener: Listener, backlog: Int, load
     and every day in 0..days { not outlasts_seasons(day, listener, backlog, loads) }
 }
 
-spec fn is_spent(load: Load) -> Bool { load.backlog == 0 and load.arriving == 0 }
+spec fn is_spent(load: Load) -> Bool { load.backlog == 0 and load.pace == 0 }
 
 // Whether it's the first day by which she has had time for all that her approach puts before the
 // end of the show at this position.
@@ -73,8 +73,7 @@ pub spec fn is_her_day(
 // together then none of them gets a date, since it could only be met by neglecting the others.
 pub fn days_to_catch_up(loads: [Load], at: Size, listener: Listener, approach: Approach) -> Int? {
   require at < loads.size
-  spec arriving = loads.sum(it => it.arriving)
-  claim (result is none) == (arriving >= whole_minutes(listener))
+  claim (result is none) == (loads.sum(it => it.pace) >= whole_minutes(listener))
 
   // She's never promised a day by which she couldn't have heard that show.
   claim if result is some(days) {
@@ -88,7 +87,7 @@ pub fn days_to_catch_up(loads: [Load], at: Size, listener: Listener, approach: A
   claim if result is some(days) { is_her_day(days, loads, at, listener, approach) }
 
   if not fits(loads, listener) { return none }
-  if loads[at].backlog == 0 and loads[at].arriving == 0 { return 0 }
+  if loads[at].backlog == 0 and loads[at].pace == 0 { return 0 }
   match approach {
     :in_turn => {
       so_far = loads[..at + 1]
@@ -106,7 +105,7 @@ fn days_through_seasons(backlog: Int, loads: [Load], listener: Listener) -> Int 
   require backlog >= 0 and fits(loads, listener)
   claim result >= 0 and is_first_caught_up(result, listener, backlog, loads)
 
-  evenly = loads.sum(it => if it.forecast is none { it.arriving } else { 0 })
+  evenly = loads.sum(it => if it.forecast is none { it.pace } else { 0 })
   prove evenly == loads.sum(even)
   var days = 0
   loop {
@@ -127,20 +126,20 @@ fn days_through_seasons(backlog: Int, loads: [Load], listener: Listener) -> Int 
   days
 }
 
-fn days_to_clear(backlog: Int, arriving: Int, listener: Listener) -> Int {
-  require backlog >= 0 and spare(listener, arriving) > 0
-  claim result >= 0 and is_enough(result, listener, backlog, arriving)
-  claim not is_enough(result - 1, listener, backlog, arriving)
+fn days_to_clear(backlog: Int, pace: Int, listener: Listener) -> Int {
+  require backlog >= 0 and spare(listener, pace) > 0
+  claim result >= 0 and is_enough(result, listener, backlog, pace)
+  claim not is_enough(result - 1, listener, backlog, pace)
 
-  (backlog * 7).ceil_div(spare(listener, arriving))
+  (backlog * 7).ceil_div(spare(listener, pace))
 }
 
 // A year may hold more than its share of a show's seasons.
 fn minutes_in_a_year(loads: [Load]) -> Int {
-  claim result >= 52 * loads.sum(it => it.arriving)
+  claim result >= 52 * loads.sum(it => it.pace)
   claim result >= loads.sum(it => seasonal(it, 364)) + 52 * loads.sum(even)
 
-  loads.sum(it => max(52 * it.arriving, it.seasonal_within(52 * 7)))
+  loads.sum(it => max(52 * it.pace, it.seasonal_within(52 * 7)))
 }
 
 // Returns the weekly time, in whole steps, that would catch her up with them all within a year.

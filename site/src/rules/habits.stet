@@ -14,8 +14,8 @@ pub data Habits {
   silence: Int,  // This is the days since the latest episode, or 0 if there's been none.
   patience: Patience,
   status: Status,
-  minutes_a_week: Size,  // This is the new listening to expect from now on.
-  forecast: Forecast?,   // This says when to expect it, if the show has seasons.
+  pace: Size,           // This is the minutes a week to expect from now on.
+  forecast: Forecast?,  // This says when to expect it, if the show has seasons.
 }
 
 // The longest that the show has kept her waiting: lately, or if it has seasons then ever.
@@ -120,21 +120,20 @@ pub fn study(feed: Feed, day: Day, give_up: GiveUp = :automatic) -> Habits {
 
   // A show that may yet release is expected to keep its pace, and any other to add nothing.
   spec is_alive = result.status is :releasing | :on_break | :overdue
-  claim result.minutes_a_week
-    == if is_alive { result.rhythm.minutes_a_week(result.episodes) } else { 0 }
+  claim result.pace == if is_alive { result.rhythm.pace(result.episodes) } else { 0 }
   claim if is_alive and result.episodes.last() is some(last) and last.minutes > 0 {
-    result.minutes_a_week > 0
+    result.pace > 0
   }
 
   claim if is_alive and slowest_wait(result) > 0 {
-    result.minutes_a_week * slowest_wait(result) >= shortest_minutes(result.episodes) * 7
+    result.pace * slowest_wait(result) >= shortest_minutes(result.episodes) * 7
   }
 
   // Such a show has a forecast if it has seasons, which brings no more than its pace in the long
   // run.
   claim (result.forecast is not none) == (is_alive and has_seasons(result.rhythm, result.episodes))
   claim if result.forecast is some(forecast) {
-    forecast.minutes_a_cycle() * 7 <= result.minutes_a_week * forecast.cycle
+    forecast.minutes_a_cycle() * 7 <= result.pace * forecast.cycle
   }
 
   episodes = feed.episodes.filter(it => it.day <= day)
@@ -153,7 +152,7 @@ pub fn study(feed: Feed, day: Day, give_up: GiveUp = :automatic) -> Habits {
   Habits {
     forecast: cycle.map(days => Forecast.of(episodes, days, day)),
     parts: parts_of(episodes),
-    minutes_a_week: if status.may_release { rhythm.minutes_a_week(episodes) } else { 0 },
+    pace: if status.may_release { rhythm.pace(episodes) } else { 0 },
     episodes,
     rhythm,
     silence,

@@ -84,9 +84,9 @@ test "her months take the place of the page's limit, whether that's sooner or la
   for starts in [run(0, 68), run(0, 10) + run(183, 10) + run(366, 10)] {
     (feed, last) = (Feed.of(episodes_on(starts)), starts[starts.size - 1])
     before = study(feed, last + days, give_up)
-    expect before.status.may_release and before.minutes_a_week == study(feed, last).minutes_a_week
+    expect before.status.may_release and before.pace == study(feed, last).pace
     after = study(feed, last + days + 1, give_up)
-    expect after.status == :abandoned and after.minutes_a_week == 0 and after.forecast is none
+    expect after.status == :abandoned and after.pace == 0 and after.forecast is none
   }
 }
 
@@ -149,8 +149,8 @@ test "trailers and reruns change no habit" (extras: List<(Extra, Offset)>, day: 
 
 test "an overdue show may still release, but an abandoned one adds nothing" {
   weekly = Feed.of(episodes_on(run(0, 68)))
-  expect study(weekly, 469 + 120).minutes_a_week == 40
-  expect study(weekly, 469 + 121).minutes_a_week == 0
+  expect study(weekly, 469 + 120).pace == 40
+  expect study(weekly, 469 + 121).pace == 0
 }
 
 test "a dependable show is active, punctual, and old enough to tell" {

@@ -11,11 +11,11 @@ pub data Pick { key id: Text, name: Text, at: Size, load: Load, days: Int? = non
 pub fn picks_in(profile: Profile, shows: [Show]) -> List<Pick> {
   spec audio = whole_minutes(profile.listener)
   claim every pick in result {
-    pick.at < shows.size and pick.load.arriving == shows[pick.at].habits.minutes_a_week
+    pick.at < shows.size and pick.load.pace == shows[pick.at].habits.pace
   }
 
   claim every pick in result {
-    (pick.days is none) == (result.sum(it => it.load.arriving) >= audio)
+    (pick.days is none) == (result.sum(it => it.load.pace) >= audio)
   }
 
   claim if (any pick in result { outruns_her(profile, shows[pick.at]) }) {
@@ -54,7 +54,7 @@ pub fn picks_in(profile: Profile, shows: [Show]) -> List<Pick> {
 }
 
 spec fn fit_without(dropped: Pick, picks: [Pick], listener: Listener) -> Bool {
-  picks.filter(it => it.id != dropped.id).sum(it => it.load.arriving) < whole_minutes(listener)
+  picks.filter(it => it.id != dropped.id).sum(it => it.load.pace) < whole_minutes(listener)
 }
 
 // Returns the lightest show whose removal would let the others fit, if there's one.
@@ -65,5 +65,5 @@ pub fn one_too_many(picks: [Pick], listener: Listener) -> Pick? {
   enough = picks.filter(
     pick => fits(picks.filter(other => other.id != pick.id).map(it => it.load), listener)
   )
-  enough.min_by(pick => pick.load.arriving)
+  enough.min_by(pick => pick.load.pace)
 }

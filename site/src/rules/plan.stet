@@ -85,7 +85,7 @@ spec fn is_shared(blocks: [Block], audio: Int, approach: Approach) -> Bool {
 spec fn expected_in_week(load: Load, in_days: Int) -> Int {
   match load.forecast {
     some(it) => expected_within(it, in_days + 6) - expected_within(it, in_days - 1)
-    none => if in_days > 0 { load.arriving } else { 0 }
+    none => if in_days > 0 { load.pace } else { 0 }
   }
 }
 
@@ -101,7 +101,7 @@ spec fn follows(queue: Queue, before: Block, in_days: Int) -> Bool {
 }
 
 spec fn fresh_now(load: Load, show: Show, today: Day) -> Int {
-  if load.forecast is none { return load.arriving }
+  if load.forecast is none { return load.pace }
   monday = monday_of(today)
   minutes_after(monday - 1, show.habits.episodes) + expected_in_week(load, monday - today)
 }
@@ -113,11 +113,11 @@ spec fn starts(queue: Queue, profile: Profile, show: Show, today: Day) -> Bool {
     and if profile.tray.ids.has(show.id) {
       queue.waiting
           == backlog(profile, show) + expected_in_week(queue.load, monday_of(today) - today)
-        and queue.load.arriving == show.habits.minutes_a_week
+        and queue.load.pace == show.habits.pace
         and queue.load.forecast == show.habits.forecast
         and queue.fresh == fresh_now(queue.load, show, today)
     } else {
-      queue.waiting == 0 and queue.load.arriving == 0 and queue.load.forecast is none
+      queue.waiting == 0 and queue.load.pace == 0 and queue.load.forecast is none
     }
 }
 
@@ -223,7 +223,7 @@ fn first_queues(profile: Profile, shows: [Show], today: Day) -> List<Queue> {
     }
   }
 
-  nothing = Load { backlog: 0, arriving: 0 }
+  nothing = Load { backlog: 0, pace: 0 }
   picks = picks_in(profile, shows)
   chosen = picks.map(it => queue_of(profile, shows, it.at, it.load, today))
   all = List.filled_by(shows.size, at => queue_of(profile, shows, at, nothing, today))
@@ -253,7 +253,7 @@ fn queue_of(profile: Profile, shows: [Show], at: Size, load: Load, today: Day) -
     load,
     place: profile.place_in(shows[at]),
     waiting: load.backlog + expected,
-    fresh: if load.forecast is none { load.arriving } else { released + expected },
+    fresh: if load.forecast is none { load.pace } else { released + expected },
     ticked: profile.ticked(shows[at].id, monday),
   }
 }
@@ -266,7 +266,7 @@ fn joining(load: Load, in_days: Int) -> Int {
     return forecast.minutes_within(in_days + 6) - forecast.minutes_within(in_days - 1)
   }
 
-  if in_days > 0 { load.arriving } else { 0 }
+  if in_days > 0 { load.pace } else { 0 }
 }
 
 fn Block.carry_over(self, in_days: Int) -> Queue {

@@ -37,9 +37,7 @@ pub spec fn backlog(profile: Profile, show: Show) -> Int {
 // Whether she hears no more than the show's shortest episode in its longest wait. This goes by the
 // episodes, and not by the pace that was worked out from them.
 pub spec fn outruns_her(profile: Profile, show: Show) -> Bool {
-  claim if result {
-    show.habits.minutes_a_week >= whole_minutes(profile.listener)
-  }
+  claim if result { show.habits.pace >= whole_minutes(profile.listener) }
 
   audio = whole_minutes(profile.listener)
   wait = slowest_wait(show.habits)
@@ -155,7 +153,7 @@ fn Profile.go_to(edit self, id: Str, place: Place) {
 }
 
 pub fn Profile.load_of(self, show: Show) -> Load {
-  claim result.backlog == backlog(self, show) and result.arriving == show.habits.minutes_a_week
+  claim result.backlog == backlog(self, show) and result.pace == show.habits.pace
   claim result.forecast == show.habits.forecast
 
   show.load(@place_in(show))
@@ -163,7 +161,7 @@ pub fn Profile.load_of(self, show: Show) -> Load {
 
 // Returns the days that she'd take to catch up if she listened to nothing else.
 pub fn Profile.days_alone(self, show: Show) -> Int? {
-  claim (result is none) == (show.habits.minutes_a_week >= whole_minutes(@listener))
+  claim (result is none) == (show.habits.pace >= whole_minutes(@listener))
   claim if outruns_her(self, show) { result is none }
   claim if result is some(days) {
     is_first_caught_up(days, @listener, backlog(self, show), [@load_of(show)])

@@ -192,7 +192,7 @@ pub spec fn shortest_minutes(episodes: [Release]) -> Int {
 
 // Returns the minutes of new episodes that arrive in a week, rounded up. It's an average over the
 // days that lead up to the latest episode.
-pub fn Rhythm.minutes_a_week(self, episodes: [Release]) -> Int {
+pub fn Rhythm.pace(self, episodes: [Release]) -> Int {
   proved require is_by_date(episodes) and self == rhythm_of(episodes)
   claim result >= 0
 

@@ -2,7 +2,7 @@ import ./helpers { SeasonSize, Seasons, episodes_on, run }
 
 fn rhythm_on(days: [Int]) -> Rhythm { rhythm_of(episodes_on(days)) }
 
-fn pace_on(days: [Int]) -> Int { rhythm_on(days).minutes_a_week(episodes_on(days)) }
+fn pace_on(days: [Int]) -> Int { rhythm_on(days).pace(episodes_on(days)) }
 
 test "a weekly show that misses a week has no seasons" {
   rhythm = rhythm_on(run(0, 10) + run(77, 5))
@@ -144,7 +144,7 @@ test "a seasonal show's pace is one season for each cycle" (show: Seasons, to_co
   if not show.has_clear_breaks() or show.apart == 0 { return }
   all = show.releases()
   aired = all[..all.size - to_come % show.size]
-  expect rhythm_of(aired).minutes_a_week(aired) == (40 * show.size * 7).ceil_div(show.cycle())
+  expect rhythm_of(aired).pace(aired) == (40 * show.size * 7).ceil_div(show.cycle())
 }
 
 test "a show that paused once isn't paced as if it always will" {

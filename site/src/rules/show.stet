@@ -56,11 +56,11 @@ pub fn Show.unheard(self, heard: Size) -> [Release] {
 pub fn Show.load(self, place: Place) -> Load {
   proved require is_within(place, @habits.episodes)
   claim result.backlog == episodes_left(self, place.episode).sum(it => it.minutes) - place.minute
-  claim result.arriving == @habits.minutes_a_week and result.forecast == @habits.forecast
+  claim result.pace == @habits.pace and result.forecast == @habits.forecast
 
   Load {
     backlog: @unheard(place.episode).sum(it => it.minutes) - place.minute,
-    arriving: @habits.minutes_a_week,
+    pace: @habits.pace,
     forecast: @habits.forecast,
   }
 }

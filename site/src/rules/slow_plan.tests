@@ -61,7 +61,7 @@ fn dead_pace(today: Int, give_up: GiveUp) -> Int {
 }
 
 fn expected_by(show: Show, today: Int, week: Int) -> Int {
-  forecast = show.habits.forecast else return week * show.habits.minutes_a_week
+  forecast = show.habits.forecast else return week * show.habits.pace
   days = 6 - (today - first_day) % 7 + 7 * week
   forecast.episodes.sum(
     due => due.minutes * run(due.in_days, 9, apart: forecast.cycle).count(it => it <= days)
@@ -69,7 +69,7 @@ fn expected_by(show: Show, today: Int, week: Int) -> Int {
 }
 
 fn new_minutes(show: Show, today: Int, week: Int) -> Int {
-  if show.habits.forecast is none { return show.habits.minutes_a_week }
+  if show.habits.forecast is none { return show.habits.pace }
   if week > 0 {
     return expected_by(show, today, week) - expected_by(show, today, week - 1)
   }
@@ -232,7 +232,7 @@ fn follow(steps: [Step]) {
 
     expect plan_for(profile, shows, model.today).map(it => name_week(it, shows, "✓"))
       == model.plan(profile, shows)
-    expect shows[3].habits.minutes_a_week == dead_pace(model.today, profile.give_up)
+    expect shows[3].habits.pace == dead_pace(model.today, profile.give_up)
     for at, show in shows {
       expect profile.load_of(show).backlog == minutes_out(show) - model.heard[at]
     }
@@ -242,7 +242,7 @@ fn follow(steps: [Step]) {
 test "the model's shows have a pace, seasons or nothing to come" {
   habits = directory(first_day).map(it => it.habits)
   expect habits.map(it => it.forecast is not none) == [false, false, true, false]
-  expect habits.map(it => it.minutes_a_week > 0) == [true, true, true, false]
+  expect habits.map(it => it.pace > 0) == [true, true, true, false]
 }
 
 test "the plan agrees with a slow model, whatever she does" (steps: List<Step>) {

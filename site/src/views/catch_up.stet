@@ -32,7 +32,7 @@ pub view CatchUp(show: Show) {
       </small>
     } else {
       <b class="never">"You'd never gain on it"</b>
-      <small>"It adds {words.length(load.arriving)} a week"</small>
+      <small>"It adds {words.length(load.pace)} a week"</small>
     }
   </p>
 }

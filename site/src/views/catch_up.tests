@@ -85,7 +85,7 @@ test "every card's promise is the one that her week can keep" {
       == if episodes.is_empty() {
         "Nothing to hear yet"
       } else {
-        plain_promise(backlog, shows[at].habits.minutes_a_week, past_cycle(recipe), minutes, speed)
+        plain_promise(backlog, shows[at].habits.pace, past_cycle(recipe), minutes, speed)
       }
   }
 }

@@ -11,7 +11,7 @@ live listener = mine.profile.listener
 live loads = mine.picks.map(pick => pick.load)
 
 // This is the time that keeping up takes her, at her speed.
-live upkeep = @listener.time_for(@loads.sum(load => load.arriving))
+live upkeep = @listener.time_for(@loads.sum(load => load.pace))
 
 pub view Fit() {
   does_fit = fits(@loads, @listener)
@@ -45,14 +45,14 @@ table headline(does_fit: Bool, count: Int) -> Str {
 // The bar is her week, with a piece for each show's new episodes. Any excess runs past a mark.
 view Budget() {
   hers = F64(@listener.audio_a_week())
-  whole = max(hers, F64(@loads.sum(load => load.arriving)))
+  whole = max(hers, F64(@loads.sum(load => load.pace)))
 
   <div class="budget" aria-hidden="true">
-    for pick in mine.picks if pick.load.arriving > 0 {
+    for pick in mine.picks if pick.load.pace > 0 {
       <span
         class="tinted"
         style.--hue={hue(directory.shows[pick.at])}
-        style.width="{(F64(pick.load.arriving) / whole * 100.0).round_to(1)}%"
+        style.width="{(F64(pick.load.pace) / whole * 100.0).round_to(1)}%"
       ></span>
     }
     if hers < whole { <i style.left="{(hers / whole * 100.0).round_to(1)}%"></i> }

@@ -89,7 +89,7 @@ view Row(pick: Pick) {
       </span>
       <small class="muted">
         "{words.length(pick.load.backlog)} to hear"
-        if pick.load.arriving > 0 { ", +{words.length(pick.load.arriving)} a week" }
+        if pick.load.pace > 0 { ", +{words.length(pick.load.pace)} a week" }
       </small>
     </div>
     <button

@@ -33,6 +33,6 @@ test "a show that's said to come most days is paced as one" {
   weekly = run(0, 50)
   for days in [run(344, 8, apart: 1), run(344, 20, apart: 1) + run(370, 10, apart: 1)] {
     habits = study(Feed.of(episodes_on(weekly + days)), days[days.size - 1])
-    expect cadence(habits) == "Most days" and habits.minutes_a_week > 200
+    expect cadence(habits) == "Most days" and habits.pace > 200
   }
 }

@@ -10,7 +10,7 @@ proof fn seasons_add_up(loads: [Load], sooner: Int, later: Int) {
 pub proof fn paces_are_all(days: Int, listener: Listener, backlog: Int, loads: [Load]) {
   require is_first_caught_up(days, listener, backlog, loads)
   require every load in loads { load.forecast is none }
-  claim days * (whole_minutes(listener) - loads.sum(it => it.arriving)) >= 7 * backlog
+  claim days * (whole_minutes(listener) - loads.sum(it => it.pace)) >= 7 * backlog
 }
 
 // `first` is the shows at the top of the tray, and `backlog` is some of what she has to hear.

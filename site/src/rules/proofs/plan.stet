@@ -100,12 +100,12 @@ spec fn is_steady(weeks: [Week], loads: [Load], audio: Int, approach: Approach) 
   (every week in weeks { week.blocks.size == loads.size }) and every n, week in weeks {
     is_shared(week.blocks, audio, approach) and every i, block in week.blocks {
       block.queue.ticked.is_empty()
-        and block.queue.fresh == loads[i].arriving
+        and block.queue.fresh == loads[i].pace
         and block.queue.waiting
           == if n == 0 {
             loads[i].backlog
           } else {
-            left_over(weeks[n - 1].blocks[i]) + loads[i].arriving
+            left_over(weeks[n - 1].blocks[i]) + loads[i].pace
           }
     }
   }
@@ -124,16 +124,16 @@ proof fn gains_add_up(
   number: Size,
   approach: Approach,
 ) {
-  require is_steady(weeks, loads, audio, approach) and loads.sum(it => it.arriving) < audio
+  require is_steady(weeks, loads, audio, approach) and loads.sum(it => it.pace) < audio
   require row < loads.size and number < weeks.size
 
   spec blocks = weeks[number].blocks
-  spec weekly = gain(row, loads.map(it => it.arriving), audio, approach)
+  spec weekly = gain(row, loads.map(it => it.pace), audio, approach)
   claim every block in blocks { left_over(block) >= 0 }
   claim ahead_of(row, blocks.map(left_over), approach)
     <= max(0, ahead_of(row, loads.map(it => it.backlog), approach) - (number + 1) * weekly)
 
-  prove blocks.map(it => it.queue.fresh) == loads.map(it => it.arriving)
+  prove blocks.map(it => it.queue.fresh) == loads.map(it => it.pace)
   prove weekly > 0
   week_gains(blocks, audio, row, approach)
   if number == 0 {
@@ -153,8 +153,8 @@ proof fn date_covers_backlogs(
 ) {
   require row < loads.size and every load in loads { load.forecast is none }
   require is_her_day(days, loads, row, listener, way)
-  require loads[row].backlog > 0 or loads[row].arriving > 0
-  claim days * gain(row, loads.map(it => it.arriving), whole_minutes(listener), way)
+  require loads[row].backlog > 0 or loads[row].pace > 0
+  claim days * gain(row, loads.map(it => it.pace), whole_minutes(listener), way)
     >= 7 * ahead_of(row, loads.map(it => it.backlog), way)
 
   if way == :in_turn {
@@ -177,19 +177,19 @@ proof fn date_is_met(
 ) {
   spec audio = whole_minutes(listener)
 
-  require is_steady(weeks, loads, audio, approach) and loads.sum(it => it.arriving) < audio
+  require is_steady(weeks, loads, audio, approach) and loads.sum(it => it.pace) < audio
   require every load in loads { load.forecast is none }
   require row < loads.size and number < weeks.size
   require is_her_day(days, loads, row, listener, approach) and days <= 7 * number + 6
 
   claim left_over(weeks[number].blocks[row]) == 0
 
-  if loads[row].backlog == 0 and loads[row].arriving == 0 {
+  if loads[row].backlog == 0 and loads[row].pace == 0 {
     if number > 0 {
       date_is_met(weeks, loads, listener, row, number - 1, days, approach)
     }
   } else {
-    spec weekly = gain(row, loads.map(it => it.arriving), audio, approach)
+    spec weekly = gain(row, loads.map(it => it.pace), audio, approach)
     spec left = weeks[number].blocks.map(left_over)
     prove weekly > 0
     date_covers_backlogs(loads, listener, row, days, approach)
