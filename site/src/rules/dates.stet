@@ -57,11 +57,11 @@ pub spec fn is_her_day(
   loads: [Load],
   at: Int,
   listener: Listener,
-  way: Approach,
+  approach: Approach,
 ) -> Bool {
   load = loads.get(at) else return false
   if is_spent(load) { return days == 0 }
-  match way {
+  match approach {
     :in_turn =>
       is_first_caught_up(days, listener, loads[..at + 1].sum(it => it.backlog), loads[..at + 1])
     :together =>
@@ -154,10 +154,15 @@ pub fn minutes_to_finish_in_a_year(loads: [Load], speed: Speed) -> Int {
 }
 
 // The time that's suggested does what it says, for every show and either approach.
-pub proof fn suggested_time_is_enough(loads: [Load], at: Size, listener: Listener, way: Approach) {
+pub proof fn suggested_time_is_enough(
+  loads: [Load],
+  at: Size,
+  listener: Listener,
+  approach: Approach,
+) {
   require at < loads.size
   require listener.minutes_a_week >= minutes_to_finish_in_a_year(loads, listener.speed)
-  claim days_to_catch_up(loads, at, listener, way) is some(days) and days <= 364
+  claim days_to_catch_up(loads, at, listener, approach) is some(days) and days <= 364
 
   spec so_far = loads[..at + 1]
   year_is_enough(loads, so_far, so_far.sum(it => it.backlog), listener)

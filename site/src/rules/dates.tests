@@ -41,8 +41,8 @@ fn lived(loads: [Load], listener: Listener, approach: Approach) -> List<F64> {
     hour += 1
     var time = F64(listener.minutes_a_week * listener.speed) / 100.0 / hours_a_week
     for i, load in loads {
-      fresh = F64(load.pace) / hours_a_week
-      if ended[i] >= 0.0 or approach == :together { time -= fresh } else { left[i] += fresh }
+      added = F64(load.pace) / hours_a_week
+      if ended[i] >= 0.0 or approach == :together { time -= added } else { left[i] += added }
     }
 
     behind = List.filled_by(loads.size, i => i).filter(i => ended[i] < 0.0)
@@ -59,11 +59,11 @@ fn lived(loads: [Load], listener: Listener, approach: Approach) -> List<F64> {
 type Backlog = Int where 0 <= it <= 900
 type Pace = Int where 0 <= it <= 50
 
-test "the dates match living it hour by hour" (shows: [(Backlog, Pace); 3], way: Approach) {
+test "the dates match living it hour by hour" (shows: [(Backlog, Pace); 3], approach: Approach) {
   loads = shows.map(((backlog, pace)) => Load { backlog, pace })
   listener = Listener { minutes_a_week: 240, speed: 125 }
-  for at, ended in lived(loads, listener, way) {
-    days = days_to_catch_up(loads, at, listener, way) else panic("300 minutes cover 150")
+  for at, ended in lived(loads, listener, approach) {
+    days = days_to_catch_up(loads, at, listener, approach) else panic("300 minutes cover 150")
     expect -0.25 <= F64(days) - ended <= 1.0
   }
 }

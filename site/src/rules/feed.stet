@@ -14,7 +14,7 @@ pub data Release { day: Day, minutes: Size, title: Text }
 pub type Kind = episode | trailer | rerun
 
 pub table Reading | kind: Kind | reason: Str {
-  fresh           | :episode   | ""
+  new_episode     | :episode   | ""
   titled_trailer  | :trailer   | "its title says so"
   too_short       | :trailer   | "far shorter than an episode"
   titled_rerun    | :rerun     | "its title says so"
@@ -124,7 +124,7 @@ fn read(release: Release, earlier: [Release]) -> Reading {
   if titles.has_rerun_label(release.title) { return :titled_rerun }
   if earlier.any(episode => is_same_recording(episode, release)) { return :repeated }
   if is_too_short(release, earlier) { return :too_short }
-  :fresh
+  :new_episode
 }
 
 fn is_titled_trailer(release: Release) -> Bool {
@@ -160,7 +160,7 @@ spec fn is_new(release: Release, earlier: [Release]) -> Bool {
 
   earlier.size <= Size.max_items()
     and read(release, earlier) returns _
-    and read(release, earlier) == :fresh
+    and read(release, earlier) == :new_episode
 }
 
 pub spec fn unlabeled(feed: Feed) -> [Release] {

@@ -8,21 +8,22 @@ fn readings(releases: [(Str, Size)]) -> List<Reading> {
 
 test "a trailer is known by its title, or by being far too short" {
   expect readings([("Season 1 trailer", 2), ("Salt", 40), ("News", 3), ("Introducing: Tides", 45)])
-    == [:titled_trailer, :fresh, :too_short, :titled_trailer]
+    == [:titled_trailer, :new_episode, :too_short, :titled_trailer]
 }
 
 test "a long episode about trailers, and a show of short episodes, are new" {
-  expect readings([("Life in a Trailer", 40)]) == [:fresh]
-  expect readings([("Dawn", 4), ("Noon", 2), ("Dusk", 3)]) == [:fresh, :fresh, :fresh]
+  expect readings([("Life in a Trailer", 40)]) == [:new_episode]
+  expect readings([("Dawn", 4), ("Noon", 2), ("Dusk", 3)])
+    == [:new_episode, :new_episode, :new_episode]
 }
 
 test "a rerun is known by its title, or by repeating an episode" {
   expect readings([("Salt", 40), ("Encore: Tides", 50), ("Salt", 41)])
-    == [:fresh, :titled_rerun, :repeated]
+    == [:new_episode, :titled_rerun, :repeated]
 }
 
 test "a title that comes round with another length is a new episode" {
-  expect readings([("Your letters", 40), ("Your letters", 42)]) == [:fresh, :fresh]
+  expect readings([("Your letters", 40), ("Your letters", 42)]) == [:new_episode, :new_episode]
 }
 
 test "the earlier of two copies is the episode, whichever is listed first" {
@@ -34,13 +35,13 @@ test "an empty feed has no episodes" { expect Feed.of([]).episodes.is_empty() }
 
 test "a title that only mentions a trailer is one up to ten minutes" {
   expect readings([("Our new trailer", 10), ("A teaser for you", 10), ("Life in a Trailer", 11)])
-    == [:titled_trailer, :titled_trailer, :fresh]
+    == [:titled_trailer, :titled_trailer, :new_episode]
 }
 
 test "a notice is at most four minutes, and a fifth of a recent episode" {
-  expect readings([("Salt", 20), ("News", 4)]) == [:fresh, :too_short]
-  expect readings([("Salt", 19), ("News", 4)]) == [:fresh, :fresh]
-  expect readings([("Salt", 90), ("News", 5)]) == [:fresh, :fresh]
+  expect readings([("Salt", 20), ("News", 4)]) == [:new_episode, :too_short]
+  expect readings([("Salt", 19), ("News", 4)]) == [:new_episode, :new_episode]
+  expect readings([("Salt", 90), ("News", 5)]) == [:new_episode, :new_episode]
 }
 
 // Reads a three-minute release, after twenty hour-long episodes and so many short ones.
@@ -55,12 +56,12 @@ fn after_shortening(count: Int) -> Reading {
 }
 
 test "a notice is measured against the last ten episodes" {
-  expect after_shortening(4) == :too_short and after_shortening(5) == :fresh
+  expect after_shortening(4) == :too_short and after_shortening(5) == :new_episode
 }
 
 test "a rerun may be a minute shorter or longer, and may repeat any earlier episode" {
   expect readings([("Salt", 40), ("Tides", 40), ("Salt", each(39, 40, 41))])[2] == :repeated
-  expect readings([("Salt", 40), ("Tides", 40), ("Salt", each(38, 42))])[2] == :fresh
+  expect readings([("Salt", 40), ("Tides", 40), ("Salt", each(38, 42))])[2] == :new_episode
 }
 
 test "a run of trailers doesn't make a notice look like an episode" {

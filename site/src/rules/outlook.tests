@@ -21,7 +21,7 @@ fn to_drop(ids: [Str], minutes_a_week: Int) -> Text? {
   one_too_many(picks_in(profile, directory()), profile.listener)?.id
 }
 
-type Week = Int where 1 <= it <= 16
+type QuarterHours = Int where 1 <= it <= 16
 type Behind = Int where 0 <= it <= 12
 type Share = Int where 0 <= it <= 99
 
@@ -70,21 +70,22 @@ test "the show to drop is the lightest that's enough, if one is" {
 test "a seasonal show's date is the day that she catches up" (
   show: Seasons,
   share: Share,
-  week: Week,
+  quarter_hours: QuarterHours,
   behind: Behind,
 ) {
   if not show.has_clear_breaks() { return }
   today = (show.count - 1) * show.cycle() + show.cycle() * share / 100
   listed = show_on(today, "seasonal", show.releases())
+  minutes = quarter_hours * 15
   left = min(behind, listed.habits.episodes.size)
   heard = [("seasonal", listed.habits.episodes.size - left)]
-  profile = choosing(["seasonal"], minutes: week * 15, heard: heard)
+  profile = choosing(["seasonal"], minutes: minutes, heard: heard)
 
   promised = profile.days_alone(listed)
   expect picks_in(profile, [listed]).map(it => it.days) == [promised]
-  expect (promised is none) == ((40 * show.size * 7).ceil_div(show.cycle()) >= week * 15)
+  expect (promised is none) == ((40 * show.size * 7).ceil_div(show.cycle()) >= minutes)
   if promised is some(days) {
-    expect catches_up(show, today, days, left * 40, week * 15) == days
+    expect catches_up(show, today, days, left * 40, minutes) == days
   }
 }
 

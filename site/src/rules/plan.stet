@@ -16,14 +16,14 @@ part proofs/plan
 type Count = Int where it >= 1
 
 // A show as a week finds it. `at` is its position in the directory, and `waiting` is its minutes
-// that are unheard or expected, which don't include those that she has ticked. `fresh` is its new
-// minutes for the week, whether or not she has heard them.
+// that are unheard or expected, which don't include those that she has ticked. Its new minutes for
+// the week count whether or not she has heard them.
 pub data Queue {
   at: Size,
   load: Load,
   place: Place,
   waiting: Size,
-  fresh: Size,
+  new_minutes: Size,
   ticked: List<Line> = [],
 }
 
@@ -76,7 +76,12 @@ spec fn fills(blocks: [Block], audio: Int) -> Bool {
 spec fn is_shared(blocks: [Block], audio: Int, approach: Approach) -> Bool {
   opaque
 
-  wants = blocks.map(it => Want { fresh: it.queue.fresh, ticked: 0, waiting: it.queue.waiting })
+  wants = blocks.map(it => Want {
+    new_minutes: it.queue.new_minutes,
+    ticked: 0,
+    waiting: it.queue.waiting,
+  })
+
   if (every block in blocks { block.queue.ticked.is_empty() }) {
     is_fair(blocks.map(planned), wants, audio, approach)
   }
@@ -96,11 +101,11 @@ spec fn follows(queue: Queue, before: Block, in_days: Int) -> Bool {
     and queue.place == before.queue.place.after(before.lines)
     and queue.waiting
       == before.queue.waiting - planned(before) + expected_in_week(queue.load, in_days)
-    and queue.fresh == expected_in_week(queue.load, in_days)
+    and queue.new_minutes == expected_in_week(queue.load, in_days)
     and queue.ticked.is_empty()
 }
 
-spec fn fresh_now(load: Load, show: Show, today: Day) -> Int {
+spec fn new_minutes_now(load: Load, show: Show, today: Day) -> Int {
   if load.forecast is none { return load.pace }
   monday = monday_of(today)
   minutes_after(monday - 1, show.habits.episodes) + expected_in_week(load, monday - today)
@@ -115,7 +120,7 @@ spec fn starts(queue: Queue, profile: Profile, show: Show, today: Day) -> Bool {
           == backlog(profile, show) + expected_in_week(queue.load, monday_of(today) - today)
         and queue.load.pace == show.habits.pace
         and queue.load.forecast == show.habits.forecast
-        and queue.fresh == fresh_now(queue.load, show, today)
+        and queue.new_minutes == new_minutes_now(queue.load, show, today)
     } else {
       queue.waiting == 0 and queue.load.pace == 0 and queue.load.forecast is none
     }
@@ -240,7 +245,7 @@ fn first_queues(profile: Profile, shows: [Show], today: Day) -> List<Queue> {
 fn queue_of(profile: Profile, shows: [Show], at: Size, load: Load, today: Day) -> Queue {
   claim result.at == at
     and result.load == load
-    and result.fresh == fresh_now(load, shows[at], today)
+    and result.new_minutes == new_minutes_now(load, shows[at], today)
   claim result.place == profile.place_in(shows[at]) and is_placed(result, shows)
   claim result.ticked == profile.ticked(shows[at].id, monday_of(today))
   claim result.waiting == load.backlog + expected_in_week(load, monday_of(today) - today)
@@ -253,7 +258,7 @@ fn queue_of(profile: Profile, shows: [Show], at: Size, load: Load, today: Day) -
     load,
     place: profile.place_in(shows[at]),
     waiting: load.backlog + expected,
-    fresh: if load.forecast is none { load.pace } else { released + expected },
+    new_minutes: if load.forecast is none { load.pace } else { released + expected },
     ticked: profile.ticked(shows[at].id, monday),
   }
 }
@@ -272,13 +277,13 @@ fn joining(load: Load, in_days: Int) -> Int {
 fn Block.carry_over(self, in_days: Int) -> Queue {
   claim follows(result, self, in_days)
 
-  fresh = joining(@queue.load, in_days)
+  new_minutes = joining(@queue.load, in_days)
   Queue {
     at: @queue.at,
     load: @queue.load,
     place: @queue.place.after(@lines),
-    waiting: @queue.waiting - @asked() + fresh,
-    fresh,
+    waiting: @queue.waiting - @asked() + new_minutes,
+    new_minutes,
   }
 }
 
@@ -288,7 +293,8 @@ fn plan_week(queues: [Queue], shows: [Show], audio: Size, approach: Approach) ->
   claim is_shared(result, audio, approach)
   claim every block in result { goes_on(block, shows[block.queue.at]) }
 
-  wants = queues.map(it => Want { fresh: it.fresh, ticked: it.used(), waiting: it.waiting })
+  wants =
+    queues.map(it => Want { new_minutes: it.new_minutes, ticked: it.used(), waiting: it.waiting })
   shares = share(wants, max(0, audio - wants.sum(it => it.ticked)), approach)
   blocks = List.filled_by(queues.size, i => fill(queues[i], shows[queues[i].at], shares[i]))
   prove blocks.map(planned) == shares
@@ -299,8 +305,11 @@ fn plan_week(queues: [Queue], shows: [Show], audio: Size, approach: Approach) ->
   prove blocks.sum(it => it.queue.waiting) == wants.sum(it => it.waiting)
   prove if (every queue in queues { queue.ticked.is_empty() }) {
     wants.sum(it => it.ticked) == 0
-      and wants
-        == blocks.map(it => Want { fresh: it.queue.fresh, ticked: 0, waiting: it.queue.waiting })
+      and wants == blocks.map(it => Want {
+        new_minutes: it.queue.new_minutes,
+        ticked: 0,
+        waiting: it.queue.waiting,
+      })
   }
 
   blocks

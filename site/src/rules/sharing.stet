@@ -1,21 +1,21 @@
 // Shares a week's minutes among the shows.
 import ./listener { Approach }
 
-// `fresh` is the show's new minutes for this week, `ticked` is what it has already had of the week,
-// and `waiting` is what it could still use.
-pub data Want { fresh: Size, ticked: Size, waiting: Size }
+// These are a show's minutes in one week. `ticked` is what it has already had of the week, and
+// `waiting` is what it could still use.
+pub data Want { new_minutes: Size, ticked: Size, waiting: Size }
 
 // Minutes go out in rounds. This is the round in which a show gets its nth of the week. Taken
 // together, it gets its new minutes in round 0, and then a minute in each.
 spec fn round_of(nth: Int, want: Want, approach: Approach) -> Int {
-  if approach == :in_turn { 0 } else { max(0, nth - want.fresh) }
+  if approach == :in_turn { 0 } else { max(0, nth - want.new_minutes) }
 }
 
 // Whether a round comes to the first of these rows no later than to the second. Round 0 goes from
 // the top. The others go from the least waiting beyond its new minutes, and then from the top.
 spec fn goes_first(i: Int, j: Int, wants: [Want], round: Int) -> Bool {
   (some(a), some(b)) = (wants.get(i), wants.get(j)) else return false
-  lead = (b.ticked + b.waiting - b.fresh) - (a.ticked + a.waiting - a.fresh)
+  lead = (b.ticked + b.waiting - b.new_minutes) - (a.ticked + a.waiting - a.new_minutes)
   if round == 0 or lead == 0 { i <= j } else { lead > 0 }
 }
 
@@ -93,7 +93,7 @@ fn order_of(round: Int, wants: [Want]) -> List<Int> {
 
   rows = List.filled_by(wants.size, row => row)
   if round == 0 { return rows }
-  rows.sorted_by(row => (wants[row].ticked + wants[row].waiting - wants[row].fresh, row))
+  rows.sorted_by(row => (wants[row].ticked + wants[row].waiting - wants[row].new_minutes, row))
 }
 
 // What a show should have by the end of a round, if the time lasts.
@@ -101,7 +101,7 @@ fn Want.due_by(self, round: Int, approach: Approach) -> Int {
   if round < 0 { return 0 }
   match approach {
     :in_turn => @waiting
-    :together => min(@waiting, max(0, @fresh + round - @ticked))
+    :together => min(@waiting, max(0, @new_minutes + round - @ticked))
   }
 }
 
@@ -117,7 +117,7 @@ pub proof fn ticking_moves_no_share(
   require at < before.size and after.size == before.size and minutes <= time
   require every i, want in before {
     moved = if i == at { minutes } else { 0 }
-    after[i].fresh == want.fresh
+    after[i].new_minutes == want.new_minutes
       and after[i].ticked == want.ticked + moved
       and after[i].waiting == want.waiting - moved
   }

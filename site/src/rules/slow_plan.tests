@@ -68,7 +68,7 @@ fn expected_by(show: Show, today: Int, week: Int) -> Int {
   )
 }
 
-fn new_minutes(show: Show, today: Int, week: Int) -> Int {
+fn new_minutes_of(show: Show, today: Int, week: Int) -> Int {
   if show.habits.forecast is none { return show.habits.pace }
   if week > 0 {
     return expected_by(show, today, week) - expected_by(show, today, week - 1)
@@ -100,15 +100,15 @@ fn Model.plan(self, profile: Profile, shows: [Show]) -> List<List<Text>> {
     ends = shows.map(show => minutes_out(show) + expected_by(show, @today, week))
     starts = copy reached
     var had = List.filled_by(4, at => ticks.filter(it => it.at == at).sum(it => it.to - it.from))
-    fresh = shows.map(show => new_minutes(show, @today, week))
-    older = List.filled_by(4, at => ends[at] - starts[at] + had[at] - fresh[at])
+    new_minutes = shows.map(show => new_minutes_of(show, @today, week))
+    older = List.filled_by(4, at => ends[at] - starts[at] + had[at] - new_minutes[at])
     while had.sum() < profile.listener.minutes_a_week * profile.listener.speed / 100 {
       waiting = tray.filter(at => reached[at] < ends[at])
       next = match profile.approach {
         :in_turn => waiting.first()
-        :together if waiting.any(at => had[at] < fresh[at]) =>
-          waiting.first_where(at => had[at] < fresh[at])
-        :together => waiting.min_by(at => (had[at] - fresh[at], older[at]))
+        :together if waiting.any(at => had[at] < new_minutes[at]) =>
+          waiting.first_where(at => had[at] < new_minutes[at])
+        :together => waiting.min_by(at => (had[at] - new_minutes[at], older[at]))
       }
 
       at = next else break

@@ -6,8 +6,8 @@ import widgets/tooltips
 import ../directory
 import ../mine
 import ../rules/dates { fits }
+import ./settings { Settings }
 import ./tray { TrayPanel }
-import ./week { Week }
 import ./words
 
 pub view Layout(children: view()) {
@@ -19,7 +19,7 @@ pub view Layout(children: view()) {
       </header>
       <main>children()</main>
     </div>
-    <aside aria-label="Your listening"><Week/><TrayPanel/></aside>
+    <aside aria-label="Your listening"><Settings/><TrayPanel/></aside>
     // Following a link from the sheet starts the dock over, which closes it.
     <Dock key={router.segments().join("/")}/>
     <toasts.ToastList/>
@@ -47,7 +47,7 @@ view Dock() {
     <dialog.Sheet side={:bottom} aria-label="Your listening" on.close={@is_open = false}>
       <div class="sheet">
         <button class="small done" on.click={@is_open = false}>"Done"</button>
-        <Week/>
+        <Settings/>
         // If she's already on the plan, its link doesn't start the dock over.
         <TrayPanel on.open_plan={@is_open = false}/>
       </div>

@@ -90,10 +90,10 @@ view ShowLines(block: Block, can_tick: Bool) {
                   }
                 }
               />
-              <Listing line={line}/>
+              <LineText line={line}/>
             </label>
           } else {
-            <div class="line"><Listing line={line}/></div>
+            <div class="line"><LineText line={line}/></div>
           }
         </li>
       }
@@ -109,7 +109,7 @@ view ShowLines(block: Block, can_tick: Bool) {
   </div>
 }
 
-view Listing(line: Line) {
+view LineText(line: Line) {
   <span class="what">
     <span class="title">{line.title}</span>
     if line.minutes() < line.length { <small>{words.part(line)}</small> }

@@ -4,7 +4,7 @@ part of plan
 spec fn left_over(block: Block) -> Int { block.queue.waiting - planned(block) }
 
 // What a show has waiting beyond its new minutes.
-spec fn older(block: Block) -> Int { max(0, block.queue.waiting - block.queue.fresh) }
+spec fn older(block: Block) -> Int { max(0, block.queue.waiting - block.queue.new_minutes) }
 
 // The minutes of these backlogs that her approach puts before the end of the one in this row.
 spec fn ahead_of(row: Size, backlogs: [Int], approach: Approach) -> Int {
@@ -26,7 +26,7 @@ spec fn gain(row: Size, paces: [Int], audio: Int, approach: Approach) -> Int {
 // Whether a week has no ticks, and has time for more than its new minutes.
 spec fn is_plain(blocks: [Block], audio: Int, approach: Approach) -> Bool {
   is_shared(blocks, audio, approach)
-    and blocks.sum(it => it.queue.fresh) < audio
+    and blocks.sum(it => it.queue.new_minutes) < audio
     and every block in blocks { block.queue.ticked.is_empty() }
 }
 
@@ -34,7 +34,8 @@ proof fn week_gains_in_turn(blocks: [Block], audio: Int, row: Size) {
   require row < blocks.size and is_plain(blocks, audio, :in_turn)
 
   spec above = blocks[..row + 1]
-  claim above.sum(left_over) <= max(0, above.sum(older) + above.sum(it => it.queue.fresh) - audio)
+  claim above.sum(left_over)
+    <= max(0, above.sum(older) + above.sum(it => it.queue.new_minutes) - audio)
 
   prove every block in blocks { 0 <= planned(block) <= block.queue.waiting }
   prove blocks.sum(planned) == min(audio, blocks.sum(it => it.queue.waiting))
@@ -43,7 +44,7 @@ proof fn week_gains_in_turn(blocks: [Block], audio: Int, row: Size) {
   }
 
   prove above.sum(left_over) + above.sum(planned)
-    <= above.sum(older) + above.sum(it => it.queue.fresh)
+    <= above.sum(older) + above.sum(it => it.queue.new_minutes)
 }
 
 // No show with more to hear gets more of the spare time than this one, so none of it is wasted.
@@ -52,12 +53,12 @@ proof fn week_gains_together(blocks: [Block], audio: Int, row: Size) {
 
   spec own = blocks[row]
   claim blocks.sum(it => min(left_over(it), left_over(own)))
-    <= blocks.sum(it => min(older(it), older(own))) + blocks.sum(it => it.queue.fresh) - audio
+    <= blocks.sum(it => min(older(it), older(own))) + blocks.sum(it => it.queue.new_minutes) - audio
 
   prove blocks.sum(planned) == audio
   prove every block in blocks {
     min(left_over(block), left_over(own)) + planned(block)
-      <= min(older(block), older(own)) + block.queue.fresh
+      <= min(older(block), older(own)) + block.queue.new_minutes
   }
 }
 
@@ -67,7 +68,7 @@ proof fn week_gains(blocks: [Block], audio: Int, row: Size, approach: Approach) 
   claim ahead_of(row, blocks.map(left_over), approach) <= max(
     0,
     ahead_of(row, blocks.map(older), approach)
-      - gain(row, blocks.map(it => it.queue.fresh), audio, approach),
+      - gain(row, blocks.map(it => it.queue.new_minutes), audio, approach),
   )
 
   if approach == :in_turn {
@@ -100,7 +101,7 @@ spec fn is_steady(weeks: [Week], loads: [Load], audio: Int, approach: Approach) 
   (every week in weeks { week.blocks.size == loads.size }) and every n, week in weeks {
     is_shared(week.blocks, audio, approach) and every i, block in week.blocks {
       block.queue.ticked.is_empty()
-        and block.queue.fresh == loads[i].pace
+        and block.queue.new_minutes == loads[i].pace
         and block.queue.waiting
           == if n == 0 {
             loads[i].backlog
@@ -133,7 +134,7 @@ proof fn gains_add_up(
   claim ahead_of(row, blocks.map(left_over), approach)
     <= max(0, ahead_of(row, loads.map(it => it.backlog), approach) - (number + 1) * weekly)
 
-  prove blocks.map(it => it.queue.fresh) == loads.map(it => it.pace)
+  prove blocks.map(it => it.queue.new_minutes) == loads.map(it => it.pace)
   prove weekly > 0
   week_gains(blocks, audio, row, approach)
   if number == 0 {
@@ -149,15 +150,15 @@ proof fn date_covers_backlogs(
   listener: Listener,
   row: Size,
   days: Int,
-  way: Approach,
+  approach: Approach,
 ) {
   require row < loads.size and every load in loads { load.forecast is none }
-  require is_her_day(days, loads, row, listener, way)
+  require is_her_day(days, loads, row, listener, approach)
   require loads[row].backlog > 0 or loads[row].pace > 0
-  claim days * gain(row, loads.map(it => it.pace), whole_minutes(listener), way)
-    >= 7 * ahead_of(row, loads.map(it => it.backlog), way)
+  claim days * gain(row, loads.map(it => it.pace), whole_minutes(listener), approach)
+    >= 7 * ahead_of(row, loads.map(it => it.backlog), approach)
 
-  if way == :in_turn {
+  if approach == :in_turn {
     spec above = loads[..row + 1]
     paces_are_all(days, listener, above.sum(it => it.backlog), above)
     prove loads.map(it => it.backlog)[..row + 1] == above.map(it => it.backlog)

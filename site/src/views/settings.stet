@@ -7,7 +7,7 @@ import ./words
 
 const speeds: List<Speed> = [75, 100, 125, 150, 175, 200]
 
-pub view Week() {
+pub view Settings() {
   listener = mine.profile.listener
   minutes: Int = listener.minutes_a_week
 
