@@ -1,4 +1,4 @@
-// These lead up to `plan_meets_dates`.
+// These lead up to `plan_meets_dates`, in claims/plan.stet.
 part of plan
 
 spec fn left_over(block: Block) -> Int { block.queue.waiting - planned(block) }
