@@ -13,6 +13,8 @@ pub Line is Json
 
 pub fn Line.minutes(self) -> Size { @to - @from }
 
+pub fn total_minutes(lines: [Line]) -> Int { lines.sum(it => it.minutes()) }
+
 pub fn Line.start(self) -> Place { Place { episode: @episode, minute: @from } }
 
 pub fn Line.end(self) -> Place {

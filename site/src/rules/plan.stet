@@ -3,7 +3,7 @@ import time
 import ./dates { Load, is_her_day, paces_are_all }
 import ./feed { Day }
 import ./forecast { expected_within }
-import ./lines { Line, Place, go_on_from, is_within, lines_from, minutes_left }
+import ./lines { Line, Place, go_on_from, is_within, lines_from, minutes_left, total_minutes }
 import ./listener { Approach, Listener, whole_minutes }
 import ./outlook { picks_in }
 import ./profile { Profile, backlog }
@@ -34,9 +34,7 @@ pub data Week { key monday: Day, blocks: List<Block> }
 
 pub fn monday_of(day: Day) -> Day { time.Date.from_day_number(day).monday().day_number() }
 
-fn Block.asked(self) -> Int { @lines.sum(it => it.to - it.from) + @expected }
-
-fn Queue.used(self) -> Int { @ticked.sum(it => it.to - it.from) }
+fn Block.asked(self) -> Int { total_minutes(@lines) + @expected }
 
 pub fn Block.is_empty(self) -> Bool {
   @queue.ticked.is_empty() and @lines.is_empty() and @expected == 0
@@ -44,7 +42,9 @@ pub fn Block.is_empty(self) -> Bool {
 
 pub fn Week.is_empty(self) -> Bool { @blocks.all(it => it.is_empty()) }
 
-pub fn Week.total(self) -> Int { @blocks.sum(it => it.queue.used() + it.asked()) }
+pub fn Week.total(self) -> Int {
+  @blocks.sum(it => total_minutes(it.queue.ticked) + it.asked())
+}
 
 pub fn Week.still_waiting(self) -> Int { @blocks.sum(it => it.queue.waiting - it.asked()) }
 
@@ -123,7 +123,7 @@ pub fn plan_for(profile: Profile, shows: [Show], today: Day, count: Count = 8) -
   weeks
 }
 
-// A show that has left the tray keeps its ticked lines, and has nothing waiting or to come.
+// The tray's shows come first, and then any that she has removed since ticking them this week.
 fn first_queues(profile: Profile, shows: [Show], today: Day) -> List<Queue> {
   claim are_her_rows(result, profile, shows, today)
   claim every queue in result {
@@ -136,21 +136,22 @@ fn first_queues(profile: Profile, shows: [Show], today: Day) -> List<Queue> {
     }
   }
 
-  nothing = Load { backlog: 0, pace: 0 }
-  picks = picks_in(profile, shows)
-  chosen = picks.map(it => queue_of(profile, shows, it.at, it.load, today))
-  all = List.filled_by(shows.size, at => queue_of(profile, shows, at, nothing, today))
-  removed = all.filter(it => not it.ticked.is_empty() and not profile.tray.ids.has(shows[it.at].id))
+  monday = monday_of(today)
+  chosen = picks_in(profile, shows).map(it => chosen_queue(profile, shows, it.at, it.load, today))
+  removed = List.filled_by(shows.size, at => at).filter(at => {
+    not profile.ticked(shows[at].id, monday).is_empty() and not profile.tray.ids.has(shows[at].id)
+  })
+
   prove every show in shows {
     if profile.tray.ids.has(show.id) {
       any queue in chosen { shows[queue.at].id == show.id }
     }
   }
 
-  chosen + removed
+  chosen + removed.map(at => removed_queue(profile, shows, at, monday))
 }
 
-fn queue_of(profile: Profile, shows: [Show], at: Size, load: Load, today: Day) -> Queue {
+fn chosen_queue(profile: Profile, shows: [Show], at: Size, load: Load, today: Day) -> Queue {
   claim result.at == at
     and result.load == load
     and result.new_minutes == new_minutes_now(load, shows[at], today)
@@ -167,6 +168,18 @@ fn queue_of(profile: Profile, shows: [Show], at: Size, load: Load, today: Day) -
     place: profile.place_in(shows[at]),
     waiting: load.backlog + expected,
     new_minutes: if load.forecast is none { load.pace } else { released + expected },
+    ticked: profile.ticked(shows[at].id, monday),
+  }
+}
+
+// A show that has left the tray keeps its ticked lines, and has nothing waiting or to come.
+fn removed_queue(profile: Profile, shows: [Show], at: Size, monday: Day) -> Queue {
+  Queue {
+    at,
+    load: Load { backlog: 0, pace: 0 },
+    place: profile.place_in(shows[at]),
+    waiting: 0,
+    new_minutes: 0,
     ticked: profile.ticked(shows[at].id, monday),
   }
 }
@@ -201,8 +214,12 @@ fn plan_week(queues: [Queue], shows: [Show], audio: Size, approach: Approach) ->
   claim is_shared(result, audio, approach)
   claim every block in result { goes_on(block, shows[block.queue.at]) }
 
-  wants =
-    queues.map(it => Want { new_minutes: it.new_minutes, ticked: it.used(), waiting: it.waiting })
+  wants = queues.map(it => Want {
+    new_minutes: it.new_minutes,
+    ticked: total_minutes(it.ticked),
+    waiting: it.waiting,
+  })
+
   shares = share(wants, max(0, audio - wants.sum(it => it.ticked)), approach)
   blocks = List.filled_by(queues.size, i => fill(queues[i], shows[queues[i].at], shares[i]))
   prove blocks.map(planned) == shares
@@ -228,5 +245,5 @@ fn fill(queue: Queue, show: Show, minutes: Size) -> Block {
   claim result.queue == queue and planned(result) == minutes and goes_on(result, show)
 
   lines = lines_from(queue.place, show.habits.episodes, minutes)
-  Block { queue, expected: minutes - lines.sum(it => it.to - it.from), lines }
+  Block { queue, expected: minutes - total_minutes(lines), lines }
 }
