@@ -48,76 +48,26 @@ pub fn Week.total(self) -> Int {
 
 pub fn Week.still_waiting(self) -> Int { @blocks.sum(it => it.queue.waiting - it.asked()) }
 
+// The page always plans eight weeks. Only proofs and tests pass a `count`, so that they can carry
+// the plan on as far as a catch-up date.
 pub fn plan_for(profile: Profile, shows: [Show], today: Day, count: Count = 8) -> List<Week> {
-  spec audio = whole_minutes(profile.listener)
   claim result.size == count and every n, week in result { week.monday == monday_of(today) + 7 * n }
-
-  // No week asks for more than her ticks have left, or leaves any unused while something waits.
-  claim every week in result { fills(week.blocks, audio) }
-  claim every week in result { is_shared(week.blocks, audio, profile.approach) }
-
-  // Each show goes on exactly from where she is, within a week and from each week to the next.
-  claim every week in result {
-    every block in week.blocks {
-      block.queue.at < shows.size and goes_on(block, shows[block.queue.at])
-    }
-  }
-
-  claim every block in result[0].blocks {
-    starts(block.queue, profile, shows[block.queue.at], today)
-  }
-
-  claim every n in 1..result.size {
-    result[n].blocks.size == result[n - 1].blocks.size and every i, block in result[n].blocks {
-      follows(block.queue, result[n - 1].blocks[i], result[n].monday - today)
-    }
-  }
-
-  claim are_her_rows(result[0].blocks.map(it => it.queue), profile, shows, today)
-
-  // No show is left out that's in her tray or has ticks.
-  claim every show in shows {
-    if profile.tray.ids.has(show.id) or not profile.ticked(show.id, monday_of(today)).is_empty() {
-      any block in result[0].blocks { shows[block.queue.at].id == show.id }
-    }
-  }
+  claim opens_plan(result[0].blocks.map(it => it.queue), profile, shows, today)
+  claim every week in result { is_well_planned(week.blocks, profile, shows) }
+  claim every n in 1..result.size { comes_after(result[n], result[n - 1], today) }
 
   monday = monday_of(today)
-  var queues = first_queues(profile, shows, today)
-  var weeks = List<Week>()
-  spec first = queues
-  for number in 0..count {
+  blocks = plan_week(first_queues(profile, shows, today), profile, shows)
+  var weeks: List<Week> = [Week { monday, blocks }]
+  for number in 1..count {
     invariant weeks.size == number and every n, week in weeks { week.monday == monday + 7 * n }
-    invariant every queue in queues { is_placed(queue, shows) }
-    invariant every week in weeks { fills(week.blocks, audio) }
-    invariant every week in weeks { is_shared(week.blocks, audio, profile.approach) }
-    invariant every week in weeks {
-      every block in week.blocks {
-        block.queue.at < shows.size and goes_on(block, shows[block.queue.at])
-      }
-    }
+    invariant opens_plan(weeks[0].blocks.map(it => it.queue), profile, shows, today)
+    invariant every week in weeks { is_well_planned(week.blocks, profile, shows) }
+    invariant every n in 1..weeks.size { comes_after(weeks[n], weeks[n - 1], today) }
 
-    invariant if number == 0 {
-      queues == first
-    } else {
-      weeks[0].blocks.map(it => it.queue) == first
-    }
-
-    invariant if number > 0 {
-      queues.size == weeks[number - 1].blocks.size and every i, queue in queues {
-        follows(queue, weeks[number - 1].blocks[i], monday + 7 * number - today)
-      }
-    }
-
-    invariant every n in 1..weeks.size {
-      weeks[n].blocks.size == weeks[n - 1].blocks.size and every i, block in weeks[n].blocks {
-        follows(block.queue, weeks[n - 1].blocks[i], weeks[n].monday - today)
-      }
-    }
-
-    blocks = plan_week(queues, shows, profile.listener.audio_a_week(), profile.approach)
-    queues = blocks.map(it => it.carry_over(monday + 7 * (number + 1) - today))
-    weeks.push(Week { monday: monday + 7 * number, blocks })
+    next = monday + 7 * number
+    queues = weeks[number - 1].blocks.map(it => it.carry_over(next - today))
+    weeks.push(Week { monday: next, blocks: plan_week(queues, profile, shows) })
   }
 
   weeks
@@ -126,32 +76,22 @@ pub fn plan_for(profile: Profile, shows: [Show], today: Day, count: Count = 8) -
 // The tray's shows come first, and then any that she has removed since ticking them this week.
 fn first_queues(profile: Profile, shows: [Show], today: Day) -> List<Queue> {
   claim are_her_rows(result, profile, shows, today)
+  claim leave_none_out(result, profile, shows, today)
   claim every queue in result {
     is_placed(queue, shows) and starts(queue, profile, shows[queue.at], today)
   }
 
-  claim every show in shows {
-    if profile.tray.ids.has(show.id) or not profile.ticked(show.id, monday_of(today)).is_empty() {
-      any queue in result { shows[queue.at].id == show.id }
-    }
-  }
-
-  monday = monday_of(today)
-  chosen = picks_in(profile, shows).map(it => chosen_queue(profile, shows, it.at, it.load, today))
-  removed = List.filled_by(shows.size, at => at).filter(at => {
-    not profile.ticked(shows[at].id, monday).is_empty() and not profile.tray.ids.has(shows[at].id)
-  })
-
+  chosen = picks_in(profile, shows).map(it => queue_of(profile, shows, it.at, it.load, today))
   prove every show in shows {
     if profile.tray.ids.has(show.id) {
       any queue in chosen { shows[queue.at].id == show.id }
     }
   }
 
-  chosen + removed.map(at => removed_queue(profile, shows, at, monday))
+  chosen + removed_queues(profile, shows, today)
 }
 
-fn chosen_queue(profile: Profile, shows: [Show], at: Size, load: Load, today: Day) -> Queue {
+fn queue_of(profile: Profile, shows: [Show], at: Size, load: Load, today: Day) -> Queue {
   claim result.at == at
     and result.load == load
     and result.new_minutes == new_minutes_now(load, shows[at], today)
@@ -173,15 +113,36 @@ fn chosen_queue(profile: Profile, shows: [Show], at: Size, load: Load, today: Da
 }
 
 // A show that has left the tray keeps its ticked lines, and has nothing waiting or to come.
-fn removed_queue(profile: Profile, shows: [Show], at: Size, monday: Day) -> Queue {
-  Queue {
-    at,
-    load: Load { backlog: 0, pace: 0 },
-    place: profile.place_in(shows[at]),
-    waiting: 0,
-    new_minutes: 0,
-    ticked: profile.ticked(shows[at].id, monday),
+fn removed_queues(profile: Profile, shows: [Show], today: Day) -> List<Queue> {
+  claim every queue in result {
+    is_placed(queue, shows)
+      and starts(queue, profile, shows[queue.at], today)
+      and not queue.ticked.is_empty()
   }
+
+  claim every at, show in shows {
+    if not profile.tray.ids.has(show.id)
+        and not profile.ticked(show.id, monday_of(today)).is_empty() {
+      any queue in result { queue.at == at }
+    }
+  }
+
+  monday = monday_of(today)
+  var queues = List<Queue>()
+  for at, show in shows {
+    ticked = profile.ticked(show.id, monday)
+    if ticked.is_empty() or profile.tray.ids.has(show.id) { continue }
+    queues.push(Queue {
+      at,
+      load: Load { backlog: 0, pace: 0 },
+      place: profile.place_in(show),
+      waiting: 0,
+      new_minutes: 0,
+      ticked,
+    })
+  }
+
+  queues
 }
 
 // Returns the minutes that are expected of a show in the week that starts in so many days.
@@ -208,11 +169,9 @@ fn Block.carry_over(self, in_days: Int) -> Queue {
   }
 }
 
-fn plan_week(queues: [Queue], shows: [Show], audio: Size, approach: Approach) -> List<Block> {
+fn plan_week(queues: [Queue], profile: Profile, shows: [Show]) -> List<Block> {
   proved require every queue in queues { is_placed(queue, shows) }
-  claim result.map(it => it.queue) == queues and fills(result, audio)
-  claim is_shared(result, audio, approach)
-  claim every block in result { goes_on(block, shows[block.queue.at]) }
+  claim result.map(it => it.queue) == queues and is_well_planned(result, profile, shows)
 
   wants = queues.map(it => Want {
     new_minutes: it.new_minutes,
@@ -220,7 +179,8 @@ fn plan_week(queues: [Queue], shows: [Show], audio: Size, approach: Approach) ->
     waiting: it.waiting,
   })
 
-  shares = share(wants, max(0, audio - wants.sum(it => it.ticked)), approach)
+  left = max(0, profile.listener.audio_a_week() - wants.sum(it => it.ticked))
+  shares = share(wants, left, profile.approach)
   blocks = List.filled_by(queues.size, i => fill(queues[i], shows[queues[i].at], shares[i]))
   prove blocks.map(planned) == shares
   prove blocks.map(it => played(it.queue.ticked)) == wants.map(it => it.ticked)

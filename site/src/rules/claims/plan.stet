@@ -3,21 +3,77 @@
 // change both.
 part of plan
 
-spec fn played(lines: [Line]) -> Int { lines.sum(it => it.to - it.from) }
+// Whether this week has the right shows, and finds each where she is.
+spec fn opens_plan(queues: [Queue], profile: Profile, shows: [Show], today: Day) -> Bool {
+  are_her_rows(queues, profile, shows, today)
+    and leave_none_out(queues, profile, shows, today)
+    and every queue in queues {
+      queue.at < shows.size and starts(queue, profile, shows[queue.at], today)
+    }
+}
 
-spec fn planned(block: Block) -> Int { played(block.lines) + block.expected }
+// Whether there's a queue for each show that's in her tray or has ticks.
+spec fn leave_none_out(queues: [Queue], profile: Profile, shows: [Show], today: Day) -> Bool {
+  every show in shows {
+    if profile.tray.ids.has(show.id) or not profile.ticked(show.id, monday_of(today)).is_empty() {
+      any queue in queues { shows[queue.at].id == show.id }
+    }
+  }
+}
+
+// Whether these are just the tray's rows, in their order, if she has ticked nothing.
+spec fn are_her_rows(queues: [Queue], profile: Profile, shows: [Show], today: Day) -> Bool {
+  picks = picks_in(profile, shows)
+  picks_in(profile, shows) returns _
+    and if has_no_ticks(profile, shows, today) {
+      queues.size == picks.size
+        and every row, pick in picks { queues[row].at == pick.at and queues[row].load == pick.load }
+    }
+}
+
+spec fn has_no_ticks(profile: Profile, shows: [Show], today: Day) -> Bool {
+  every show in shows { profile.ticked(show.id, monday_of(today)).is_empty() }
+}
+
+// Whether this week finds the show where she is, with its ticks and all that it has waiting.
+spec fn starts(queue: Queue, profile: Profile, show: Show, today: Day) -> Bool {
+  queue.place == profile.place_in(show)
+    and queue.ticked == profile.ticked(show.id, monday_of(today))
+    and if profile.tray.ids.has(show.id) {
+      queue.waiting
+          == backlog(profile, show) + expected_in_week(queue.load, monday_of(today) - today)
+        and queue.load.pace == show.habits.pace
+        and queue.load.forecast == show.habits.forecast
+        and queue.new_minutes == new_minutes_now(queue.load, show, today)
+    } else {
+      queue.waiting == 0 and queue.load.pace == 0 and queue.load.forecast is none
+    }
+}
+
+spec fn new_minutes_now(load: Load, show: Show, today: Day) -> Int {
+  if load.forecast is none { return load.pace }
+  monday = monday_of(today)
+  minutes_after(monday - 1, show.habits.episodes) + expected_in_week(load, monday - today)
+}
+
+spec fn expected_in_week(load: Load, in_days: Int) -> Int {
+  match load.forecast {
+    some(it) => expected_within(it, in_days + 6) - expected_within(it, in_days - 1)
+    none => if in_days > 0 { load.pace } else { 0 }
+  }
+}
 
 spec fn is_placed(queue: Queue, shows: [Show]) -> Bool {
   queue.at < shows.size and is_within(queue.place, shows[queue.at].habits.episodes)
 }
 
-// Whether the lines go on from the show's place, and any expected minutes come after all that's
-// out.
-spec fn goes_on(block: Block, show: Show) -> Bool {
-  end = block.queue.place.after(block.lines)
-  go_on_from(block.queue.place, block.lines, show.habits.episodes)
-    and is_within(end, show.habits.episodes)
-    and (block.expected == 0 or minutes_left(end, show.habits.episodes) == 0)
+// Whether a week uses her time exactly, shares it as her approach says, and goes on from where she
+// is in each show.
+spec fn is_well_planned(blocks: [Block], profile: Profile, shows: [Show]) -> Bool {
+  audio = whole_minutes(profile.listener)
+  fills(blocks, audio) and is_shared(blocks, audio, profile.approach) and every block in blocks {
+    block.queue.at < shows.size and goes_on(block, shows[block.queue.at])
+  }
 }
 
 // Whether the blocks ask for all that her ticks have left of this time, or else all that's waiting.
@@ -42,10 +98,23 @@ spec fn is_shared(blocks: [Block], audio: Int, approach: Approach) -> Bool {
   }
 }
 
-spec fn expected_in_week(load: Load, in_days: Int) -> Int {
-  match load.forecast {
-    some(it) => expected_within(it, in_days + 6) - expected_within(it, in_days - 1)
-    none => if in_days > 0 { load.pace } else { 0 }
+// Whether the lines go on from the show's place, and any expected minutes come after all that's
+// out.
+spec fn goes_on(block: Block, show: Show) -> Bool {
+  end = block.queue.place.after(block.lines)
+  go_on_from(block.queue.place, block.lines, show.habits.episodes)
+    and is_within(end, show.habits.episodes)
+    and (block.expected == 0 or minutes_left(end, show.habits.episodes) == 0)
+}
+
+spec fn planned(block: Block) -> Int { played(block.lines) + block.expected }
+
+spec fn played(lines: [Line]) -> Int { lines.sum(it => it.to - it.from) }
+
+// Whether a week takes up each show where the week before left it.
+spec fn comes_after(week: Week, before: Week, today: Day) -> Bool {
+  week.blocks.size == before.blocks.size and every i, block in week.blocks {
+    follows(block.queue, before.blocks[i], week.monday - today)
   }
 }
 
@@ -58,41 +127,6 @@ spec fn follows(queue: Queue, before: Block, in_days: Int) -> Bool {
       == before.queue.waiting - planned(before) + expected_in_week(queue.load, in_days)
     and queue.new_minutes == expected_in_week(queue.load, in_days)
     and queue.ticked.is_empty()
-}
-
-spec fn new_minutes_now(load: Load, show: Show, today: Day) -> Int {
-  if load.forecast is none { return load.pace }
-  monday = monday_of(today)
-  minutes_after(monday - 1, show.habits.episodes) + expected_in_week(load, monday - today)
-}
-
-// Whether this week finds the show where she is, with its ticks and all that it has waiting.
-spec fn starts(queue: Queue, profile: Profile, show: Show, today: Day) -> Bool {
-  queue.place == profile.place_in(show)
-    and queue.ticked == profile.ticked(show.id, monday_of(today))
-    and if profile.tray.ids.has(show.id) {
-      queue.waiting
-          == backlog(profile, show) + expected_in_week(queue.load, monday_of(today) - today)
-        and queue.load.pace == show.habits.pace
-        and queue.load.forecast == show.habits.forecast
-        and queue.new_minutes == new_minutes_now(queue.load, show, today)
-    } else {
-      queue.waiting == 0 and queue.load.pace == 0 and queue.load.forecast is none
-    }
-}
-
-spec fn has_no_ticks(profile: Profile, shows: [Show], today: Day) -> Bool {
-  every show in shows { profile.ticked(show.id, monday_of(today)).is_empty() }
-}
-
-// Whether these are just the tray's rows, in their order, if she has ticked nothing.
-spec fn are_her_rows(queues: [Queue], profile: Profile, shows: [Show], today: Day) -> Bool {
-  picks = picks_in(profile, shows)
-  picks_in(profile, shows) returns _
-    and if has_no_ticks(profile, shows, today) {
-      queues.size == picks.size
-        and every row, pick in picks { queues[row].at == pick.at and queues[row].load == pick.load }
-    }
 }
 
 // With no ticks and no forecast, the plan leaves none of a show waiting on the Sunday of its date's

@@ -85,12 +85,8 @@ spec fn keeps_rows(blocks: [Block], first: [Block]) -> Bool {
 }
 
 proof fn rows_stay(weeks: [Week], today: Day, number: Size) {
-  require number < weeks.size and every n in 1..weeks.size {
-    weeks[n].blocks.size == weeks[n - 1].blocks.size and every i, block in weeks[n].blocks {
-      follows(block.queue, weeks[n - 1].blocks[i], weeks[n].monday - today)
-    }
-  }
-
+  require number < weeks.size
+  require every n in 1..weeks.size { comes_after(weeks[n], weeks[n - 1], today) }
   claim keeps_rows(weeks[number].blocks, weeks[0].blocks)
 
   if number > 0 { rows_stay(weeks, today, number - 1) }
