@@ -1,4 +1,5 @@
 // Works out "Your plan", which is what she's to play in each of the coming weeks.
+// claims/plan.stet has the words that the claims use.
 import time
 import ./dates { Load, is_her_day, paces_are_all }
 import ./feed { Day }
@@ -182,12 +183,14 @@ fn plan_week(queues: [Queue], profile: Profile, shows: [Show]) -> List<Block> {
   left = max(0, profile.listener.audio_a_week() - wants.sum(it => it.ticked))
   shares = share(wants, left, profile.approach)
   blocks = List.filled_by(queues.size, i => fill(queues[i], shows[queues[i].at], shares[i]))
-  prove blocks.map(planned) == shares
-  prove blocks.map(it => played(it.queue.ticked)) == wants.map(it => it.ticked)
-  prove blocks.map(it => it.queue.waiting) == wants.map(it => it.waiting)
+
+  // `share` claims things of the wants and the shares, and `fills` is about the blocks. The prover
+  // doesn't find by itself that their totals are the same.
   prove blocks.sum(planned) == shares.sum()
   prove blocks.sum(it => played(it.queue.ticked)) == wants.sum(it => it.ticked)
   prove blocks.sum(it => it.queue.waiting) == wants.sum(it => it.waiting)
+
+  // Nor does it find that, without ticks, `is_shared` rebuilds these very wants from the blocks.
   prove if (every queue in queues { queue.ticked.is_empty() }) {
     wants.sum(it => it.ticked) == 0
       and wants == blocks.map(it => Want {

@@ -84,6 +84,8 @@ spec fn fills(blocks: [Block], audio: Int) -> Bool {
 }
 
 // Whether a week that has no ticks is shared by what each show has new and waiting.
+// It's opaque because most proofs only pass it along, and needn't open `is_fair`, which compares
+// every pair of shows. That saves them a little time, and doesn't change what it means.
 spec fn is_shared(blocks: [Block], audio: Int, approach: Approach) -> Bool {
   opaque
 
