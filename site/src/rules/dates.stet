@@ -38,14 +38,15 @@ spec fn is_enough(days: Int, listener: Listener, backlog: Int, pace: Int) -> Boo
   days * whole_minutes(listener) >= 7 * backlog + days * pace
 }
 
-// The same, with each season's episodes counted on the days when they're expected.
-spec fn outlasts_seasons(days: Int, listener: Listener, backlog: Int, loads: [Load]) -> Bool {
+// Whether they cover a backlog and all that these shows add: each forecast episode on the day when
+// it's expected, and the other shows evenly at their paces.
+spec fn is_caught_up(days: Int, listener: Listener, backlog: Int, loads: [Load]) -> Bool {
   is_enough(days, listener, backlog + loads.sum(it => seasonal(it, days)), loads.sum(even))
 }
 
 pub spec fn is_first_caught_up(days: Int, listener: Listener, backlog: Int, loads: [Load]) -> Bool {
-  outlasts_seasons(days, listener, backlog, loads)
-    and every day in 0..days { not outlasts_seasons(day, listener, backlog, loads) }
+  is_caught_up(days, listener, backlog, loads)
+    and every day in 0..days { not is_caught_up(day, listener, backlog, loads) }
 }
 
 spec fn is_spent(load: Load) -> Bool { load.backlog == 0 and load.pace == 0 }
@@ -91,17 +92,18 @@ pub fn days_to_catch_up(loads: [Load], at: Size, listener: Listener, approach: A
   match approach {
     :in_turn => {
       so_far = loads[..at + 1]
-      days_through_seasons(so_far.sum(it => it.backlog), so_far, listener)
+      first_day_caught_up(so_far.sum(it => it.backlog), so_far, listener)
     }
     :together => {
-      heard = loads.sum(it => min(it.backlog, loads[at].backlog))
-      days_through_seasons(heard, loads, listener)
+      shared = loads.sum(it => min(it.backlog, loads[at].backlog))
+      first_day_caught_up(shared, loads, listener)
     }
   }
 }
 
-// Each try allows for the episodes that were due by the one before, until no more have come.
-fn days_through_seasons(backlog: Int, loads: [Load], listener: Listener) -> Int {
+// Every date comes from here. Each try allows for the forecast episodes that were due by the one
+// before, until no more have come. So with no forecast, the first try gives the answer.
+fn first_day_caught_up(backlog: Int, loads: [Load], listener: Listener) -> Int {
   require backlog >= 0 and fits(loads, listener)
   claim result >= 0 and is_first_caught_up(result, listener, backlog, loads)
 
@@ -110,13 +112,13 @@ fn days_through_seasons(backlog: Int, loads: [Load], listener: Listener) -> Int 
   var days = 0
   loop {
     // No earlier day was enough.
-    invariant every day in 0..days { not outlasts_seasons(day, listener, backlog, loads) }
+    invariant every day in 0..days { not is_caught_up(day, listener, backlog, loads) }
 
     in_seasons = loads.sum(it => it.seasonal_within(days))
     prove in_seasons == loads.sum(it => seasonal(it, days))
     needed = days_to_clear(backlog + in_seasons, evenly, listener)
     if needed <= days { break }
-    prove every day in days..needed { not outlasts_seasons(day, listener, backlog, loads) } by {
+    prove every day in days..needed { not is_caught_up(day, listener, backlog, loads) } by {
       seasons_add_up(loads, days, day)
     }
 

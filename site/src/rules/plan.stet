@@ -1,7 +1,7 @@
 // Works out "Your plan", which is what she's to play in each of the coming weeks.
 // claims/plan.stet has the words that the claims use.
 import time
-import ./dates { Load, is_her_day, paces_are_all }
+import ./dates { Load, is_her_day, spare_time_covers_backlog }
 import ./feed { Day }
 import ./forecast { expected_within }
 import ./lines { Line, Place, go_on_from, is_within, lines_from, minutes_left, total_minutes }

@@ -156,10 +156,15 @@ proof fn date_covers_backlogs(
 
   if approach == :in_turn {
     spec above = loads[..row + 1]
-    paces_are_all(days, listener, above.sum(it => it.backlog), above)
+    spare_time_covers_backlog(days, listener, above.sum(it => it.backlog), above)
     prove loads.map(it => it.backlog)[..row + 1] == above.map(it => it.backlog)
   } else {
-    paces_are_all(days, listener, loads.sum(it => min(it.backlog, loads[row].backlog)), loads)
+    spare_time_covers_backlog(
+      days,
+      listener,
+      loads.sum(it => min(it.backlog, loads[row].backlog)),
+      loads,
+    )
   }
 }
 
