@@ -4,6 +4,13 @@ import ./listener { Approach, Listener, Speed, minutes_step, whole_minutes }
 
 part proofs/dates
 
+// "Within a year" has two lengths. The tray suggests a weekly time, so it counts whole weeks, which
+// make 364 days. The filter goes by the calendar. So a show that's 365 days away passes the filter,
+// and the tray still suggests more time for it. The claims spell out both numbers, so that one slip
+// can't change them too.
+pub const weeks_in_suggested_year = 52
+pub const days_in_filter_year = 365
+
 // What a show asks of her, in minutes of audio: its backlog, and the pace that each week adds.
 // If she gains on the pace then she gains on the forecast too, so the search for her date ends.
 pub data Load { backlog: Size, pace: Size, forecast: Forecast? = none }
@@ -139,9 +146,10 @@ fn days_to_clear(backlog: Int, pace: Int, listener: Listener) -> Int {
 // A year may hold more than its share of a show's seasons.
 fn minutes_in_a_year(loads: [Load]) -> Int {
   claim result >= 52 * loads.sum(it => it.pace)
-  claim result >= loads.sum(it => seasonal(it, 364)) + 52 * loads.sum(even)
+  claim result >= loads.sum(it => seasonal(it, 52 * 7)) + 52 * loads.sum(even)
 
-  loads.sum(it => max(52 * it.pace, it.seasonal_within(52 * 7)))
+  weeks = weeks_in_suggested_year
+  loads.sum(it => max(weeks * it.pace, it.seasonal_within(weeks * 7)))
 }
 
 // Returns the weekly time, in whole steps, that would catch her up with them all within a year.
@@ -149,7 +157,8 @@ pub fn minutes_to_finish_in_a_year(loads: [Load], speed: Speed) -> Int {
   spec needed = loads.sum(it => it.backlog) + minutes_in_a_year(loads)
   claim 52 * (result * speed / 100) > needed >= 52 * ((result - minutes_step) * speed / 100)
 
-  audio_a_week = (loads.sum(it => it.backlog) + minutes_in_a_year(loads)) / 52 + 1
+  audio = loads.sum(it => it.backlog) + minutes_in_a_year(loads)
+  audio_a_week = audio / weeks_in_suggested_year + 1
   minutes = (audio_a_week * 100).ceil_div(speed * minutes_step) * minutes_step
   prove minutes * speed >= audio_a_week * 100 > (minutes - minutes_step) * speed
   minutes
@@ -164,7 +173,7 @@ pub proof fn suggested_time_is_enough(
 ) {
   require at < loads.size
   require listener.minutes_a_week >= minutes_to_finish_in_a_year(loads, listener.speed)
-  claim days_to_catch_up(loads, at, listener, approach) is some(days) and days <= 364
+  claim days_to_catch_up(loads, at, listener, approach) is some(days) and days <= 52 * 7
 
   spec so_far = loads[..at + 1]
   year_is_enough(loads, so_far, so_far.sum(it => it.backlog), listener)

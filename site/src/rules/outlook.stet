@@ -1,6 +1,9 @@
-// What the tray shows: whether its shows fit together, and when she'd catch up with each.
-import ./dates { Load, days_to_catch_up, fits, is_her_day }
-import ./listener { Listener, whole_minutes }
+// What the tray shows: whether its shows fit together, when she'd catch up with each, and
+// what it suggests.
+import ./dates {
+  Load, days_to_catch_up, fits, is_her_day, minutes_to_finish_in_a_year, weeks_in_suggested_year,
+}
+import ./listener { Listener, most_minutes, whole_minutes }
 import ./profile { Profile, backlog, outruns_her }
 import ./show { Show }
 
@@ -66,4 +69,20 @@ pub fn one_too_many(picks: [Pick], listener: Listener) -> Pick? {
     pick => fits(picks.filter(other => other.id != pick.id).map(it => it.load), listener)
   )
   enough.min_by(pick => pick.load.pace)
+}
+
+// Returns the weekly time that would have her done within a year, if the tray should suggest it.
+pub fn suggested_time(picks: [Pick], listener: Listener) -> Int? {
+  spec enough = minutes_to_finish_in_a_year(picks.map(it => it.load), listener.speed)
+  spec is_done = every pick in picks { pick.days is some(days) and days < 52 * 7 }
+  claim result
+    == if not is_done and listener.minutes_a_week < enough <= 20 * 60 { some(enough) } else { none }
+
+  // That time allows for a whole year's seasons, but she may be done before the next one starts.
+  needed = minutes_to_finish_in_a_year(picks.map(it => it.load), listener.speed)
+  if picks.all(pick => pick.days is some(days) and days < weeks_in_suggested_year * 7) {
+    return none
+  }
+
+  if listener.minutes_a_week < needed <= most_minutes { needed } else { none }
 }

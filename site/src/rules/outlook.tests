@@ -40,6 +40,11 @@ fn catches_up(show: Seasons, today: Int, days: Int, backlog: Int, minutes_a_week
   none
 }
 
+fn suggestion(backlog: Size, days: Int?, minutes_a_week: Int) -> Int? {
+  pick = Pick { id: "show", name: "Show", at: 0, load: Load { backlog, pace: 0 }, days }
+  suggested_time([pick], Listener { minutes_a_week })
+}
+
 test "each row has its own show's unheard episodes, and no trailer, rerun or episode to come" {
   heard = [("weekly", 2), ("fortnightly", 99)]
   profile = choosing(["over", "gone", "weekly", "fortnightly"], minutes: 120, heard: heard)
@@ -63,6 +68,14 @@ test "the show to drop is the lightest that's enough, if one is" {
   expect to_drop(["weekly", "over", "fortnightly"], 30) == "weekly"
   expect to_drop(["weekly", "over", "fortnightly"], 15) is none
   expect to_drop(["weekly"], 15) is none
+}
+
+// A year of 60 minutes a week makes 3,120, and one of 20 hours makes 62,400.
+test "more time is suggested only if she needs it, can choose it, and isn't done in under 52 weeks" {
+  expect [none, some(364), some(363)].map(days => suggestion(3120, days, 60))
+    == [some(75), some(75), none]
+  expect suggestion(3119, 364, 60) is none
+  expect suggestion(62_399, none, 60) == 1200 and suggestion(62_400, none, 60) is none
 }
 
 // The show goes on just as it has. Today is anywhere in its latest season, or in the break after

@@ -1,5 +1,6 @@
 // Chooses which shows the directory lists, and in what order.
 import text_search
+import ./dates { days_in_filter_year }
 import ./profile { Profile }
 import ./show { Show }
 
@@ -65,7 +66,7 @@ pub fn Search.finds(self, show: Show, profile: Profile) -> Bool {
   if @starts_anywhere or @within_a_year {
     if show.habits.status == :unstarted { return false }
     if @starts_anywhere and show.habits.parts.order() != :any_order { return false }
-    if @within_a_year and wait_for(show, profile) > 365 { return false }
+    if @within_a_year and wait_for(show, profile) > days_in_filter_year { return false }
   }
 
   about = "{show.name} {show.blurb} {show.topic.label}"

@@ -1,9 +1,8 @@
 // Says whether the tray's shows fit her week, and what she can do if they don't.
 import ../directory
 import ../mine
-import ../rules/dates { fits, minutes_to_finish_in_a_year }
-import ../rules/listener { most_minutes }
-import ../rules/outlook { one_too_many }
+import ../rules/dates { fits }
+import ../rules/outlook { one_too_many, suggested_time }
 import ./cover { hue }
 import ./words
 
@@ -60,17 +59,12 @@ view Budget() {
 }
 
 view Remedies(does_fit: Bool) {
-  needed = minutes_to_finish_in_a_year(@loads, @listener.speed)
-
-  // That allows for a whole year's seasons, but she may be done before the next one starts.
-  is_done_sooner = mine.picks.all(pick => pick.days is some(days) and days < 52 * 7)
-
   if not does_fit and one_too_many(mine.picks, @listener) is some(pick) {
     <button class="link" on.click={mine.remove(pick.id)}>
       "Drop {pick.name}, and the rest fit"
     </button>
   }
-  if not is_done_sooner and @listener.minutes_a_week < needed <= most_minutes {
+  if suggested_time(mine.picks, @listener) is some(needed) {
     <button class="link" on.click={mine.set_minutes(needed)}>
       "Listen {words.length(needed)} a week to be done within a year"
     </button>

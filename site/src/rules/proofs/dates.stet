@@ -22,8 +22,8 @@ proof fn year_is_enough(loads: [Load], first: [Load], backlog: Int, listener: Li
   require first.size <= loads.size and first == loads[..first.size]
   require 0 <= backlog <= loads.sum(it => it.backlog)
   require listener.minutes_a_week >= minutes_to_finish_in_a_year(loads, listener.speed)
-  claim is_caught_up(364, listener, backlog, first)
+  claim is_caught_up(52 * 7, listener, backlog, first)
 
   prove first.sum(even) <= loads.sum(even)
-  prove first.sum(it => seasonal(it, 364)) <= loads.sum(it => seasonal(it, 364))
+  prove first.sum(it => seasonal(it, 52 * 7)) <= loads.sum(it => seasonal(it, 52 * 7))
 }
