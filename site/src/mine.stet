@@ -1,6 +1,7 @@
 // The listener's profile, which is saved in her browser and shared by its tabs.
 import storage
 import ./directory
+import ./rules/dates { fits }
 import ./rules/feed { Day }
 import ./rules/lines { Line }
 import ./rules/listener { Approach, Speed, WeeklyMinutes }
@@ -14,6 +15,7 @@ live saved = storage.slot("profile", Profile {})
 
 pub live profile = @saved.value
 pub live picks = picks_in(@profile, directory.shows)
+pub live tray_fits = fits(@picks.map(it => it.load), @profile.listener)
 
 // The shows are studied again when this changes, and not whenever the rest of her profile does.
 pub live give_up = @profile.give_up

@@ -1,24 +1,23 @@
 // Says whether the tray's shows fit her week, and what she can do if they don't.
 import ../directory
 import ../mine
-import ../rules/dates { fits }
 import ../rules/outlook { one_too_many, suggested_time }
 import ./cover { hue }
 import ./words
 
 live listener = mine.profile.listener
-live loads = mine.picks.map(pick => pick.load)
+live paces = mine.picks.sum(pick => pick.load.pace)
 
 // This is the time that keeping up takes her, at her speed.
-live upkeep = @listener.time_for(@loads.sum(load => load.pace))
+live upkeep = @listener.time_for(@paces)
 
 pub view Fit() {
-  does_fit = fits(@loads, @listener)
+  does_fit = mine.tray_fits
   week = words.length(@listener.minutes_a_week)
 
   <div class="fit" class.releasing={does_fit} class.abandoned={not does_fit}>
     <div role="status">
-      <h3>{headline(does_fit, @loads.size)}</h3>
+      <h3>{headline(does_fit, mine.picks.size)}</h3>
       <p>
         if not does_fit {
           "New episodes alone take {words.length(@upkeep)} a week, and you have {week}."
@@ -30,7 +29,7 @@ pub view Fit() {
       </p>
     </div>
     <Budget/>
-    <Remedies does_fit={does_fit}/>
+    <Remedies/>
   </div>
 }
 
@@ -44,7 +43,7 @@ table headline(does_fit: Bool, count: Int) -> Str {
 // The bar is her week, with a piece for each show's new episodes. Any excess runs past a mark.
 view Budget() {
   hers = F64(@listener.audio_a_week())
-  whole = max(hers, F64(@loads.sum(load => load.pace)))
+  whole = max(hers, F64(@paces))
 
   <div class="budget" aria-hidden="true">
     for pick in mine.picks if pick.load.pace > 0 {
@@ -58,8 +57,8 @@ view Budget() {
   </div>
 }
 
-view Remedies(does_fit: Bool) {
-  if not does_fit and one_too_many(mine.picks, @listener) is some(pick) {
+view Remedies() {
+  if not mine.tray_fits and one_too_many(mine.picks, @listener) is some(pick) {
     <button class="link" on.click={mine.remove(pick.id)}>
       "Drop {pick.name}, and the rest fit"
     </button>

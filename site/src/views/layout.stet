@@ -5,7 +5,6 @@ import widgets/toasts
 import widgets/tooltips
 import ../directory
 import ../mine
-import ../rules/dates { fits }
 import ./settings { Settings }
 import ./tray { TrayPanel }
 import ./words
@@ -36,7 +35,7 @@ view Dock() {
   <button class="dock" on.click={@is_open = true}>
     <Icon name={icons.headphones}/>
     <span>
-      <b>{tray_summary(mine.picks.size, fits(mine.picks.map(it => it.load), listener))}</b>
+      <b>{tray_summary(mine.picks.size, mine.tray_fits)}</b>
       <small>
         "{words.length(listener.minutes_a_week)} a week at {words.speed(listener.speed)}"
       </small>

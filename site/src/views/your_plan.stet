@@ -1,7 +1,6 @@
 // The screen that says what to play in each of the coming weeks.
 import ../directory
 import ../mine
-import ../rules/dates { fits }
 import ../rules/lines { Line }
 import ../rules/plan { Block, Week, plan_for }
 import ./cover { Cover, hue }
@@ -31,7 +30,7 @@ pub view YourPlan() at "/plan" in Layout {
       if not @weeks[0].is_empty() { <OneWeek week={@weeks[0]} number={0}/> }
       return
     }
-    if not fits(mine.picks.map(it => it.load), listener) {
+    if not mine.tray_fits {
       <p class="alert warning" role="status">
         "You'll fall behind. Your tray's new episodes come at least as fast as you listen."
       </p>
