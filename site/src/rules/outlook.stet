@@ -78,8 +78,9 @@ pub fn suggested_time(picks: [Pick], listener: Listener) -> Int? {
   claim result
     == if not is_done and listener.minutes_a_week < enough <= 20 * 60 { some(enough) } else { none }
 
-  // That time allows for a whole year's seasons, but she may be done before the next one starts.
   needed = minutes_to_finish_in_a_year(picks.map(it => it.load), listener.speed)
+
+  // That allows for a whole year's seasons, but she may be done before the next one starts.
   if picks.all(pick => pick.days is some(days) and days < weeks_in_suggested_year * 7) {
     return none
   }
