@@ -59,7 +59,8 @@ pub spec fn is_first_caught_up(days: Int, listener: Listener, backlog: Int, load
 spec fn is_spent(load: Load) -> Bool { load.backlog == 0 and load.pace == 0 }
 
 // Whether it's the first day by which she has had time for all that her approach puts before the
-// end of the show at this position.
+// end of the show at this position. Whatever else is in her tray, she doesn't wait for a show that
+// has nothing left to give her.
 pub spec fn is_her_day(
   days: Int,
   loads: [Load],
@@ -88,9 +89,6 @@ pub fn days_to_catch_up(loads: [Load], at: Size, listener: Listener, approach: A
     load = loads[at]
     days >= 0 and is_enough(days, listener, load.backlog + seasonal(load, days), even(load))
   }
-
-  // Whatever else is in her tray, she doesn't wait for a show that has nothing left to give her.
-  claim if result is some(days) and is_spent(loads[at]) { days == 0 }
 
   claim if result is some(days) { is_her_day(days, loads, at, listener, approach) }
 

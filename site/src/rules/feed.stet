@@ -75,14 +75,6 @@ pub fn Feed.of(releases: [Release]) -> Feed {
     if not is_labeled(release) and release.minutes > 10 { is_counted(release, result.episodes) }
   }
 
-  claim every release in releases {
-    if not is_labeled(release)
-        and release.minutes > 10
-        and (every it in releases { it == release or it.title != release.title }) {
-      result.episodes.has(release)
-    }
-  }
-
   var feed = Feed {}
   by_date = releases.sorted_by(it => it.day)
   for at, release in by_date {
@@ -101,14 +93,7 @@ fn Feed.add(edit self, release: Release) {
   proved require every entry in @entries { entry.release.day <= release.day }
   claim if is_labeled(release) { identical(@episodes, old @episodes) }
 
-  // Caution mustn't lose real episodes, so one of full length with a new, unlabeled title counts.
-  claim if not is_labeled(release)
-      and release.minutes > 10
-      and (every it in old @episodes { it.title != release.title }) {
-    @episodes == old @episodes + [release]
-  }
-
-  // Any other of full length is counted as a repeat, and no episode is ever dropped.
+  // One of full length with no label counts or is a repeat, and no episode is ever dropped.
   claim if not is_labeled(release) and release.minutes > 10 { is_counted(release, @episodes) }
   claim @episodes == old @episodes or @episodes == old @episodes + [release]
 

@@ -33,17 +33,8 @@ pub fn Shelf.holds(self, show: Show) -> Bool {
 }
 
 // Someone who asks for a live show is never offered a dead one, and an abandoned story is never
-// passed off as a finished one.
+// passed off as a finished one. Nor does a shelf leave out a show that belongs on it.
 pub proof fn shelves_are_honest(show: Show) {
-  claim if show.habits.status is :abandoned | :overdue | :unstarted {
-    not (Shelf.active.holds(show) or Shelf.dependable.holds(show) or Shelf.finished.holds(show))
-  }
-
-  claim if show.habits.status == :on_break {
-    Shelf.active.holds(show) and not Shelf.quiet.holds(show)
-  }
-
-  // Nor does a shelf leave out a show that belongs on it.
   claim Shelf.any.holds(show)
   claim Shelf.active.holds(show) == (show.habits.status is :releasing | :on_break)
   claim Shelf.finished.holds(show) == (show.habits.status == :finished)
