@@ -61,6 +61,7 @@ test "a finished show's plan is the same on a later day, in a week that spans Ne
   tab = open_tab("/")
   tab.type("Listening time", "120")
   tab.click("Add {lighthouse_name}")
+  expect tab.is_visible("This fits your week")
   tab.click("Your plan")
   expect texts(tab, 1, "header > *") == ["This week", "Mon 27 Dec 2027 to Sun 2 Jan 2028"]
   expect texts(tab, 1, ".title").map(it => it[..10])
