@@ -159,6 +159,7 @@ pub fn minutes_to_finish_in_a_year(loads: [Load], speed: Speed) -> Int {
   audio_a_week = audio / weeks_in_suggested_year + 1
   minutes = (audio_a_week * 100).ceil_div(speed * minutes_step) * minutes_step
   prove minutes * speed >= audio_a_week * 100 > (minutes - minutes_step) * speed
+  prove minutes * speed / 100 >= audio_a_week > (minutes - minutes_step) * speed / 100
   minutes
 }
 

@@ -55,7 +55,6 @@ proof fn week_gains_together(blocks: [Block], audio: Int, row: Size) {
   claim blocks.sum(it => min(left_over(it), left_over(own)))
     <= blocks.sum(it => min(older(it), older(own))) + blocks.sum(it => it.queue.new_minutes) - audio
 
-  prove blocks.sum(planned) == audio
   prove every block in blocks {
     min(left_over(block), left_over(own)) + planned(block)
       <= min(older(block), older(own)) + block.queue.new_minutes
@@ -157,7 +156,6 @@ proof fn date_covers_backlogs(
   if approach == :in_turn {
     spec above = loads[..row + 1]
     spare_time_covers_backlog(days, listener, above.sum(it => it.backlog), above)
-    prove loads.map(it => it.backlog)[..row + 1] == above.map(it => it.backlog)
   } else {
     spare_time_covers_backlog(
       days,
