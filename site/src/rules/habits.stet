@@ -30,7 +30,7 @@ pub fn study(feed: Feed, day: Day, give_up: GiveUp = :automatic) -> Habits {
   }
 
   // The rest are here because other proofs go by them. First is what the status comes from.
-  claim result.episodes == feed.episodes.filter(it => it.day <= day)
+  claim result.episodes == feed.episodes.filter(it => it.day <= day) and is_by_date(result.episodes)
   claim if result.episodes.last() is some(last) { result.silence == day - last.day }
   claim result.rhythm == rhythm_of(result.episodes)
   claim if result.episodes.last() is some(last) {

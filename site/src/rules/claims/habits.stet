@@ -14,7 +14,7 @@ pub proof fn silence_is_since_newest_episode(feed: Feed, day: Day, give_up: Give
   spec habits = study(feed, day, give_up)
 
   // The silence runs from the newest episode that was out, and not just from the last in a list.
-  claim is_by_date(habits.episodes) and habits.silence >= 0
+  claim habits.silence >= 0
   claim every episode in habits.episodes { habits.silence <= day - episode.day }
 }
 
@@ -80,9 +80,6 @@ pub proof fn no_dead_show_is_kept_alive(feed: Feed, day: Day, give_up: GiveUp) {
       }) {
     habits.status is :abandoned | :finished
   }
-
-  // `rhythm_of` only limits the waits of episodes that are in order.
-  prove is_by_date(habits.episodes)
 }
 
 pub proof fn her_months_are_kept(feed: Feed, day: Day, give_up: GiveUp) {
