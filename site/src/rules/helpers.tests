@@ -56,7 +56,7 @@ pub fn Seasons.releases(self) -> List<Release> {
   List.filled_by(days.size, i => Release { day: days[i], minutes: 40, title: "#{i}" })
 }
 
-// Whether the README's table makes each rest a break.
+// Whether each rest is a break, as README.md defines one.
 pub fn Seasons.has_clear_breaks(self) -> Bool {
   @rest >= 100 or (@size > 1 and @apart > 0 and @rest >= @apart * 3)
 }
